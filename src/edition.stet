@@ -1,0 +1,97 @@
+// One coherent edition of a repository: a top index, and the very section indexes that it lists.
+import ./index { BadLine, Content, Entry, RepoPath, Top }
+
+// The files of a repository, by path.
+pub type Tree = Map<RepoPath, Content>
+
+pub data Section { path: RepoPath, text: Text, entries: List<Entry> }
+
+// `files` has the indexes too.
+pub type Edition {
+  pub readonly top: Top,
+  pub readonly sections: List<Section>,
+  pub readonly files: Tree,
+}
+  // **No mixing.** The section indexes are exactly those that the top index lists.
+  claim @sections.size == @top.sections.size
+  claim every at, section in @sections { is_listed_as(section, @top.sections[at]) }
+  // Nothing that an index lists is left out.
+  claim @files.get(index.top_path) == Content.of(@top.text)
+  claim has_all(@files, @top.sections)
+  claim every section in @sections { has_all(@files, section.entries) }
+
+spec fn is_listed_as(section: Section, listed: Entry) -> Bool {
+  section.path == listed.path and Content.of(section.text) == listed.content
+}
+
+pub spec fn has_all(files: Tree, entries: [Entry]) -> Bool {
+  every entry in entries { files.get(entry.path) == entry.content }
+}
+
+pub type Incoherent =
+  | wrong_section(path: Text)
+  | bad_section(path: Text, BadLine)
+  | listed_differently(path: Text)
+  | file_and_folder(path: Text)
+
+pub Incoherent is Shown {
+  fn text(self) -> Text {
+    match self {
+      :wrong_section(path) => "{path} isn't the one that the top index lists"
+      :bad_section(path, line) => "{path}: {line}"
+      :listed_differently(path) => "{path} is listed with two different contents"
+      :file_and_folder(path) => "{path} is listed as both a file and a folder"
+    }
+  }
+}
+
+// Returns "a" and "a/b" for "a/b/c".
+pub fn folders_above(path: Str) -> List<Text> {
+  var folders = List<Text>()
+  for at, byte in path.bytes {
+    if byte == '/' { folders.push(path[..at]) }
+  }
+
+  folders
+}
+
+fn read_section(listed: Entry, text: Str) -> Section {
+  if Content.of(text) != listed.content { fail Incoherent.wrong_section(listed.path) }
+  entries = index.parse_section(text) catch line { fail Incoherent.bad_section(listed.path, line) }
+  Section { path: listed.path, text, entries }
+}
+
+// Several sections may share a file, as long as they agree about it.
+fn add_files(edit files: Tree, entries: [Entry]) {
+  claim if succeeds { has_all(files, entries) }
+  claim every path, content in old files { files.get(path) == content }
+
+  for entry in entries {
+    if files.get_or_insert(entry.path, entry.content) != entry.content {
+      fail Incoherent.listed_differently(entry.path)
+    }
+  }
+}
+
+// `texts` has the section indexes, in the order that `top` lists them.
+pub fn Edition.assemble(top: Top, texts: [Text]) -> Edition {
+  require texts.size == top.sections.size
+  claim if succeeds { result.top == top }
+
+  var sections = List<Section>(), files: Tree = Map()
+  files[index.top_path] = Content.of(top.text)
+  add_files(edit files, top.sections)
+  for at, listed in top.sections {
+    section = read_section(listed, texts[at])
+    add_files(edit files, section.entries)
+    sections.push(section)
+  }
+
+  for path, _ in files {
+    for folder in folders_above(path) {
+      if files.has(folder) { fail Incoherent.file_and_folder(folder) }
+    }
+  }
+
+  Edition { top, sections, files }
+}
