@@ -95,3 +95,15 @@ pub fn Edition.assemble(top: Top, texts: [Text]) -> Edition {
 
   Edition { top, sections, files }
 }
+
+pub spec fn Edition.has_index_at(self, path: Str) -> Bool {
+  path == index.top_path or any section in @sections { section.path == path }
+}
+
+pub fn Edition.index_paths(self) -> Set<RepoPath> {
+  claim every path: RepoPath { result.has(path) == @has_index_at(path) }
+
+  var paths = Set.of(@sections.map(section => section.path))
+  paths.add(index.top_path)
+  paths
+}

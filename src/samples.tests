@@ -1,6 +1,8 @@
 // Small repositories for the tests, written as README.md describes them.
 import codec
 import sha256
+import ./edition { Edition }
+import ./index
 
 // Paths, each with its file's text.
 pub type Files = List<(Text, Text)>
@@ -9,6 +11,12 @@ pub fn listing(files: Files) -> Text {
   files.map(((path, text)) => "{codec.hex(sha256.sha256(text))} {text.size} {path}\n").join("")
 }
 
-pub fn top_text(edition: Int, sections: Files) -> Text {
-  "edition {edition}\n{listing(sections)}end\n"
+pub fn top_text(number: Int, sections: Files) -> Text {
+  "edition {number}\n{listing(sections)}end\n"
+}
+
+// An edition with one section, whose index is main/index.
+pub fn edition_of(number: Int, files: Files) -> Edition {
+  section = listing(files)
+  Edition.assemble(index.parse_top(top_text(number, [("main/index", section)])), [section])
 }
