@@ -1,0 +1,121 @@
+// Decides what goes on each disc.
+//
+// A disc is imported by copying it over the repository, and it only ever adds files. Indexes and
+// replacements land in an incoming folder, and take their places in one switch after the last
+// disc. So the import can stop after any disc, even if the replacements alone fill several.
+import ./delta { Delta }
+import ./discs { Disc, Parcel, all_fit, is_carried }
+import ./edition { Edition, Tree }
+import ./index { Content, Entry, RepoPath }
+
+// No index can list such a path.
+pub type IncomingPath = Text where it.starts_with(index.reserved_prefix)
+
+// A file that's written here and not fetched: a part of a list of paths.
+pub data ListFile { path: IncomingPath, text: Text }
+
+// `base` is the edition that's inside, if any.
+pub type Plan {
+  pub readonly base: u64?,
+  pub readonly target: Edition,
+  pub readonly changes: Delta,
+  pub readonly lists: List<ListFile>,
+  pub readonly discs: List<Disc>,
+}
+
+pub fn is_newer(number: u64, inside: Edition?) -> Bool {
+  if inside is some(installed) { number > installed.top.edition } else { true }
+}
+
+// It's named after the edition, so that what an abandoned import left can't join a later one.
+pub fn incoming_path(number: u64, name: Str) -> IncomingPath {
+  "{index.reserved_prefix}{number}/{name}"
+}
+
+// The top index is kept apart from the rest, so that it can be installed last.
+fn waiting_path(number: u64, path: Str) -> IncomingPath {
+  incoming_path(number, if path == index.top_path { path } else { "held/{path}" })
+}
+
+// A list has to be carried in like anything else, so it's split into parts that each fit a disc.
+fn split_list(number: u64, name: Str, paths: [Text], capacity: Size) -> List<ListFile> {
+  var parts = List<Text>()
+  for path in paths {
+    line = "{path}\n"
+    has_room = parts.last() is some(part) and part.size + line.size <= capacity
+    if has_room { parts[parts.size - 1].add(line) } else { parts.push(line) }
+  }
+
+  List.filled_by(parts.size, at => {
+    ListFile { path: incoming_path(number, "{name}-{at + 1}.txt"), text: parts[at] }
+  })
+}
+
+fn parcels_for(number: u64, changes: Delta, lists: [ListFile]) -> List<Parcel> {
+  claim every parcel in result {
+    parcel.path.starts_with(index.reserved_prefix)
+      or any entry in changes.added { entry.path == parcel.path }
+  }
+
+  claim every entry in changes.added { result.has(in_place(entry)) }
+  claim every entry in changes.held { result.has(waiting(number, entry)) }
+
+  changes.added.map(entry => in_place(entry))
+    + changes.held.map(entry => waiting(number, entry))
+    + lists.map(file => Parcel { path: file.path, content: Content.of(file.text) })
+}
+
+fn in_place(entry: Entry) -> Parcel { Parcel { path: entry.path, content: entry.content } }
+
+fn waiting(number: u64, entry: Entry) -> Parcel {
+  Parcel { path: waiting_path(number, entry.path), content: entry.content }
+}
+
+fn files_of(inside: Edition?) -> Tree { inside?.files else Map() }
+
+pub fn make(inside: Edition?, target: Edition, capacity: Size) -> Plan {
+  // **Never back.**
+  proved require if inside is some(installed) { target.top.edition > installed.top.edition }
+  claim if succeeds {
+    identical(result.target, target) and result.base == inside?.top.edition
+  }
+
+  // **No disc exceeds its capacity.**
+  claim if succeeds { all_fit(result.discs, capacity) }
+
+  // **Safe to stop.** No disc overwrites an installed file, or installs an index.
+  claim if succeeds {
+    every parcel: Parcel {
+      if is_carried(result.discs, parcel) {
+        not target.has_index_at(parcel.path)
+          and if inside is some(installed) { not installed.files.has(parcel.path) }
+      }
+    }
+  }
+
+  // **Complete.** Each file of the new edition is inside already, or is on a disc.
+  claim if succeeds {
+    every entry: Entry {
+      if target.files.get(entry.path) == entry.content {
+        (inside is some(installed) and installed.files.get(entry.path) == entry.content)
+          or is_carried(result.discs, in_place(entry))
+          or is_carried(result.discs, waiting(target.top.edition, entry))
+      }
+    }
+  }
+
+  // **Obsolete** means inside, and not in the new edition.
+  claim if succeeds {
+    every path: RepoPath {
+      result.changes.obsolete.has(path)
+        == (inside is some(installed) and installed.files.has(path) and not target.files.has(path))
+    }
+  }
+
+  number = target.top.edition
+  changes = delta.between(files_of(inside), target)
+  lists = split_list(number, "obsolete", changes.obsolete, capacity)
+    + split_list(number, "in-the-way", changes.in_the_way, capacity)
+  packed = discs.pack(parcels_for(number, changes, lists), capacity)
+  Plan { base: inside?.top.edition, target, changes, lists, discs: packed }
+}

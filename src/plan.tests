@@ -1,0 +1,46 @@
+import ./samples { Files, edition_of }
+
+fn plan_of(inside: Files, target: Files, capacity: Size) -> Plan {
+  make(edition_of(1, inside), edition_of(2, target), capacity)
+}
+
+fn layout(plan: Plan) -> List<Text> {
+  plan.discs.map(disc => disc.parcels.map(parcel => parcel.path).join(" "))
+}
+
+test "replacements may fill more than one disc" {
+  plan = plan_of(
+    [("a", ""), ("b", "")],
+    [("a", "x".repeat(300)), ("b", "y".repeat(300)), ("c", "z")],
+    300,
+  )
+  expect layout(plan) == [
+    ".incoming-2/held/a",
+    ".incoming-2/held/b",
+    ".incoming-2/held/main/index c",
+    ".incoming-2/index",
+  ]
+}
+
+test "an obsolete list that's longer than a disc is split between lines" {
+  names = ["a", "b", "c"].map(letter => letter.repeat(49))
+  plan = plan_of(names.map(name => (name, "")), [], 100)
+  expect plan.lists.map(file => file.text) == ["{names[0]}\n{names[1]}\n", "{names[2]}\n"]
+  expect layout(plan) == [
+    ".incoming-2/obsolete-1.txt .incoming-2/held/main/index",
+    ".incoming-2/index",
+    ".incoming-2/obsolete-2.txt",
+  ]
+}
+
+test "a file that's larger than a disc is a problem only if it's new" {
+  files: Files = [("big", "x".repeat(301))]
+  expect plan_of([], files, 300) fails discs.TooLarge { .. }
+  expect layout(plan_of(files, files, 300)) == [".incoming-2/index"]
+}
+
+test "editions are compared as numbers" {
+  inside = edition_of(9, [])
+  expect is_newer(10, inside) and not is_newer(9, inside) and not is_newer(8, inside)
+  expect is_newer(0, none)
+}
