@@ -1,0 +1,64 @@
+// The instructions for the person who imports a snapshot.
+import ./plan { Plan, incoming_path }
+
+// The names of one snapshot's discs all have the same width, so that they sort in order.
+pub fn disc_name(at: Int, disc_count: Int) -> Text {
+  "disc-{(at + 1).zero_pad(max(3, "{disc_count}".size))}"
+}
+
+fn disc_steps(snapshot: Plan) -> List<Text> {
+  var steps: List<Text> = [
+    if snapshot.base is some(base) {
+      "Go on only if the first line of index is \"edition {base}\"."
+    } else {
+      "Go on only if there's no file named index yet."
+    },
+  ]
+  for at, disc in snapshot.discs {
+    amount = "{disc.parcels.size.with_noun("file", "files")}, {disc.bytes.with_commas()} bytes"
+    steps.push("Copy the contents of {disc_name(at, snapshot.discs.size)} in ({amount}).")
+  }
+
+  steps
+}
+
+fn switch_steps(snapshot: Plan) -> List<Text> {
+  incoming = incoming_path(snapshot.target.top.edition, "")
+  changes = snapshot.changes
+
+  var steps = List<Text>()
+  if not changes.in_the_way.is_empty() {
+    steps.push("Delete the files and folders listed in {incoming}in-the-way-*.txt.")
+  }
+
+  // The top index is always held, and has a step of its own.
+  if changes.held.size > 1 {
+    steps.push("Copy the contents of {incoming}held in, replacing files.")
+  }
+
+  steps.push("Move {incoming}index to index.")
+  if not changes.obsolete.is_empty() {
+    steps.push("Delete the files listed in {incoming}obsolete-*.txt, and any folders left empty.")
+  }
+
+  steps + ["Delete {incoming.trim_suffix("/")}."]
+}
+
+fn numbered(steps: [Text], first: Int) -> Text {
+  List.filled_by(steps.size, at => "{first + at}. {steps[at]}\n").join("")
+}
+
+pub fn text(snapshot: Plan) -> Text {
+  first_steps = disc_steps(snapshot)
+  """
+    Import order for edition {snapshot.target.top.edition}
+
+    Work at the top of the repository, and copy hidden folders too.
+    You may stop after any disc, and go on later.
+
+    {numbered(first_steps, 1)}
+    When every disc is in, switch to the new edition without a pause.
+
+    {numbered(switch_steps(snapshot), first_steps.size + 1)}
+    """
+}

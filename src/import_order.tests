@@ -1,0 +1,41 @@
+import ./samples { edition_of }
+
+test "the discs come first, then the top index, and only then is anything obsolete" {
+  inside = edition_of(6, [("a", "1"), ("gone", "1")])
+  target = edition_of(7, [("a/b", "x".repeat(1000))])
+  expect text(plan.make(inside, target, 1000)) == """
+    Import order for edition 7
+
+    Work at the top of the repository, and copy hidden folders too.
+    You may stop after any disc, and go on later.
+
+    1. Go on only if the first line of index is "edition 6".
+    2. Copy the contents of disc-001 in (1 file, 1,000 bytes).
+    3. Copy the contents of disc-002 in (4 files, 176 bytes).
+
+    When every disc is in, switch to the new edition without a pause.
+
+    4. Delete the files and folders listed in .incoming-7/in-the-way-*.txt.
+    5. Copy the contents of .incoming-7/held in, replacing files.
+    6. Move .incoming-7/index to index.
+    7. Delete the files listed in .incoming-7/obsolete-*.txt, and any folders left empty.
+    8. Delete .incoming-7.
+
+    """
+}
+
+test "a step with nothing to do is left out" {
+  order = text(plan.make(edition_of(6, []), edition_of(7, []), 1000))
+  expect order.ends_with("\n\n3. Move .incoming-7/index to index.\n4. Delete .incoming-7.\n")
+}
+
+test "a first snapshot mustn't be imported over an edition" {
+  expect text(plan.make(none, edition_of(7, []), 1000))
+    .contains("1. Go on only if there's no file named index yet.\n")
+}
+
+test disc_name {
+  0, 1      => "disc-001"
+  0, 1000   => "disc-0001"
+  999, 1000 => "disc-1000"
+}
