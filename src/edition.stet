@@ -30,7 +30,7 @@ pub spec fn has_all(files: Tree, entries: [Entry]) -> Bool {
 
 pub type Incoherent =
   | wrong_section(path: Text)
-  | bad_section(path: Text, BadLine)
+  | bad_index(path: Text, BadLine)
   | listed_differently(path: Text)
   | file_and_folder(path: Text)
 
@@ -38,7 +38,7 @@ pub Incoherent is Shown {
   fn text(self) -> Text {
     match self {
       :wrong_section(path) => "{path} isn't the one that the top index lists"
-      :bad_section(path, line) => "{path}: {line}"
+      :bad_index(path, line) => "{path}: {line}"
       :listed_differently(path) => "{path} is listed with two different contents"
       :file_and_folder(path) => "{path} is listed as both a file and a folder"
     }
@@ -57,7 +57,7 @@ pub fn folders_above(path: Str) -> List<Text> {
 
 fn read_section(listed: Entry, text: Str) -> Section {
   if Content.of(text) != listed.content { fail Incoherent.wrong_section(listed.path) }
-  entries = index.parse_section(text) catch line { fail Incoherent.bad_section(listed.path, line) }
+  entries = index.parse_section(text) catch line { fail Incoherent.bad_index(listed.path, line) }
   Section { path: listed.path, text, entries }
 }
 

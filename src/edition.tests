@@ -30,5 +30,5 @@ test "an edition that can't be laid out on a disk is refused" {
 }
 
 test "a malformed section is refused, though its checksum is right" {
-  expect assembled([("s", "<html>")]) fails Incoherent.bad_section("s", BadLine { number: 1, .. })
+  expect assembled([("s", "<html>")]) fails Incoherent.bad_index("s", BadLine { number: 1, .. })
 }
