@@ -1,0 +1,52 @@
+// Writes a snapshot. It's put together in a work folder, and gets its name in one step when all of
+// it is on the disk, so nobody can burn half of one.
+import io
+import ./downloads { Downloads }
+import ./folders { make_parent_in, path_in }
+import ./import_order
+import ./index { Content }
+import ./plan { Plan }
+import ./saved_indexes
+
+pub fn snapshot_name(number: u64) -> Text { "edition-{number}" }
+
+pub fn has_snapshot(out: Path, number: u64) -> Bool { io.exists("{out}/{snapshot_name(number)}") }
+
+pub fn downloads_in(out: Path) -> Downloads { Downloads { folder: "{out}/.work/downloads" } }
+
+pub fn remove_work(out: Path) { io.remove_tree("{out}/.work") }
+
+// A download is moved and not copied, unless another parcel has the same contents.
+fn fill_discs(draft: Path, snapshot: Plan, fetched: Downloads) {
+  lists = Map.of(snapshot.lists, file => (file.path, file.text))
+  var placed = Map<Content, Text>()
+  for at, disc in snapshot.discs {
+    for parcel in disc.parcels {
+      path = "{import_order.disc_name(at, snapshot.discs.size)}/{parcel.path}"
+      make_parent_in(draft, path)
+      if lists.get(parcel.path) is some(text) {
+        io.save(path_in(draft, path), text, durable: false)
+      } else if placed.get(parcel.content) is some(twin) {
+        io.copy_file(path_in(draft, twin), path_in(draft, path), durable: false)
+      } else {
+        io.rename_new(fetched.path_of(parcel.content), path_in(draft, path), durable: false)
+        placed[parcel.content] = path
+      }
+    }
+  }
+}
+
+// Every file that the snapshot carries has to be in `downloads_in(out)`.
+pub fn write(out: Path, snapshot: Plan) {
+  draft: Path = "{out}/.work/draft"
+  io.remove_tree(draft)
+  io.make_folders(draft)
+
+  fill_discs(draft, snapshot, downloads_in(out))
+  saved_indexes.save("{draft}/indexes", snapshot.target)
+  io.save("{draft}/import-order.txt", import_order.text(snapshot))
+  io.save("{draft}/obsolete.txt", snapshot.changes.obsolete.map(path => "{path}\n").join(""))
+
+  io.sync_tree(draft)
+  io.rename_new(draft, "{out}/{snapshot_name(snapshot.target.top.edition)}")
+}
