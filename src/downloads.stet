@@ -21,6 +21,12 @@ pub fn Downloads.path_of(self, content: Content) -> Path {
   "{@folder}/{content.checksum()}-{content.size}"
 }
 
+// Adds a file that's already at hand, so that it isn't fetched.
+pub fn Downloads.put(self, bytes: [u8]) {
+  io.make_folders(@folder, durable: false)
+  io.save(@path_of(Content.of(bytes)), bytes, durable: false)
+}
+
 // An earlier run may have left the file, so its name isn't trusted.
 fn Downloads.has(self, content: Content) -> Bool {
   file = io.open(@path_of(content)) catch io.Error { reason: :missing, .. } { return false }

@@ -30,6 +30,7 @@ pub spec fn has_all(files: Tree, entries: [Entry]) -> Bool {
 
 pub type Incoherent =
   | wrong_section(path: Text)
+  | not_text(path: Text)
   | bad_index(path: Text, BadLine)
   | listed_differently(path: Text)
   | file_and_folder(path: Text)
@@ -38,6 +39,7 @@ pub Incoherent is Shown {
   fn text(self) -> Text {
     match self {
       :wrong_section(path) => "{path} isn't the one that the top index lists"
+      :not_text(path) => "{path} isn't UTF-8"
       :bad_index(path, line) => "{path}: {line}"
       :listed_differently(path) => "{path} is listed with two different contents"
       :file_and_folder(path) => "{path} is listed as both a file and a folder"

@@ -20,3 +20,9 @@ pub fn edition_of(number: Int, files: Files) -> Edition {
   section = listing(files)
   Edition.assemble(index.parse_top(top_text(number, [("main/index", section)])), [section])
 }
+
+// Every file of that edition, as a mirror that's up to date has them.
+pub fn tree_of(number: Int, files: Files) -> Map<Text, Text> {
+  sections: Files = [("main/index", listing(files))]
+  Map.of_pairs([("index", top_text(number, sections))] + sections + files)
+}
