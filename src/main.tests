@@ -1,7 +1,8 @@
 // These tests run the real main against two fake mirrors, on a simulated disk and network.
+import tasks
 import server/scenarios {
-  CommandResult, FakeResponse, PeerRequest, Peers, main_host, peer_address, read_file, run_command,
-  set_peer, write_file,
+  Behavior, checkpoint, power_loss, set_peer_behavior, CommandResult, FakeResponse, PeerRequest,
+  Peers, main_host, peer_address, read_file, run_command, set_peer, write_file,
 }
 import ./samples { tree_of }
 
@@ -43,6 +44,7 @@ fn without(take folder: Folder, path: Str) -> Folder {
 
 fn with_mirrors(inside: Folder, one: Folder, two: Folder, scene: fn()) {
   Peers.folders = Map.of_pairs([("one", one), ("two", two)])
+  for name in ["one", "two"] { _ = peer_address(name) }
   scenarios.run(main, autostart: false, () => {
     for path, text in inside { write_file("inside/{path}", text) }
     scene()
@@ -140,5 +142,172 @@ test "a first snapshot has everything, and its indexes are the next one's inside
 
     Peers.folders["two"] = sample(2)
     expect run_command(command("--inside out/edition-1/indexes --capacity 300")) == wrote(2)
+  })
+}
+
+test "two mirrors in mid-update complete an edition between them" {
+  // One has begun with the top index, and the other will end with it.
+  var one = sample(2), two = sample(3)
+  one["index"] = sample(3)["index"]
+  one["pool/only-3"] = "only 3"
+  two["index"] = sample(2)["index"]
+  two["pool/only-3"] = "onl"
+  with_mirrors(sample(1), one, two, () => {
+    expect run_command(command()) == wrote(3)
+    expect imported(sample(1), 3) == sample(3)
+  })
+}
+
+test "if the mirrors disagree about one edition, the first that can be completed wins" {
+  rival = tree_of(2, [("pool/rival", "r")])
+  is_whole = each(true, false)
+  one = if is_whole { sample(2) } else { without(sample(2), "pool/only-2") }
+  with_mirrors(sample(1), one, rival, () => {
+    expect run_command(command()).exit_code == 0
+    expect imported(sample(1), 2) == if is_whole { sample(2) } else { rival }
+  })
+}
+
+// The edition that a mirror's copy of a file is from, or 0 if it has no copy.
+type Vintage = Int where 0 <= it <= 3
+
+const sample_paths: List<Text> = [
+  "index", "main/index", "pool/kept", "pool/changed", "pool/only-2", "pool/only-3",
+]
+
+fn jumbled(vintages: [Vintage]) -> Folder {
+  var folder: Folder = Map()
+  for at, path in sample_paths {
+    if vintages[at] > 0 and sample(vintages[at]).get(path) is some(text) { folder[path] = text }
+  }
+
+  folder
+}
+
+// A mirror at one edition, with a few files from others.
+data Jumble { edition: Vintage, strays: [(u8, Vintage); 2] }
+
+fn Jumble.folder(self) -> Folder {
+  var vintages = List.filled(sample_paths.size, @edition)
+  for (at, vintage) in @strays { vintages[Int(at) % vintages.size] = vintage }
+  jumbled(vintages)
+}
+
+test "the edition matches a simple model, whatever state the mirrors are in" (
+  first: Jumble,
+  second: Jumble,
+) {
+  inside = sample(1)
+  folders = [first.folder(), second.folder()]
+  complete = [2, 3].filter(number => sample(number).all((path, text) => {
+    inside.get(path) == text or folders.any(folder => folder.get(path) == text)
+  }))
+
+  with_mirrors(inside, folders[0], folders[1], () => {
+    run = run_command(command())
+    if complete.max() is some(newest) {
+      expect run.exit_code == 0 and run.stdout == wrote(newest).stdout
+      expect imported(inside, newest) == sample(newest)
+    } else {
+      tops = folders.filter_map(folder => folder.get("index"))
+      is_up_to_date = not tops.is_empty() and tops.all(top => top == inside["index"])
+      expect run.exit_code == if is_up_to_date { 0 } else { 1 }
+      expect read_folder("out/edition-").is_empty()
+    }
+  })
+}
+
+// ## Failures
+
+test "one working mirror is enough" {
+  with_mirrors(sample(1), sample(3), sample(2), () => {
+    set_peer("one", each(:down, :stall, :drop, :status(500), :status(403)))
+    run = run_command(command())
+    expect run.stdout == wrote(2).stdout
+    expect run.stderr.starts_with("snapshot: can't read the top index of mirror 1: ")
+  })
+}
+
+test "a mirror that hangs after its indexes isn't waited for at every file" {
+  many = tree_of(2, List.filled_by(40, at => ("pool/{at}", "{at}")))
+  with_mirrors(sample(1), many, many, () => {
+    set_peer_behavior("one", Behavior { path: "/pool", response: :stall })
+    since = checkpoint()
+    expect run_command(command("--inside inside --capacity 1M")).exit_code == 0
+
+    // Each of the eight workers tries one file three times.
+    expect since.outgoing_calls("GET /pool").size == 40 + 8 * 3
+  })
+}
+
+test "without a top index, it doesn't say that there's nothing newer" {
+  half_written: Folder = Map.of_pairs([("index", "edition 2\n")])
+  with_mirrors(sample(1), half_written, Map(), () => {
+    stderr = """
+      snapshot: can't read the top index of mirror 1: line 1: expected `end`, so the index may be half written
+      snapshot: can't read the top index of mirror 2: not found
+      snapshot: neither mirror has a readable top index
+
+      """
+    expect run_command(command()) == CommandResult { exit_code: 1, stderr }
+  })
+}
+
+test "a file that no disc holds is named, and isn't fetched" {
+  large = tree_of(2, [("pool/large", "x".repeat(301))])
+  with_mirrors(sample(1), large, large, () => {
+    run = run_command(command())
+    expect run.exit_code == 1 and run.stderr.contains("pool/large has 301 bytes")
+    expect not Peers.requested.has("pool/large")
+  })
+}
+
+test "bad arguments are refused before any mirror is called" {
+  with_mirrors(sample(1), sample(2), sample(2), () => {
+    for (arguments, message) in [
+      (command("--capacity 300"), "either --inside or --first"),
+      (command("--first --inside inside --capacity 300"), "either --inside or --first"),
+      (command("--inside nowhere --capacity 300"), "no such file"),
+      (command("--first --capacity 0"), "--capacity has to be a size"),
+      (command("--first --capacity lots"), "--capacity has to be a size"),
+      ("ftp://a.example http://b.example --first --capacity 1M --out out", "mirror 1 has to be"),
+    ] {
+      run = run_command(arguments)
+      expect run.exit_code == 2 and run.stderr.contains(message)
+    }
+
+    expect Peers.requested.is_empty()
+  })
+}
+
+test "a snapshot is never overwritten" {
+  with_mirrors(sample(1), sample(2), sample(2), () => {
+    expect run_command(command()) == wrote(2)
+    expect run_command(command("--first --capacity 1M"))
+      == CommandResult { exit_code: 3, stderr: "snapshot: --out already has edition-2\n" }
+    expect imported(sample(1), 2) == sample(2)
+  })
+}
+
+test "of two runs at once, one writes the snapshot" {
+  with_mirrors(sample(1), sample(2), sample(2), () => {
+    runs = simulate(only: [], () => tasks.map_index(2, _ => run_command(command())))
+    expect runs.map(run => run.exit_code).sorted() == [0, 3]
+    expect imported(sample(1), 2) == sample(2)
+  })
+}
+
+test "whatever fails, the snapshot is whole or absent, and another run finishes it" {
+  with_mirrors(sample(1), sample(2), sample(2), () => {
+    run = simulate(() => run_command(command()))
+    if run.exit_code == 0 { power_loss() }
+    if read_folder("out/edition-").is_empty() {
+      expect run.exit_code != 0
+      expect run_command(command()) == wrote(2)
+    }
+
+    expect imported(sample(1), 2) == sample(2)
+    expect read_folder("out/edition-2/indexes/")
+      == sample(2).filter((path, _) => path.ends_with("index"))
   })
 }
