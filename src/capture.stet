@@ -10,12 +10,35 @@ import ./mirrors { Mirror }
 import ./output
 import ./plan { Plan }
 
+// How often the top indexes are read again. Without a limit, a mirror that kept publishing
+// editions that it couldn't complete would keep the run going forever.
+const max_rereads = 3
+
 pub data Capture { sources: List<Mirror>, inside: Edition?, capacity: Size, out: Path }
 
 pub type NoSnapshot = no_top_index | none_complete | already_written(edition: u64)
 
 // A top index, and the position of the mirror that published it.
 data Offer { top: Top, mirror: Int }
+
+data Candidates { seen: List<Offer> = [], untried: List<Offer> = [] }
+
+spec fn all_newer(offers: [Offer], inside: Edition?) -> Bool {
+  every offer in offers { plan.is_newer(offer.top.edition, inside) }
+}
+
+// An edition that has been passed over gets another try when the second mirror publishes it, since
+// that mirror may have just got the rest of it.
+fn Candidates.add(edit self, offers: [Offer], inside: Edition?) {
+  claim if all_newer(old @untried, inside) { all_newer(@untried, inside) }
+
+  for offer in offers {
+    if not plan.is_newer(offer.top.edition, inside) or @seen.has(offer) { continue }
+
+    @seen.push(offer)
+    if not @untried.any(other => other.top == offer.top) { @untried.push(offer) }
+  }
+}
 
 pub fn warn(message: Str) { Log.line("snapshot: {system.unquoted_line(message)}") }
 
@@ -84,11 +107,20 @@ pub fn Capture.newest_complete(self) -> Plan? {
   offers = @read_offers()
   if offers.is_empty() { fail NoSnapshot.no_top_index }
 
-  var untried = offers.filter(offer => plan.is_newer(offer.top.edition, @inside))
-  if untried.is_empty() { return none }
+  var candidates = Candidates {}, rereads = 0
+  candidates.add(offers, @inside)
+  if candidates.untried.is_empty() { return none }
 
-  while untried.find_max_by(offer => offer.top.edition) is some(newest) {
-    if @try_offer(untried.remove(newest)) is some(snapshot) { return snapshot }
+  while candidates.untried.find_max_by(offer => offer.top.edition) is some(newest) {
+    invariant all_newer(candidates.untried, @inside)
+
+    if @try_offer(candidates.untried.remove(newest)) is some(snapshot) { return snapshot }
+
+    // A file may have gone because its mirror has moved on to a later edition.
+    if rereads < max_rereads {
+      rereads += 1
+      candidates.add(@read_offers(), @inside)
+    }
   }
 
   fail NoSnapshot.none_complete

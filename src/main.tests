@@ -13,13 +13,22 @@ with scenarios
 // The text of each file, by its path.
 type Folder = Map<Text, Text>
 
-shared type FakeMirrors { folders: Map<Text, Folder> = Map(), requested: List<Text> = [] }
+// Each time mirror two is asked for main/index, it first moves on to the next of `updates`.
+shared type FakeMirrors {
+  folders: Map<Text, Folder> = Map(),
+  updates: List<Folder> = [],
+  requested: List<Text> = [],
+}
 
 FakeMirrors is Peers {
   fn respond(edit self, request: PeerRequest) -> FakeResponse {
     expect request.route[0] == "GET"
     path = request.route[1..].join("/")
     @requested.push(path)
+    if request.peer == "two" and path == "main/index" and not @updates.is_empty() {
+      @folders["two"] = @updates.remove(0)
+    }
+
     FakeResponse { body: @folders[request.peer].get(path) else return FakeResponse { status: 404 } }
   }
 }
@@ -165,6 +174,30 @@ test "if the mirrors disagree about one edition, the first that can be completed
   with_mirrors(sample(1), one, rival, () => {
     expect run_command(command()).exit_code == 0
     expect imported(sample(1), 2) == if is_whole { sample(2) } else { rival }
+  })
+}
+
+test "a mirror that moves on during the run is followed" {
+  with_mirrors(sample(1), sample(1), sample(2), () => {
+    Peers.updates = [sample(3)]
+    expect run_command(command()).stdout == wrote(3).stdout
+    expect imported(sample(1), 3) == sample(3)
+  })
+}
+
+test "an edition that was passed over is tried again when the other mirror reaches it" {
+  with_mirrors(sample(1), without(sample(3), "pool/only-3"), sample(2), () => {
+    Peers.updates = [sample(3)]
+    expect run_command(command()).stdout == wrote(3).stdout
+    expect imported(sample(1), 3) == sample(3)
+  })
+}
+
+test "a mirror that never settles isn't followed forever" {
+  with_mirrors(sample(1), sample(1), sample(2), () => {
+    Peers.updates = List.filled_by(7, at => sample(3 + at))
+    run = run_command(command())
+    expect run.exit_code == 1 and run.stderr.count("passing over") == 4
   })
 }
 
