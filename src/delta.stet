@@ -3,10 +3,10 @@ import ./edition { Edition, Tree, folders_above }
 import ./index { Entry, RepoPath }
 
 pub data Delta {
-  added: List<Entry>,  // can be installed as soon as they arrive
-  held: List<Entry>,   // have to wait for the switch, which follows the last disc
-  obsolete: List<RepoPath>,
-  in_the_way: List<Text>,  // a file inside and a folder in the new edition, or the reverse
+  added: List<Entry>,        // can be installed as soon as they arrive
+  held: List<Entry>,         // have to wait for the switch, which follows the last disc
+  obsolete: List<RepoPath>,  // deleted at the end of the switch
+  in_the_way: Set<Text>,     // a file inside and a folder in the new edition, or the reverse
 }
 
 pub spec fn Delta.carries(self, entry: Entry) -> Bool { @added.has(entry) or @held.has(entry) }
@@ -40,7 +40,11 @@ fn files_that_are_folders(files: Tree, other: Tree) -> Set<Text> {
   paths
 }
 
-fn is_blocked(path: Str, in_the_way: Set<Text>) -> Bool {
+// The switch begins by deleting what's in the way. A new file there has to wait until then, and an
+// old one mustn't be deleted again as obsolete, since its path then belongs to the new edition.
+pub fn is_blocked(path: Str, in_the_way: Set<Text>) -> Bool {
+  claim if in_the_way.is_empty() { not result }
+
   in_the_way.has(path) or folders_above(path).any(folder => in_the_way.has(folder))
 }
 
@@ -54,7 +58,10 @@ pub fn between(inside: Tree, target: Edition) -> Delta {
   }
 
   claim every path: RepoPath {
-    result.obsolete.has(path) == (inside.has(path) and not target.files.has(path))
+    result.obsolete.has(path)
+      == (inside.has(path)
+        and not target.files.has(path)
+        and not is_blocked(path, result.in_the_way))
   }
 
   in_the_way =
@@ -73,6 +80,8 @@ pub fn between(inside: Tree, target: Edition) -> Delta {
     if must_wait { held.push(entry) } else { added.push(entry) }
   }
 
-  obsolete = inside.keys().filter(path => not target.files.has(path)).sorted()
-  Delta { added, held, obsolete, in_the_way: in_the_way.keys().sorted() }
+  obsolete = inside.keys()
+    .filter(path => not target.files.has(path) and not is_blocked(path, in_the_way))
+    .sorted()
+  Delta { added, held, obsolete, in_the_way }
 }

@@ -31,5 +31,6 @@ test "a file that becomes a folder, or the reverse, waits for the switch" {
   delta = delta_of([("a", "1"), ("b/c/d", "1")], [("a/x/y", "1"), ("ab", "1"), ("b", "1")])
   expect paths_of(delta.added) == "ab"
   expect paths_of(delta.held) == "index main/index a/x/y b"
-  expect delta.in_the_way == ["a", "b"]
+  expect delta.in_the_way.keys().sorted() == ["a", "b"]
+  expect delta.obsolete.is_empty()  // Deleting `a` at the end would delete the new a/x/y.
 }

@@ -11,7 +11,7 @@ test "the discs come first, then the top index, and only then is anything obsole
 
     1. Go on only if the first line of index is "edition 6".
     2. Copy the contents of disc-001 in (1 file, 1,000 bytes).
-    3. Copy the contents of disc-002 in (4 files, 176 bytes).
+    3. Copy the contents of disc-002 in (4 files, 174 bytes).
 
     When every disc is in, switch to the new edition without a pause.
 

@@ -104,18 +104,21 @@ pub fn make(inside: Edition?, target: Edition, capacity: Size) -> Plan {
     }
   }
 
-  // **Obsolete** means inside, and not in the new edition.
+  // **Obsolete** means inside, not in the new edition, and not already deleted to make way.
   claim if succeeds {
     every path: RepoPath {
       result.changes.obsolete.has(path)
-        == (inside is some(installed) and installed.files.has(path) and not target.files.has(path))
+        == (inside is some(installed)
+          and installed.files.has(path)
+          and not target.files.has(path)
+          and not delta.is_blocked(path, result.changes.in_the_way))
     }
   }
 
   number = target.top.edition
   changes = delta.between(files_of(inside), target)
   lists = split_list(number, "obsolete", changes.obsolete, capacity)
-    + split_list(number, "in-the-way", changes.in_the_way, capacity)
+    + split_list(number, "in-the-way", changes.in_the_way.keys().sorted(), capacity)
   packed = discs.pack(parcels_for(number, changes, lists), capacity)
   Plan { base: inside?.top.edition, target, changes, lists, discs: packed }
 }
