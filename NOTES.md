@@ -14,3 +14,16 @@
 5. A finished import has every file of the new edition, with its listed size and checksum, and nothing that was already inside is carried again.
 6. No file that the new edition needs is called obsolete.
 7. A snapshot folder is whole or isn't there, however the command ends.
+
+## Other rules
+- Any file may come from either mirror, if its size and checksum match. One that's already inside needn't be on either.
+- "Already inside" means the same contents at the same path. A file that has only moved is carried again.
+- If the mirrors publish different top indexes under one number, the first mirror's is tried first. One with the number that's inside is ignored.
+- After it passes over an edition, the command reads the top indexes again, up to three times in a run.
+- A call is tried three times, and waits up to 30 s. A redirect is followed only below the mirror's URL. A top index may have up to 16 MiB.
+- A path can't have an empty, `.` or `..` part, a backslash or an ASCII control character, or begin with `.incoming-`.
+- An edition is passed over if an index is malformed, or if a path is listed with two contents, or as both a file and a folder.
+- Where a file becomes a folder or the reverse, the switch begins by deleting the old one, which is listed as in the way and not as obsolete. Only then, until the switch ends, can an installed index point at a missing file.
+- Files that an abandoned import added aren't known outside, so no later snapshot lists them as obsolete.
+- Downloads stay in `.work` in the output folder until a snapshot is written, and a later run checks and reuses them. A failure of the local disk ends the run, and never leads to an older edition.
+- Discs are filled with the largest files first, which doesn't always give the fewest discs.
