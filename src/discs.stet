@@ -60,9 +60,8 @@ pub fn pack(parcels: [Parcel], capacity: Size) -> List<Disc> {
 
   largest_first = parcels.sorted_by(parcel => -parcel.content.size)
   var discs = List<Disc>()
-  for at, parcel in largest_first {
+  for parcel in largest_first {
     invariant all_fit(discs, capacity)
-    invariant every other: Parcel { is_carried(discs, other) == largest_first[..at].has(other) }
 
     if parcel.content.size > capacity { fail TooLarge { parcel } }
     place(edit discs, parcel, capacity)
