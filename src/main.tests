@@ -2,7 +2,7 @@
 import tasks
 import server/scenarios {
   Behavior, checkpoint, power_loss, set_peer_behavior, CommandResult, FakeResponse, PeerRequest,
-  Peers, main_host, peer_address, read_file, run_command, set_peer, write_file,
+  Peers, main_host, peer_address, read_file, run_command, set_peer, start_command, wait, write_file,
 }
 import ./samples { tree_of }
 
@@ -115,6 +115,15 @@ test "the newer edition is taken from either mirror, and what's inside isn't fet
     expect imported(sample(1), 3) == sample(3)
     expect not Peers.requested.has("pool/kept")
     expect read_folder("out/.work/").is_empty()
+  })
+}
+
+test "a section that's inside needn't be on any mirror" {
+  files: samples.Files = [("pool/a", "a")]
+  only_top = tree_of(2, files).filter((path, _) => path == "index")
+  with_mirrors(tree_of(1, files), only_top, only_top, () => {
+    expect run_command(command()).stdout == "Wrote edition-2: 1 file on 1 disc, 0 obsolete.\n"
+    expect imported(tree_of(1, files), 2) == tree_of(2, files)
   })
 }
 
@@ -258,6 +267,29 @@ test "one working mirror is enough" {
     run = run_command(command())
     expect run.stdout == wrote(2).stdout
     expect run.stderr.starts_with("snapshot: can't read the top index of mirror 1: ")
+  })
+}
+
+test "a mirror that fails after its indexes gives way to the other" {
+  with_mirrors(sample(1), sample(2), sample(2), () => {
+    set_peer_behavior("one", Behavior {
+      path: "/pool",
+      response: each(:drop, :status(500), :status(403), :status(302)),
+      headers: [("location", "http://elsewhere.example/")],
+    })
+
+    expect run_command(command()) == wrote(2)
+  })
+}
+
+test "a mirror that goes down during the run gives way to the other" {
+  with_mirrors(sample(1), sample(2), sample(2), () => {
+    set_peer("two", :slow(2s))
+    process = start_command(command())
+    wait(1s)
+    set_peer("one", :down)
+    expect process.wait_for_exit(5m) == 0 and process.stderr() == ""
+    expect imported(sample(1), 2) == sample(2)
   })
 }
 
