@@ -15,6 +15,7 @@ Captures one coherent edition of a software repository from two mirrors, either 
 |-|-|
 | disc-001/, disc-002/ … | Burn the contents of each, hidden folders included. |
 | import-order.txt | The steps to follow inside. Print it. |
+| import.sh | The script that takes those steps. |
 | obsolete.txt | The files to delete afterward. The discs carry a copy, within their capacity. |
 | indexes/ | The next run's `--inside`, once this snapshot has been imported. |
 
@@ -42,26 +43,10 @@ A section index has just a `SHA256 SIZE PATH` line for each file. Checksums are 
 
 A disc only adds files. Indexes, and files that replace others, wait in a folder such as `.incoming-7` until every disc is in, so the old edition stays whole wherever the import stops.
 
-Check the installed edition, as import-order.txt says. Then, at the top of the repository and with GNU's tools, copy in each disc from where it's mounted:
+Each snapshot comes with [import.sh](src/import.sh), which needs GNU's tools. It isn't on the discs, so carry it in once, and keep it outside the repository. At the top of the repository, copy in each disc from where it's mounted, and then switch to the new edition:
 
-```sh
-cp -R --no-preserve=mode "${DISC:?}/." .
-```
-
-When all the discs are in, switch to the new edition with this script:
-
-```sh
-set -e
-incoming=".incoming-${EDITION:?}"
-listed() { find "$incoming" -maxdepth 1 -name "$1-*.txt" -exec cat {} +; }
-test -f "$incoming/index"
-listed in-the-way | xargs -rd '\n' rm -rf --
-if [ -d "$incoming/held" ]; then cp -R "$incoming/held/." .; fi
-mv "$incoming/index" index
-listed obsolete | xargs -rd '\n' rm -f --
-rm -r "$incoming"
-find . -mindepth 1 -type d -empty -delete
-```
+    sh ~/import.sh disc /media/disc
+    sh ~/import.sh switch 7
 
 ## What's proved, and what's tested
 
@@ -75,4 +60,4 @@ These are proved of the plan that the discs are written from, given each edition
 
 Each download's size and checksum are checked on every run.
 
-The rest is only tested: reading the arguments, reading those lists from the indexes, choosing the newest edition, finding what the switch deletes first, writing the plan's folders and lists, and the import commands above. Simulated crashes, power cuts, failing disks and failing mirrors test that a snapshot is whole or absent.
+The rest is only tested: reading the arguments, reading those lists from the indexes, choosing the newest edition, finding what the switch deletes first, writing the plan's folders and lists, and import.sh. Simulated crashes, power cuts, failing disks and failing mirrors test that a snapshot is whole or absent.

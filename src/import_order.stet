@@ -49,15 +49,18 @@ fn numbered(steps: [Text], first: Int) -> Text {
 }
 
 pub fn text(snapshot: Plan) -> Text {
+  number = snapshot.target.top.edition
   first_steps = disc_steps(snapshot)
   """
-    Import order for edition {snapshot.target.top.edition}
+    Import order for edition {number}
 
-    Work at the top of the repository, and copy hidden folders too.
+    Work at the top of the repository, with this snapshot's import.sh in your home folder.
+    To copy a disc in, run: sh ~/import.sh disc MOUNTED-FOLDER
     You may stop after any disc, and go on later.
 
     {numbered(first_steps, 1)}
-    When every disc is in, switch to the new edition without a pause.
+    When every disc is in, run: sh ~/import.sh switch {number}
+    It takes these steps.
 
     {numbered(switch_steps(snapshot), first_steps.size + 1)}
     """

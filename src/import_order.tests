@@ -6,14 +6,16 @@ test "the discs come first, then the top index, and only then is anything obsole
   expect text(plan.make(inside, target, 1000)) == """
     Import order for edition 7
 
-    Work at the top of the repository, and copy hidden folders too.
+    Work at the top of the repository, with this snapshot's import.sh in your home folder.
+    To copy a disc in, run: sh ~/import.sh disc MOUNTED-FOLDER
     You may stop after any disc, and go on later.
 
     1. Go on only if the first line of index is "edition 6".
     2. Copy the contents of disc-001 in (1 file, 1,000 bytes).
     3. Copy the contents of disc-002 in (4 files, 174 bytes).
 
-    When every disc is in, switch to the new edition without a pause.
+    When every disc is in, run: sh ~/import.sh switch 7
+    It takes these steps.
 
     4. Delete the files and folders listed in .incoming-7/in-the-way-*.txt.
     5. Copy the contents of .incoming-7/held in, replacing files.

@@ -8,6 +8,8 @@ import ./index { Content }
 import ./plan { Plan }
 import ./saved_indexes
 
+const import_script: [u8] = embed "import.sh"
+
 pub fn snapshot_name(number: u64) -> Text { "edition-{number}" }
 
 pub fn has_snapshot(out: Path, number: u64) -> Bool { io.exists("{out}/{snapshot_name(number)}") }
@@ -45,6 +47,7 @@ pub fn write(out: Path, snapshot: Plan) {
   fill_discs(draft, snapshot, downloads_in(out))
   saved_indexes.save("{draft}/indexes", snapshot.target)
   io.save("{draft}/import-order.txt", import_order.text(snapshot))
+  io.save("{draft}/import.sh", import_script)
   io.save("{draft}/obsolete.txt", snapshot.changes.obsolete.map(path => "{path}\n").join(""))
 
   io.sync_tree(draft)

@@ -27,6 +27,7 @@ test "a snapshot has its discs, its lists and its indexes, and nothing from an e
     "edition-2/disc-001/pool/b",
     "edition-2/disc-002/.incoming-2/index",
     "edition-2/import-order.txt",
+    "edition-2/import.sh",
     "edition-2/indexes/index",
     "edition-2/indexes/main/index",
     "edition-2/obsolete.txt",

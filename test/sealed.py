@@ -1,0 +1,108 @@
+"""Two real HTTP mirrors, the built program, and a sealed repository to import its discs into."""
+import functools
+import hashlib
+import http.server
+import os
+import re
+import shutil
+import subprocess
+import tempfile
+import threading
+from pathlib import Path
+
+
+class Handler(http.server.SimpleHTTPRequestHandler):
+    protocol_version = "HTTP/1.1"
+    disable_nagle_algorithm = True
+
+    def log_message(self, *_):
+        pass
+
+
+class Server(http.server.ThreadingHTTPServer):
+    request_queue_size = 64
+
+
+def serve(folder):
+    server = Server(("127.0.0.1", 0), functools.partial(Handler, directory="."))
+    threading.Thread(target=server.serve_forever, daemon=True).start()
+    return f"http://127.0.0.1:{server.server_port}/{folder}"
+
+
+MIRRORS = [serve("one"), serve("two/")]
+
+
+def listing(files):
+    lines = (f"{hashlib.sha256(data).hexdigest()} {len(data)} {path}\n" for path, data in files.items())
+    return "".join(lines).encode()
+
+
+def edition(number, **sections):
+    tree = {f"{name}/index": listing(files) for name, files in sections.items()}
+    tree["index"] = b"edition %d\n%send\n" % (number, listing(tree))
+    for files in sections.values():
+        tree.update(files)
+    return tree
+
+
+def publish(folder, tree):
+    shutil.rmtree(folder, ignore_errors=True)
+    for path, data in tree.items():
+        Path(folder, path).parent.mkdir(parents=True, exist_ok=True)
+        Path(folder, path).write_bytes(data)
+
+
+def read_tree(folder):
+    return {str(p.relative_to(folder)): p.read_bytes() for p in folder.rglob("*") if p.is_file()}
+
+
+def new_folder():
+    return Path(tempfile.mkdtemp(dir=".")).resolve()
+
+
+class Snapshot:
+    """What the program writes for the mirrors as they are now. `base` is the Snapshot inside."""
+
+    def __init__(self, base, capacity):
+        out = new_folder()
+        inside = ["--inside", base.folder / "indexes"] if base else ["--first"]
+        command = [os.environ["PROGRAM"], *MIRRORS, *inside, "--capacity", str(capacity), "--out", out]
+        subprocess.run(command, check=True, timeout=500, stdout=subprocess.DEVNULL)
+
+        [self.folder] = out.iterdir()
+        self.number = self.folder.name.removeprefix("edition-")
+        order = (self.folder / "import-order.txt").read_text()
+        self.discs = [self.folder / name for name in re.findall(r"disc-\d+", order)]
+        self.obsolete = (self.folder / "obsolete.txt").read_text().splitlines()
+        for disc in self.discs:
+            assert sum(map(len, read_tree(disc).values())) <= capacity, disc
+
+
+class Repository:
+    """The repository inside. Its methods check the rules after each step that they take."""
+
+    def __init__(self, tree=None):
+        self.folder = new_folder()
+        if tree:
+            publish(self.folder, tree)
+
+    def files(self):
+        return read_tree(self.folder)
+
+    def run(self, snapshot, *arguments):
+        command = ["sh", snapshot.folder / "import.sh", *arguments]
+        return subprocess.run(command, cwd=self.folder, capture_output=True, text=True, timeout=500)
+
+    def copy(self, snapshot, discs):
+        before = self.files()
+        for disc in discs:
+            run = self.run(snapshot, "disc", disc)
+            assert run.returncode == 0, run
+            now = self.files()
+            assert before.items() <= now.items(), f"{disc} changed an installed file"
+            arrived = [path for path in now.keys() - before.keys() if not path.startswith(".incoming-")]
+            assert not any(path.endswith("index") for path in arrived), f"{disc} installed an index"
+
+    def switch(self, snapshot):
+        run = self.run(snapshot, "switch", snapshot.number)
+        assert (run.returncode, run.stderr) == (0, ""), run
