@@ -26,7 +26,9 @@ fn switch_steps(snapshot: Plan) -> List<Text> {
   incoming = incoming_path(snapshot.target.top.edition, "")
   changes = snapshot.changes
 
-  var steps = List<Text>()
+  var steps: List<Text> = [
+    "Check every file of the new edition, and stop if one is missing or damaged.",
+  ]
   if not changes.in_the_way.is_empty() {
     steps.push("Delete the files and folders listed in {incoming}in-the-way-*.txt.")
   }

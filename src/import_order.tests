@@ -17,18 +17,19 @@ test "the discs come first, then the top index, and only then is anything obsole
     When every disc is in, run: sh ~/import.sh switch 7
     It takes these steps.
 
-    4. Delete the files and folders listed in .incoming-7/in-the-way-*.txt.
-    5. Copy the contents of .incoming-7/held in, replacing files.
-    6. Move .incoming-7/index to index.
-    7. Delete the files listed in .incoming-7/obsolete-*.txt, and any folders left empty.
-    8. Delete .incoming-7.
+    4. Check every file of the new edition, and stop if one is missing or damaged.
+    5. Delete the files and folders listed in .incoming-7/in-the-way-*.txt.
+    6. Copy the contents of .incoming-7/held in, replacing files.
+    7. Move .incoming-7/index to index.
+    8. Delete the files listed in .incoming-7/obsolete-*.txt, and any folders left empty.
+    9. Delete .incoming-7.
 
     """
 }
 
 test "a step with nothing to do is left out" {
   order = text(plan.make(edition_of(6, []), edition_of(7, []), 1000))
-  expect order.ends_with("\n\n3. Move .incoming-7/index to index.\n4. Delete .incoming-7.\n")
+  expect order.ends_with("damaged.\n4. Move .incoming-7/index to index.\n5. Delete .incoming-7.\n")
 }
 
 test "a first snapshot mustn't be imported over an edition" {

@@ -89,20 +89,50 @@ class Repository:
     def files(self):
         return read_tree(self.folder)
 
+    def installed(self):
+        """The indexes that are installed and the files that they list, which have to be as listed."""
+        files = self.files()
+
+        def listed_in(index):
+            lines = re.findall(r"^(\w{64}) (\d+) ([^\r\n]+)", files[index].decode("utf-8-sig"), re.M)
+            for checksum, size, path in lines:
+                assert path in files, f"{index} points at {path}, which is missing"
+                found = (hashlib.sha256(files[path]).hexdigest(), len(files[path]))
+                assert found == (checksum.lower(), int(size)), f"{path} isn't as {index} lists it"
+            return [path for _, _, path in lines]
+
+        if "index" not in files:
+            return {}
+        sections = listed_in("index")
+        paths = ["index", *sections, *(path for section in sections for path in listed_in(section))]
+        return {path: files[path] for path in paths}
+
     def run(self, snapshot, *arguments):
         command = ["sh", snapshot.folder / "import.sh", *arguments]
         return subprocess.run(command, cwd=self.folder, capture_output=True, text=True, timeout=500)
 
     def copy(self, snapshot, discs):
-        before = self.files()
+        installed, before = self.installed(), self.files()
         for disc in discs:
             run = self.run(snapshot, "disc", disc)
             assert run.returncode == 0, run
             now = self.files()
-            assert before.items() <= now.items(), f"{disc} changed an installed file"
+            assert installed.items() <= now.items(), f"{disc} changed an installed file"
             arrived = [path for path in now.keys() - before.keys() if not path.startswith(".incoming-")]
             assert not any(path.endswith("index") for path in arrived), f"{disc} installed an index"
 
     def switch(self, snapshot):
         run = self.run(snapshot, "switch", snapshot.number)
         assert (run.returncode, run.stderr) == (0, ""), run
+
+    def finish(self, snapshot, discs):
+        self.copy(snapshot, discs)
+        self.switch(snapshot)
+
+    def refuses(self, snapshot, *arguments):
+        """Expects import.sh to change nothing, and returns its reason."""
+        before = self.files()
+        run = self.run(snapshot, *arguments)
+        assert run.returncode == 1 and "Nothing was changed" in run.stderr, run
+        assert self.files() == before
+        return run.stderr

@@ -1,0 +1,77 @@
+#!/usr/bin/env python3
+"""Imports that go wrong. None may harm the installed edition, and each can be put right."""
+from sealed import Repository, Snapshot, edition, listing, publish, read_tree
+
+
+def snapshot_of(tree, base, capacity=2000):
+    publish("one", tree)
+    publish("two", tree)
+    return Snapshot(base, capacity)
+
+
+OLD = edition(9, main={"kept": b"1", "changed": b"1", "kept-not": b"1", "a": b"1", "b/c": b"1"})
+NEW = edition(10, main={"kept": b"1", "changed": b"22", "added": b"22", "a/d": b"22", "b": b"22"})
+BASE = snapshot_of(OLD, None)
+
+
+def test_a_missed_disc():
+    tree = edition(10, main={f"pool/{n}": b"%d" % n * 1500 for n in range(3)})
+    for inside, base in [({}, None), (OLD, BASE)]:
+        snapshot = snapshot_of(tree, base)
+        one, two, three = snapshot.discs
+        assert {".incoming-10/index", ".incoming-10/held/main/index"} <= read_tree(one).keys()
+        for copied in [[one], [], [two], [three], [one, two], [one, three], [two, three]]:
+            sealed = Repository(inside)
+            sealed.copy(snapshot, copied)
+            sealed.refuses(snapshot, "switch", "10")
+            sealed.finish(snapshot, [disc for disc in snapshot.discs if disc not in copied])
+            assert sealed.files() == tree
+
+
+def test_a_file_that_is_missing_cut_short_or_damaged():
+    snapshot = snapshot_of(NEW, BASE)
+    [disc] = snapshot.discs
+    for path, data in read_tree(disc).items():
+        if path.endswith((".txt", "-10/index")):  # No index lists these.
+            continue
+        for damaged in {None, data[: len(data) // 2], data[:-1] + b"?"}:
+            sealed = Repository(OLD)
+            sealed.copy(snapshot, [disc])
+            (sealed.folder / path).unlink()
+            if damaged is not None:
+                (sealed.folder / path).write_bytes(damaged)
+            sealed.refuses(snapshot, "switch", "10")
+            sealed.finish(snapshot, [disc])
+            assert sealed.files() == NEW
+
+
+def test_a_file_that_was_wrongly_taken_to_be_inside():
+    snapshot = snapshot_of(NEW, BASE)
+    sealed = Repository(OLD)
+    sealed.copy(snapshot, snapshot.discs)
+    (sealed.folder / "kept").unlink()
+    assert "./kept" in sealed.refuses(snapshot, "switch", "10")
+
+
+def test_every_line_is_checked_however_an_index_is_written():
+    files = {" first ": b"1", "-": b"2", "*last  é": b"3"}
+
+    def oddly(text):
+        return b"\xef\xbb\xbf" + text.replace(b"\n", b"\r\n").removesuffix(b"\r\n")
+
+    plain = listing(files)
+    section = {"-s x": oddly(plain[:64].upper() + plain[64:])}
+    tree = files | section | {"index": oddly(b"edition 010\n%send\n" % listing(section))}
+    snapshot = snapshot_of(tree, BASE)
+    sealed = Repository(OLD)
+    for path in files:
+        sealed.copy(snapshot, snapshot.discs)
+        (sealed.folder / path).unlink()
+        assert path in sealed.refuses(snapshot, "switch", "10")
+    sealed.finish(snapshot, snapshot.discs)
+    assert sealed.files() == tree
+
+
+for name, test in list(globals().items()):
+    if name.startswith("test_"):
+        test()
