@@ -14,6 +14,20 @@ refuse() {
 # Prints the list of paths named $1, which may have come in several parts.
 listed() { find "$incoming" -maxdepth 1 -name "$1-*.txt" | sort -V | xargs -r cat; }
 
+# Succeeds if the folder $1 has just one stamp named $2, and that has the input's checksum.
+is_stamped() { [ "$(printf %s "$1/$2".*)" = "$1/$2.$(sha256sum | cut -c -64)" ]; }
+
+# $1 is a snapshot's incoming folder, here or on a disc.
+check_base() {
+  if [ -f index ]; then cat index; fi | is_stamped "$1" base ||
+    refuse "This snapshot wasn't made for the edition that's installed."
+}
+
+# Succeeds if the top index $1 and the lists are whole, and are all from one snapshot.
+has_lists() {
+  { cat "$1"; echo; listed in-the-way; echo; listed obsolete; } | is_stamped "$incoming" switch
+}
+
 # For each file that the index $1 lists, prints its checksum and the copy that the switch would use.
 entries() {
   sed '1s/^\xef\xbb\xbf//; s/\r$//' "$1" | grep ' .* ' | while IFS= read -r line; do
@@ -31,11 +45,21 @@ check_entries() {
 
 check_edition() {
   [ -f "$incoming/index" ] || refuse "$incoming/index is missing. Was every disc copied?"
+  has_lists "$incoming/index" ||
+    refuse "$incoming is incomplete or mixed. Copy any missed disc, or delete it and copy them all."
+  check_base "$incoming"
   check_entries "$incoming/index"
   entries "$incoming/index" | while IFS= read -r section; do check_entries "${section#*  }"; done
 }
 
 copy_in() { cp -R --no-preserve=mode "$1/." .; }
+
+disc() {
+  incoming=$(printf %s "$1"/.incoming-*)
+  [ -d "$incoming" ] || refuse "$1 isn't a snapshot's disc."
+  check_base "$incoming"
+  copy_in "$1"
+}
 
 switch() {
   incoming=.incoming-$1
@@ -49,7 +73,7 @@ switch() {
 }
 
 case "$#:${1-}:${2-}" in
-  2:disc:?*) copy_in "$2" ;;
+  2:disc:?*) disc "$2" ;;
   2:switch:?*) switch "$2" ;;
   *) echo "usage: import.sh (disc FOLDER | switch EDITION)" >&2; exit 2 ;;
 esac

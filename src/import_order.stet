@@ -1,5 +1,6 @@
 // The instructions for the person who imports a snapshot.
 import ./plan { Plan, incoming_path }
+import ./stamps
 
 // The names of one snapshot's discs all have the same width, so that they sort in order.
 pub fn disc_name(at: Int, disc_count: Int) -> Text {
@@ -9,13 +10,15 @@ pub fn disc_name(at: Int, disc_count: Int) -> Text {
 fn disc_steps(snapshot: Plan) -> List<Text> {
   var steps: List<Text> = [
     if snapshot.base is some(base) {
-      "Go on only if the first line of index is \"edition {base}\"."
+      "Go on only if the first line of index is \"edition {base.edition}\"."
     } else {
       "Go on only if there's no file named index yet."
     },
   ]
+  stamp_count = stamps.paths(snapshot).size
   for at, disc in snapshot.discs {
-    amount = "{disc.parcels.size.with_noun("file", "files")}, {disc.bytes.with_commas()} bytes"
+    files = (disc.parcels.size + stamp_count).with_noun("file", "files")
+    amount = "{files}, {disc.bytes.with_commas()} bytes"
     steps.push("Copy the contents of {disc_name(at, snapshot.discs.size)} in ({amount}).")
   }
 

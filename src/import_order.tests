@@ -11,8 +11,8 @@ test "the discs come first, then the top index, and only then is anything obsole
     You may stop after any disc, and go on later.
 
     1. Go on only if the first line of index is "edition 6".
-    2. Copy the contents of disc-001 in (1 file, 1,000 bytes).
-    3. Copy the contents of disc-002 in (4 files, 174 bytes).
+    2. Copy the contents of disc-001 in (3 files, 1,000 bytes).
+    3. Copy the contents of disc-002 in (6 files, 174 bytes).
 
     When every disc is in, run: sh ~/import.sh switch 7
     It takes these steps.

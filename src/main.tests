@@ -79,7 +79,7 @@ fn read_folder(prefix: Str) -> Folder {
   below(Map.of(paths, path => (copy path, read_file(path) else panic("it was listed"))), prefix)
 }
 
-// Imports a snapshot as README.md says, checks the rules after each disc, and returns the result.
+// Imports a snapshot as import.sh does, checks the rules after each disc, and returns the result.
 fn imported(inside: Folder, number: Int) -> Folder {
   snapshot = read_folder("out/edition-{number}/")
   var repository = copy inside
@@ -87,6 +87,11 @@ fn imported(inside: Folder, number: Int) -> Folder {
     disc = below(snapshot, "{name}/")
     expect disc.values().sum(text => text.size) <= 300
     for path, text in disc {
+      if ["base", "switch"].any(stamp => path.starts_with(".incoming-{number}/{stamp}.")) {
+        expect text == ""  // Every disc has the stamps.
+        continue
+      }
+
       expect not repository.has(path) and path != "index" and path != "main/index"
       repository[path] = text
     }

@@ -7,6 +7,7 @@ import ./import_order
 import ./index { Content }
 import ./plan { Plan }
 import ./saved_indexes
+import ./stamps
 
 const import_script: [u8] = embed "import.sh"
 
@@ -38,6 +39,16 @@ fn fill_discs(draft: Path, snapshot: Plan, fetched: Downloads) {
   }
 }
 
+fn stamp_discs(draft: Path, snapshot: Plan) {
+  for stamp in stamps.paths(snapshot) {
+    for at in 0..snapshot.discs.size {
+      path = "{import_order.disc_name(at, snapshot.discs.size)}/{stamp}"
+      make_parent_in(draft, path)
+      io.save(path_in(draft, path), "", durable: false)
+    }
+  }
+}
+
 // Every file that the snapshot carries has to be in `downloads_in(out)`.
 pub fn write(out: Path, snapshot: Plan) {
   draft: Path = "{out}/.work/draft"
@@ -45,10 +56,11 @@ pub fn write(out: Path, snapshot: Plan) {
   io.make_folders(draft)
 
   fill_discs(draft, snapshot, downloads_in(out))
+  stamp_discs(draft, snapshot)
   saved_indexes.save("{draft}/indexes", snapshot.target)
   io.save("{draft}/import-order.txt", import_order.text(snapshot))
   io.save("{draft}/import.sh", import_script)
-  io.save("{draft}/obsolete.txt", snapshot.changes.obsolete.map(path => "{path}\n").join(""))
+  io.save("{draft}/obsolete.txt", plan.list_text(snapshot.changes.obsolete))
 
   io.sync_tree(draft)
   io.rename_new(draft, "{out}/{snapshot_name(snapshot.target.top.edition)}")

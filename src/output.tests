@@ -17,15 +17,22 @@ fn fetched_plan() -> Plan {
 test "a snapshot has its discs, its lists and its indexes, and nothing from an earlier draft" {
   io.make_folders("out/.work/draft/disc-009")
   io.save("out/.work/draft/disc-009/stale", "")
-  write("out", fetched_plan())
+  snapshot = fetched_plan()
+  write("out", snapshot)
+  base = Content.of(edition_of(1, [("gone", "1")]).top.text).checksum()
+  switch = Content.of("{snapshot.target.top.text}\n\ngone\n").checksum()
 
   files = io.walk("out", _ => true).filter(entry => entry.stat.kind is :file)
   expect files.map(entry => entry.name).sorted() == [
+    "edition-2/disc-001/.incoming-2/base.{base}",
     "edition-2/disc-001/.incoming-2/held/main/index",
     "edition-2/disc-001/.incoming-2/obsolete-1.txt",
+    "edition-2/disc-001/.incoming-2/switch.{switch}",
     "edition-2/disc-001/pool/a",
     "edition-2/disc-001/pool/b",
+    "edition-2/disc-002/.incoming-2/base.{base}",
     "edition-2/disc-002/.incoming-2/index",
+    "edition-2/disc-002/.incoming-2/switch.{switch}",
     "edition-2/import-order.txt",
     "edition-2/import.sh",
     "edition-2/indexes/index",

@@ -6,7 +6,7 @@
 import ./delta { Delta }
 import ./discs { Disc, Parcel, all_fit, is_carried }
 import ./edition { Edition, Tree }
-import ./index { Content, Entry, RepoPath }
+import ./index { Content, Entry, RepoPath, Top }
 
 // No index can list such a path.
 pub type IncomingPath = Text where it.starts_with(index.reserved_prefix)
@@ -14,9 +14,9 @@ pub type IncomingPath = Text where it.starts_with(index.reserved_prefix)
 // A file that's written here and not fetched: a part of a list of paths.
 pub data ListFile { path: IncomingPath, text: Text }
 
-// `base` is the edition that's inside, if any.
+// `base` is the top index that's inside, if any.
 pub type Plan {
-  pub readonly base: u64?,
+  pub readonly base: Top?,
   pub readonly target: Edition,
   pub readonly changes: Delta,
   pub readonly lists: List<ListFile>,
@@ -36,6 +36,8 @@ pub fn incoming_path(number: u64, name: Str) -> IncomingPath {
 fn waiting_path(number: u64, path: Str) -> IncomingPath {
   incoming_path(number, if path == index.top_path { path } else { "held/{path}" })
 }
+
+pub fn list_text(paths: [Text]) -> Text { paths.map(path => "{path}\n").join("") }
 
 // A list has to be carried in like anything else, so it's split into parts that each fit a disc.
 fn split_list(number: u64, name: Str, paths: [Text], capacity: Size) -> List<ListFile> {
@@ -77,7 +79,7 @@ pub fn make(inside: Edition?, target: Edition, capacity: Size) -> Plan {
   // **Never back.**
   proved require if inside is some(installed) { target.top.edition > installed.top.edition }
   claim if succeeds {
-    identical(result.target, target) and result.base == inside?.top.edition
+    identical(result.target, target) and result.base == inside?.top
   }
 
   // **No disc exceeds its capacity.**
@@ -120,5 +122,5 @@ pub fn make(inside: Edition?, target: Edition, capacity: Size) -> Plan {
   lists = split_list(number, "obsolete", changes.obsolete, capacity)
     + split_list(number, "in-the-way", changes.in_the_way.keys().sorted(), capacity)
   packed = discs.pack(parcels_for(number, changes, lists), capacity)
-  Plan { base: inside?.top.edition, target, changes, lists, discs: packed }
+  Plan { base: inside?.top, target, changes, lists, discs: packed }
 }

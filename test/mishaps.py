@@ -1,6 +1,8 @@
 #!/usr/bin/env python3
 """Imports that go wrong. None may harm the installed edition, and each can be put right."""
-from sealed import Repository, Snapshot, edition, listing, publish, read_tree
+import shutil
+
+from sealed import Repository, Snapshot, edition, listing, new_folder, publish, read_tree
 
 
 def snapshot_of(tree, base, capacity=2000):
@@ -32,9 +34,8 @@ def test_a_file_that_is_missing_cut_short_or_damaged():
     snapshot = snapshot_of(NEW, BASE)
     [disc] = snapshot.discs
     for path, data in read_tree(disc).items():
-        if path.endswith((".txt", "-10/index")):  # No index lists these.
-            continue
-        for damaged in {None, data[: len(data) // 2], data[:-1] + b"?"}:
+        # Half of the obsolete list is `kept`. A stamp is empty, so it can only be missing.
+        for damaged in [None, data[: len(data) // 2], data[:-1] + b"?"] if data else [None]:
             sealed = Repository(OLD)
             sealed.copy(snapshot, [disc])
             (sealed.folder / path).unlink()
@@ -70,6 +71,51 @@ def test_every_line_is_checked_however_an_index_is_written():
         assert path in sealed.refuses(snapshot, "switch", "10")
     sealed.finish(snapshot, snapshot.discs)
     assert sealed.files() == tree
+
+
+def test_a_missed_disc_that_has_only_a_part_of_a_list():
+    names = [f"{n:060}" for n in range(13)]
+    old = edition(1, main={f"{name}/file": b"1" for name in names})
+    new = edition(2, main={names[0]: b"2"})
+    snapshot = snapshot_of(new, snapshot_of(old, None), capacity=128)
+    assert len(list(snapshot.folder.glob("disc-*/.incoming-2/obsolete-*.txt"))) == 12
+    for missed in snapshot.discs:
+        sealed = Repository(old)
+        sealed.copy(snapshot, [disc for disc in snapshot.discs if disc != missed])
+        sealed.refuses(snapshot, "switch", "2")
+        sealed.finish(snapshot, [missed])
+        assert sealed.files() == new
+
+
+def test_a_snapshot_that_was_made_for_another_edition():
+    rival = edition(9, main={"added": b"1"})
+    for inside, base in [({}, BASE), (OLD, None), (rival, BASE), (edition(11), BASE), (NEW, BASE)]:
+        snapshot = snapshot_of(NEW, base)
+        assert "wasn't made for" in Repository(inside).refuses(snapshot, "disc", snapshot.discs[0])
+
+
+def test_a_disc_that_is_not_mounted():
+    assert "isn't a snapshot's disc" in Repository().refuses(BASE, "disc", new_folder())
+
+
+def test_a_switch_back_to_an_edition_that_was_left_waiting():
+    earlier = snapshot_of(edition(10, main={"x": b"2"}), BASE)
+    later = snapshot_of(edition(11, main={"y": b"3"}), BASE)
+    sealed = Repository(OLD)
+    sealed.copy(earlier, earlier.discs)
+    sealed.finish(later, later.discs)
+    assert "wasn't made for" in sealed.refuses(earlier, "switch", "10")
+
+
+def test_discs_of_two_snapshots_with_one_number():
+    rival = snapshot_of(edition(10, main={"kept/x": b"3"}), BASE)
+    snapshot = snapshot_of(NEW, BASE)
+    sealed = Repository(OLD)
+    sealed.copy(snapshot, rival.discs + snapshot.discs)
+    assert "mixed" in sealed.refuses(snapshot, "switch", "10")
+    shutil.rmtree(sealed.folder / ".incoming-10")
+    sealed.finish(snapshot, snapshot.discs)
+    assert sealed.files() == NEW
 
 
 for name, test in list(globals().items()):
