@@ -6,6 +6,11 @@
 set -eu
 export LC_ALL=C
 
+usage() {
+  echo "usage: import.sh (disc FOLDER | switch EDITION)" >&2
+  exit 2
+}
+
 refuse() {
   echo "import.sh: $1 Nothing was changed." >&2
   exit 1
@@ -61,19 +66,28 @@ disc() {
   copy_in "$1"
 }
 
+is_installed() { [ -f index ] && head -n 1 index | grep -qx "[^0-9]*0*$1[^0-9]*"; }
+
+# Each step can be taken twice, so a switch that was cut short is finished by running it again.
 switch() {
+  case $1 in *[!0-9]*) usage ;; esac
   incoming=.incoming-$1
-  check_edition
-  listed in-the-way | xargs -rd '\n' rm -rf --
-  if [ -d "$incoming/held" ]; then copy_in "$incoming/held"; fi
-  mv "$incoming/index" index
-  listed obsolete | xargs -rd '\n' rm -f --
-  rm -r "$incoming"
+  if ! is_installed "$1"; then
+    check_edition
+    listed in-the-way | xargs -rd '\n' rm -rf --
+    if [ -d "$incoming/held" ]; then copy_in "$incoming/held"; fi
+    mv "$incoming/index" index
+  fi
+
+  [ -d "$incoming" ] || return 0
+  # If the lists aren't whole now, an earlier run had used them and begun to delete them.
+  if has_lists index; then listed obsolete | xargs -rd '\n' rm -f --; fi
   find . -mindepth 1 -type d -empty -delete
+  rm -rf "$incoming"
 }
 
 case "$#:${1-}:${2-}" in
   2:disc:?*) disc "$2" ;;
   2:switch:?*) switch "$2" ;;
-  *) echo "usage: import.sh (disc FOLDER | switch EDITION)" >&2; exit 2 ;;
+  *) usage ;;
 esac

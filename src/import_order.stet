@@ -65,7 +65,7 @@ pub fn text(snapshot: Plan) -> Text {
 
     {numbered(first_steps, 1)}
     When every disc is in, run: sh ~/import.sh switch {number}
-    It takes these steps.
+    It takes these steps. If it's cut short, run it again at once.
 
     {numbered(switch_steps(snapshot), first_steps.size + 1)}
     """

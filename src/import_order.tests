@@ -15,7 +15,7 @@ test "the discs come first, then the top index, and only then is anything obsole
     3. Copy the contents of disc-002 in (6 files, 174 bytes).
 
     When every disc is in, run: sh ~/import.sh switch 7
-    It takes these steps.
+    It takes these steps. If it's cut short, run it again at once.
 
     4. Check every file of the new edition, and stop if one is missing or damaged.
     5. Delete the files and folders listed in .incoming-7/in-the-way-*.txt.

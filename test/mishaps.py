@@ -2,14 +2,7 @@
 """Imports that go wrong. None may harm the installed edition, and each can be put right."""
 import shutil
 
-from sealed import Repository, Snapshot, edition, listing, new_folder, publish, read_tree
-
-
-def snapshot_of(tree, base, capacity=2000):
-    publish("one", tree)
-    publish("two", tree)
-    return Snapshot(base, capacity)
-
+from sealed import Repository, edition, listing, new_folder, read_tree, snapshot_of
 
 OLD = edition(9, main={"kept": b"1", "changed": b"1", "kept-not": b"1", "a": b"1", "b/c": b"1"})
 NEW = edition(10, main={"kept": b"1", "changed": b"22", "added": b"22", "a/d": b"22", "b": b"22"})
@@ -70,7 +63,10 @@ def test_every_line_is_checked_however_an_index_is_written():
         (sealed.folder / path).unlink()
         assert path in sealed.refuses(snapshot, "switch", "10")
     sealed.finish(snapshot, snapshot.discs)
+    sealed.switch(snapshot)
     assert sealed.files() == tree
+    sealed.refuses(snapshot, "switch", "1")
+    sealed.refuses(snapshot, "switch", "0")
 
 
 def test_a_missed_disc_that_has_only_a_part_of_a_list():

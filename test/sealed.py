@@ -78,6 +78,12 @@ class Snapshot:
             assert sum(map(len, read_tree(disc).values())) <= capacity, disc
 
 
+def snapshot_of(tree, base, capacity=2000):
+    publish("one", tree)
+    publish("two", tree)
+    return Snapshot(base, capacity)
+
+
 class Repository:
     """The repository inside. Its methods check the rules after each step that they take."""
 
@@ -107,9 +113,11 @@ class Repository:
         paths = ["index", *sections, *(path for section in sections for path in listed_in(section))]
         return {path: files[path] for path in paths}
 
-    def run(self, snapshot, *arguments):
+    def run(self, snapshot, *arguments, **options):
         command = ["sh", snapshot.folder / "import.sh", *arguments]
-        return subprocess.run(command, cwd=self.folder, capture_output=True, text=True, timeout=500)
+        return subprocess.run(
+            command, cwd=self.folder, capture_output=True, text=True, timeout=500, **options
+        )
 
     def copy(self, snapshot, discs):
         installed, before = self.installed(), self.files()

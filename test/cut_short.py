@@ -1,0 +1,63 @@
+#!/usr/bin/env python3
+"""Kills import.sh at each change that it makes to the disk, and then runs it again."""
+import itertools
+import os
+import signal
+import subprocess
+from pathlib import Path
+
+from sealed import Repository, edition, new_folder, snapshot_of
+
+KILLER = Path("kill_after.so").resolve()
+source = Path(__file__).with_name("kill_after.c")
+subprocess.run(["cc", "-shared", "-fPIC", "-o", KILLER, source, "-ldl"], check=True)
+
+OLD = edition(
+    1,
+    main={"kept": b"1", "changed": b"1", "a": b"1", "b/c": b"1", "b/d/e": b"1"},
+    dropped={"gone/x": b"1", "gone/y/z": b"1"},
+)
+NEW = edition(2, main={"kept": b"1", "changed": b"2", "a/d": b"2", "b": b"2"}, docs={"new/x": b"2"})
+SNAPSHOT = snapshot_of(NEW, snapshot_of(OLD, None))
+[DISC] = SNAPSHOT.discs
+
+
+def is_killed(sealed, changes, *arguments):
+    tally = new_folder() / "tally"
+    variables = {"LD_PRELOAD": str(KILLER), "KILL_AFTER": str(changes), "KILL_TALLY": str(tally)}
+    run = sealed.run(SNAPSHOT, *arguments, env=os.environ | variables, start_new_session=True)
+    assert run.returncode in (0, -signal.SIGKILL), run
+    return run.returncode != 0
+
+
+def check_finished(sealed):
+    assert sealed.files() == NEW
+    assert all(any(path.iterdir()) for path in sealed.folder.rglob("*") if path.is_dir())
+
+
+for changes in itertools.count():
+    sealed = Repository(OLD)
+    if not is_killed(sealed, changes, "disc", DISC):
+        break
+    assert sealed.installed() == OLD
+    sealed.finish(SNAPSHOT, [DISC])
+    check_finished(sealed)
+assert changes > 5
+
+top_indexes = set()
+for changes in itertools.count():
+    sealed = Repository(OLD)
+    sealed.copy(SNAPSHOT, [DISC])
+    if not is_killed(sealed, changes, "switch", "2"):
+        break
+    top_indexes.add(sealed.files()["index"])
+    assert sealed.files()["index"] == OLD["index"] or sealed.installed() == NEW
+
+    is_killed(sealed, changes // 2, "switch", "2")  # The second try may be cut short too.
+    sealed.switch(SNAPSHOT)
+    check_finished(sealed)
+assert top_indexes == {OLD["index"], NEW["index"]}
+
+# Someone who can't tell whether the switch ended may run it again.
+sealed.switch(SNAPSHOT)
+check_finished(sealed)
