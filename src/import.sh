@@ -57,7 +57,20 @@ check_edition() {
   entries "$incoming/index" | while IFS= read -r section; do check_entries "${section#*  }"; done
 }
 
-copy_in() { cp -R --no-preserve=mode "$1/." .; }
+# An abandoned import may have left a file where $1 has a folder, or the reverse. The plan sees to it
+# that neither edition needs it. It's set aside and not deleted, in case it's someone's own.
+copy_in() {
+  (cd -- "$1" && find . -mindepth 1 -printf '%y%p\n') | while IFS= read -r line; do
+    path=${line#?}
+    case $line in
+      d*) [ -f "$path" ] || continue ;;
+      *) [ -d "$path" ] || continue ;;
+    esac
+    mkdir -p .incoming-strays
+    mv -v "$path" "$(mktemp -d .incoming-strays/XXXXXX)"
+  done
+  cp -R --no-preserve=mode -- "$1/." .
+}
 
 disc() {
   incoming=$(printf %s "$1"/.incoming-*)

@@ -114,6 +114,22 @@ def test_discs_of_two_snapshots_with_one_number():
     assert sealed.files() == NEW
 
 
+def test_a_stray_from_an_abandoned_import_that_is_in_a_later_one_s_way():
+    for stray, tree in [
+        ("x", edition(11, main={"x/y": b"3"})),
+        ("x/y", edition(11, main={"x": b"3"})),
+        ("x", edition(11, x={})),  # These two only meet in the switch.
+        ("x/index/y", edition(11, x={})),
+    ]:
+        abandoned = snapshot_of(edition(10, main={stray: b"stray"}), BASE)
+        later = snapshot_of(tree, BASE)
+        sealed = Repository(OLD)
+        sealed.copy(abandoned, abandoned.discs)
+        sealed.finish(later, later.discs)
+        assert sealed.installed() == tree
+        assert list(read_tree(sealed.folder / ".incoming-strays").values()) == [b"stray"]
+
+
 for name, test in list(globals().items()):
     if name.startswith("test_"):
         test()

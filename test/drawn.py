@@ -1,0 +1,76 @@
+#!/usr/bin/env python3
+"""Imports runs of drawn editions, with the discs in any order, and abandons some of the imports.
+
+SEEDS sets the number of runs.
+"""
+import itertools
+import os
+import random
+
+from sealed import Repository, edition, read_tree, snapshot_of
+
+# With so few names, a path often comes back with other contents, or as a folder.
+NAMES = ["a", "ab", "-b c"]
+PATHS = ["/".join(names) for depth in (1, 2, 3) for names in itertools.product(NAMES, repeat=depth)]
+WEIGHTS = [3 ** -path.count("/") for path in PATHS]
+CONTENTS = [b"", b"1", b"2", b"x" * 400, b"y" * 400]
+
+
+def clashes(path, others):
+    return any(path.startswith(f"{other}/") or other.startswith(f"{path}/") for other in others)
+
+
+def draw_edition(rng, number, installed):
+    sections = {name: {} for name in rng.sample(["main", *NAMES], rng.choice([0, 1, 1, 1, 2, 2]))}
+    kept = [(path, data) for path, data in installed.items() if path in PATHS and rng.random() < 0.5]
+    drawn = [(path, rng.choice(CONTENTS)) for path in rng.choices(PATHS, WEIGHTS, k=4)]
+    taken = [f"{name}/index" for name in sections]
+    for path, data in (kept + drawn)[:6]:
+        if sections and path not in taken and not clashes(path, taken):
+            taken.append(path)
+            rng.choice(list(sections.values()))[path] = data
+    return edition(number, **sections)
+
+
+def check_carried(snapshot, tree, installed):
+    """Each new file is on one disc, and nothing else is but the import's own files."""
+    incoming = f".incoming-{snapshot.number}/"
+    carried = [
+        ("index" if path == f"{incoming}index" else path.removeprefix(f"{incoming}held/"), data)
+        for disc in snapshot.discs
+        for path, data in read_tree(disc).items()
+    ]
+    files = [(path, data) for path, data in carried if not path.startswith(incoming)]
+    assert sorted(files) == sorted(tree.items() - installed.items())
+
+
+def run(rng):
+    sealed, base, installed = Repository(), None, {}
+    strays = set()  # what the abandoned imports copied in
+    for number in range(7, 13):
+        tree = draw_edition(rng, number, installed)
+        snapshot = snapshot_of(tree, base, capacity=rng.choice([520, 700, 2000]))
+        check_carried(snapshot, tree, installed)
+        dropped = installed.keys() - tree.keys()
+        assert snapshot.obsolete == sorted(path for path in dropped if not clashes(path, tree))
+
+        discs = rng.sample(snapshot.discs, len(snapshot.discs))
+        pause = rng.randint(1, len(discs))
+        sealed.copy(snapshot, discs[:pause])
+        if discs[pause:] and not strays:  # A stray could stand in for a missed file.
+            sealed.refuses(snapshot, "switch", snapshot.number)
+        if rng.random() < 0.4:
+            strays |= {path for disc in discs[:pause] for path in read_tree(disc)}
+        else:
+            sealed.finish(snapshot, discs[pause:])
+            base, installed = snapshot, tree
+            strays -= tree.keys()
+
+        assert sealed.installed() == installed
+        unlisted = sealed.files().keys() - installed.keys()
+        assert all(path in strays or path.startswith(".incoming-strays/") for path in unlisted)
+
+
+for seed in range(int(os.environ.get("SEEDS", 30))):
+    print(f"seed {seed}", flush=True)
+    run(random.Random(seed))
