@@ -82,17 +82,21 @@ disc() {
 is_installed() { [ -f index ] && head -n 1 index | grep -qx "[^0-9]*0*$1[^0-9]*"; }
 
 # Each step can be taken twice, so a switch that was cut short is finished by running it again.
+# The syncs keep a power cut from losing one step and keeping a later one.
 switch() {
   case $1 in *[!0-9]*) usage ;; esac
   incoming=.incoming-$1
   if ! is_installed "$1"; then
     check_edition
+    sync -f .
     listed in-the-way | xargs -rd '\n' rm -rf --
     if [ -d "$incoming/held" ]; then copy_in "$incoming/held"; fi
+    sync -f .
     mv "$incoming/index" index
   fi
 
   [ -d "$incoming" ] || return 0
+  sync .
   # If the lists aren't whole now, an earlier run had used them and begun to delete them.
   if has_lists index; then listed obsolete | xargs -rd '\n' rm -f --; fi
   find . -mindepth 1 -type d -empty -delete
