@@ -1,5 +1,7 @@
 // Subtracts what's inside from a new edition.
-import ./edition { Edition, Tree, folders_above }
+import ./edition {
+  Edition, Tree, can_lay_out, clashes, files_that_are_folders, folders_above, has_folder, is_below,
+}
 import ./index { Entry, RepoPath }
 
 pub data Delta {
@@ -13,6 +15,20 @@ pub spec fn Delta.carries(self, entry: Entry) -> Bool { @added.has(entry) or @he
 
 pub spec fn is_needed(entry: Entry, inside: Tree, target: Edition) -> Bool {
   target.files.get(entry.path) == entry.content and inside.get(entry.path) != entry.content
+}
+
+pub spec fn is_in_the_way(path: Str, inside: Tree, target: Tree) -> Bool {
+  (inside.has(path) and has_folder(target, path)) or (target.has(path) and has_folder(inside, path))
+}
+
+// One that clashes with the new edition is deleted earlier, with what's in the way.
+pub spec fn is_obsolete(path: Str, inside: Tree, target: Tree) -> Bool {
+  inside.has(path) and not target.has(path) and not clashes(path, target)
+}
+
+// Deleting what's in the way, with all that it holds, deletes any file at `path`.
+pub spec fn is_cleared(path: Str, in_the_way: Set<Text>) -> Bool {
+  any other in in_the_way { path == other or is_below(path, other) }
 }
 
 fn needed_files(inside: Tree, target: Edition) -> List<Entry> {
@@ -30,25 +46,26 @@ fn needed_files(inside: Tree, target: Edition) -> List<Entry> {
   needed
 }
 
-// Returns the paths that are files in one tree and folders in the other.
-fn files_that_are_folders(files: Tree, other: Tree) -> Set<Text> {
-  var paths = Set<Text>()
-  for path, _ in other {
-    paths.extend(folders_above(path).filter(folder => files.has(folder)))
-  }
-
-  paths
-}
-
 // The switch begins by deleting what's in the way. A new file there has to wait until then, and an
 // old one mustn't be deleted again as obsolete, since its path then belongs to the new edition.
 pub fn is_blocked(path: Str, in_the_way: Set<Text>) -> Bool {
   claim if in_the_way.is_empty() { not result }
+  claim result == is_cleared(path, in_the_way)
 
   in_the_way.has(path) or folders_above(path).any(folder => in_the_way.has(folder))
 }
 
+proof fn clears_just_the_clashes(inside: Tree, target: Tree, in_the_way: Set<Text>) {
+  require can_lay_out(inside), can_lay_out(target)
+  require every path: Text { in_the_way.has(path) == is_in_the_way(path, inside, target) }
+  claim every path, _ in inside { is_cleared(path, in_the_way) == clashes(path, target) }
+  claim every path, _ in target { is_cleared(path, in_the_way) == clashes(path, inside) }
+  claim every path, _ in inside { not clashes(path, inside) }
+}
+
 pub fn between(inside: Tree, target: Edition) -> Delta {
+  proved require can_lay_out(inside)
+
   // Exactly the new edition's files that aren't inside are carried.
   claim every entry: Entry { result.carries(entry) == is_needed(entry, inside, target) }
 
@@ -57,15 +74,27 @@ pub fn between(inside: Tree, target: Edition) -> Delta {
     not inside.has(entry.path) and not target.has_index_at(entry.path)
   }
 
+  claim every path: Text {
+    result.in_the_way.has(path) == is_in_the_way(path, inside, target.files)
+  }
+
   claim every path: RepoPath {
-    result.obsolete.has(path)
-      == (inside.has(path)
-        and not target.files.has(path)
-        and not is_blocked(path, result.in_the_way))
+    result.obsolete.has(path) == is_obsolete(path, inside, target.files)
+  }
+
+  // Any file of the new edition that's where the switch clears the way is put there afterward.
+  claim every path, content in target.files {
+    if is_cleared(path, result.in_the_way) { result.held.has(Entry { path, content }) }
+  }
+
+  // Any file that the new edition has dropped is deleted at one end of the switch or the other.
+  claim every path, _ in inside {
+    target.files.has(path) or result.obsolete.has(path) or is_cleared(path, result.in_the_way)
   }
 
   in_the_way =
     files_that_are_folders(inside, target.files).union(files_that_are_folders(target.files, inside))
+  proof clears_just_the_clashes(inside, target.files, in_the_way)
   index_paths = target.index_paths()
 
   var added = List<Entry>(), held = List<Entry>()
@@ -74,6 +103,8 @@ pub fn between(inside: Tree, target: Edition) -> Delta {
     invariant every other: Entry {
       (added.has(other) or held.has(other)) == needed[..at].has(other)
     }
+
+    invariant every other in added { not is_cleared(other.path, in_the_way) }
 
     path = entry.path
     must_wait = inside.has(path) or index_paths.has(path) or is_blocked(path, in_the_way)

@@ -19,6 +19,7 @@ pub type Edition {
   claim @files.get(index.top_path) == Content.of(@top.text)
   claim has_all(@files, @top.sections)
   claim every section in @sections { has_all(@files, section.entries) }
+  claim can_lay_out(@files)
 
 spec fn is_listed_as(section: Section, listed: Entry) -> Bool {
   section.path == listed.path and Content.of(section.text) == listed.content
@@ -26,6 +27,25 @@ spec fn is_listed_as(section: Section, listed: Entry) -> Bool {
 
 pub spec fn has_all(files: Tree, entries: [Entry]) -> Bool {
   every entry in entries { files.get(entry.path) == entry.content }
+}
+
+// At any depth, as "a/b/c" is below "a". "ab" isn't.
+pub spec fn is_below(path: [u8], folder: [u8]) -> Bool {
+  opaque
+  folder.size < path.size and path[..folder.size] == folder and path[folder.size] == '/'
+}
+
+pub spec fn has_folder(files: Tree, folder: Str) -> Bool {
+  any path, _ in files { is_below(path, folder) }
+}
+
+// A file at `path` would be where the tree has a folder, or below one of its files.
+pub spec fn clashes(path: Str, files: Tree) -> Bool {
+  any other, _ in files { is_below(other, path) or is_below(path, other) }
+}
+
+pub spec fn can_lay_out(files: Tree) -> Bool {
+  every path, _ in files { not has_folder(files, path) }
 }
 
 pub type Incoherent =
@@ -49,12 +69,34 @@ pub Incoherent is Shown {
 
 // Returns "a" and "a/b" for "a/b/c".
 pub fn folders_above(path: Str) -> List<Text> {
+  claim every folder: Text { result.has(folder) == is_below(path, folder) }
+
   var folders = List<Text>()
   for at, byte in path.bytes {
+    invariant every folder: Text {
+      folders.has(folder) == (is_below(path, folder) and folder.size < at)
+    }
+
     if byte == '/' { folders.push(path[..at]) }
   }
 
   folders
+}
+
+// Returns the paths that are files in one tree and folders in the other.
+pub fn files_that_are_folders(files: Tree, other: Tree) -> Set<Text> {
+  claim every path: Text {
+    result.has(path) == (files.has(path) and has_folder(other, path))
+  }
+
+  var paths = Set<Text>()
+  for path, _ in other {
+    invariant every folder in paths { files.has(folder) and has_folder(other, folder) }
+
+    paths.extend(folders_above(path).filter(folder => files.has(folder)))
+  }
+
+  paths
 }
 
 fn read_section(listed: Entry, text: Str) -> Section {
@@ -89,11 +131,8 @@ pub fn Edition.assemble(top: Top, texts: [Text]) -> Edition {
     sections.push(section)
   }
 
-  for path, _ in files {
-    for folder in folders_above(path) {
-      if files.has(folder) { fail Incoherent.file_and_folder(folder) }
-    }
-  }
+  clashing = files_that_are_folders(files, files).keys()
+  if clashing.first() is some(path) { fail Incoherent.file_and_folder(path) }
 
   Edition { top, sections, files }
 }

@@ -109,11 +109,7 @@ pub fn make(inside: Edition?, target: Edition, capacity: Size) -> Plan {
   // **Obsolete** means inside, not in the new edition, and not already deleted to make way.
   claim if succeeds {
     every path: RepoPath {
-      result.changes.obsolete.has(path)
-        == (inside is some(installed)
-          and installed.files.has(path)
-          and not target.files.has(path)
-          and not delta.is_blocked(path, result.changes.in_the_way))
+      result.changes.obsolete.has(path) == delta.is_obsolete(path, files_of(inside), target.files)
     }
   }
 
