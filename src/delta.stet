@@ -17,6 +17,11 @@ pub spec fn is_needed(entry: Entry, inside: Tree, target: Edition) -> Bool {
   target.files.get(entry.path) == entry.content and inside.get(entry.path) != entry.content
 }
 
+// A file can be copied to `path` without disturbing an installed one, or installing an index.
+pub spec fn is_safe_to_add(path: Str, inside: Tree, target: Edition) -> Bool {
+  not inside.has(path) and not clashes(path, inside) and not target.has_index_at(path)
+}
+
 pub spec fn is_in_the_way(path: Str, inside: Tree, target: Tree) -> Bool {
   (inside.has(path) and has_folder(target, path)) or (target.has(path) and has_folder(inside, path))
 }
@@ -70,9 +75,7 @@ pub fn between(inside: Tree, target: Edition) -> Delta {
   claim every entry: Entry { result.carries(entry) == is_needed(entry, inside, target) }
 
   // Nothing is replaced before the switch, and no index is installed before it.
-  claim every entry in result.added {
-    not inside.has(entry.path) and not target.has_index_at(entry.path)
-  }
+  claim every entry in result.added { is_safe_to_add(entry.path, inside, target) }
 
   claim every path: Text {
     result.in_the_way.has(path) == is_in_the_way(path, inside, target.files)

@@ -5,7 +5,7 @@
 // disc. So the import can stop after any disc, even if the replacements alone fill several.
 import ./delta { Delta }
 import ./discs { Disc, Parcel, all_fit, is_carried }
-import ./edition { Edition, Tree }
+import ./edition { Edition, Tree, is_below }
 import ./index { Content, Entry, RepoPath, Top }
 
 // No index can list such a path.
@@ -75,6 +75,29 @@ fn waiting(number: u64, entry: Entry) -> Parcel {
 
 fn files_of(inside: Edition?) -> Tree { inside?.files else Map() }
 
+proof fn incoming_is_apart(inside: Tree, target: Edition) {
+  claim every path: Text {
+    if path.starts_with(index.reserved_prefix) { delta.is_safe_to_add(path, inside, target) }
+  }
+
+  prove every path: Text {
+    if path.starts_with(index.reserved_prefix) {
+      every other, _ in inside { not is_below(path, other) and not is_below(other, path) }
+    }
+  } by {
+    prove every other, _ in inside { not is_below(path, other) and not is_below(other, path) } by {
+      below_is_reserved(path, other)
+      below_is_reserved(other, path)
+    }
+  }
+}
+
+proof fn below_is_reserved(path: [u8], folder: [u8]) {
+  claim if is_below(path, folder) {
+    path.starts_with(index.reserved_prefix) == folder.starts_with(index.reserved_prefix)
+  }
+}
+
 pub fn make(inside: Edition?, target: Edition, capacity: Size) -> Plan {
   // **Never back.**
   proved require if inside is some(installed) { target.top.edition > installed.top.edition }
@@ -85,12 +108,12 @@ pub fn make(inside: Edition?, target: Edition, capacity: Size) -> Plan {
   // **No disc exceeds its capacity.**
   claim if succeeds { all_fit(result.discs, capacity) }
 
-  // **Safe to stop.** No disc overwrites an installed file, or installs an index.
+  // **Safe to stop.** No disc installs an index, or has a file at an installed file, below one, or
+  // at an installed folder.
   claim if succeeds {
     every parcel: Parcel {
       if is_carried(result.discs, parcel) {
-        not target.has_index_at(parcel.path)
-          and if inside is some(installed) { not installed.files.has(parcel.path) }
+        delta.is_safe_to_add(parcel.path, files_of(inside), target)
       }
     }
   }
@@ -118,5 +141,6 @@ pub fn make(inside: Edition?, target: Edition, capacity: Size) -> Plan {
   lists = split_list(number, "obsolete", changes.obsolete, capacity)
     + split_list(number, "in-the-way", changes.in_the_way.keys().sorted(), capacity)
   packed = discs.pack(parcels_for(number, changes, lists), capacity)
+  proof incoming_is_apart(files_of(inside), target)
   Plan { base: inside?.top, target, changes, lists, discs: packed }
 }
