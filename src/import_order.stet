@@ -1,5 +1,6 @@
 // The instructions for the person who imports a snapshot.
-import ./plan { Plan, incoming_path }
+import ./incoming { incoming_path }
+import ./plan { Plan }
 import ./stamps
 
 // The names of one snapshot's discs all have the same width, so that they sort in order.

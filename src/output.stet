@@ -4,6 +4,7 @@ import io
 import ./downloads { Downloads }
 import ./folders { make_parent_in, path_in }
 import ./import_order
+import ./incoming { list_text }
 import ./index { Content }
 import ./plan { Plan }
 import ./saved_indexes
@@ -60,7 +61,7 @@ pub fn write(out: Path, snapshot: Plan) {
   saved_indexes.save("{draft}/indexes", snapshot.target)
   io.save("{draft}/import-order.txt", import_order.text(snapshot))
   io.save("{draft}/import.sh", import_script)
-  io.save("{draft}/obsolete.txt", plan.list_text(snapshot.changes.obsolete))
+  io.save("{draft}/obsolete.txt", list_text(snapshot.changes.obsolete))
 
   io.sync_tree(draft)
   io.rename_new(draft, "{out}/{snapshot_name(snapshot.target.top.edition)}")

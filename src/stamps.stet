@@ -1,7 +1,8 @@
 // The checksums that import.sh needs and no index gives. Each is in the name of an empty file, so
 // every disc can carry them without using any of its capacity.
+import ./incoming { IncomingPath, incoming_path, list_text }
 import ./index { Content }
-import ./plan { IncomingPath, Plan, incoming_path, list_text }
+import ./plan { Plan }
 
 // `base` is of the top index that has to be installed, or of nothing for a first snapshot. `switch`
 // is of the new top index and the lists of what to delete, where a line that was cut short could
