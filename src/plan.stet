@@ -6,7 +6,7 @@
 import ./delta { Delta }
 import ./discs { Disc, Parcel, all_fit, is_carried }
 import ./edition { Edition, Tree, is_below }
-import ./incoming { ListFile, split_list, waiting_path }
+import ./incoming { Deletion, ListFile, lines_of, split_list, waiting_path }
 import ./index { Content, Entry, RepoPath, Top }
 
 // `base` is the top index that's inside, if any.
@@ -22,6 +22,33 @@ pub fn is_newer(number: u64, inside: Edition?) -> Bool {
   if inside is some(installed) { number > installed.top.edition } else { true }
 }
 
+// A file that the switch reads as a part of that list has `path` as one of its lines.
+pub spec fn is_listed(path: Str, list: Deletion, number: u64, lists: [ListFile]) -> Bool {
+  any file in lists {
+    file.is_part_of(number, list) and lines_of(file.text).has(path)
+  }
+}
+
+fn lists_for(number: u64, changes: Delta, capacity: Size) -> List<ListFile> {
+  proved require every path in changes.in_the_way { not path.has('\n') }
+  claim every path: Text {
+    is_listed(path, :obsolete, number, result) == any other in changes.obsolete { other == path }
+  }
+
+  claim every path: Text {
+    is_listed(path, :in_the_way, number, result) == changes.in_the_way.has(path)
+  }
+
+  prove every file: ListFile {
+    not (file.is_part_of(number, :obsolete) and file.is_part_of(number, :in_the_way))
+  } by {
+    incoming.is_part_of_one(file, number)
+  }
+
+  split_list(number, :obsolete, changes.obsolete, capacity)
+    + split_list(number, :in_the_way, changes.in_the_way.keys().sorted(), capacity)
+}
+
 fn parcels_for(number: u64, changes: Delta, lists: [ListFile]) -> List<Parcel> {
   claim every parcel in result {
     parcel.path.starts_with(index.reserved_prefix)
@@ -30,10 +57,11 @@ fn parcels_for(number: u64, changes: Delta, lists: [ListFile]) -> List<Parcel> {
 
   claim every entry in changes.added { result.has(in_place(entry)) }
   claim every entry in changes.held { result.has(waiting(number, entry)) }
+  claim every file in lists { result.has(written(file)) }
 
   changes.added.map(entry => in_place(entry))
     + changes.held.map(entry => waiting(number, entry))
-    + lists.map(file => Parcel { path: file.path, content: Content.of(file.text) })
+    + lists.map(file => written(file))
 }
 
 fn in_place(entry: Entry) -> Parcel { Parcel { path: entry.path, content: entry.content } }
@@ -41,6 +69,8 @@ fn in_place(entry: Entry) -> Parcel { Parcel { path: entry.path, content: entry.
 fn waiting(number: u64, entry: Entry) -> Parcel {
   Parcel { path: waiting_path(number, entry.path), content: entry.content }
 }
+
+fn written(file: ListFile) -> Parcel { Parcel { path: file.path, content: Content.of(file.text) } }
 
 fn files_of(inside: Edition?) -> Tree { inside?.files else Map() }
 
@@ -105,10 +135,40 @@ pub fn make(inside: Edition?, target: Edition, capacity: Size) -> Plan {
     }
   }
 
+  // **The lists on the discs** name exactly what's obsolete and what's in the way.
+  claim if succeeds {
+    every file in result.lists { is_carried(result.discs, written(file)) }
+  }
+
+  claim if succeeds {
+    every path: Text {
+      is_listed(path, :obsolete, target.top.edition, result.lists)
+        == delta.is_obsolete(path, files_of(inside), target.files)
+    }
+  }
+
+  claim if succeeds {
+    every path: Text {
+      is_listed(path, :in_the_way, target.top.edition, result.lists)
+        == delta.is_in_the_way(path, files_of(inside), target.files)
+    }
+  }
+
+  // **No loss.** If a listed path is or holds a file of the new edition, it isn't deleted at the
+  // end of the switch, and a copy of the file is waiting to take its place.
+  claim if succeeds {
+    every entry: Entry, deleted: Text, list: Deletion {
+      if target.files.get(entry.path) == entry.content
+          and is_listed(deleted, list, target.top.edition, result.lists)
+          and (entry.path == deleted or is_below(entry.path, deleted)) {
+        list is :in_the_way and is_carried(result.discs, waiting(target.top.edition, entry))
+      }
+    }
+  }
+
   number = target.top.edition
   changes = delta.between(files_of(inside), target)
-  lists = split_list(number, "obsolete", changes.obsolete, capacity)
-    + split_list(number, "in-the-way", changes.in_the_way.keys().sorted(), capacity)
+  lists = lists_for(number, changes, capacity)
   packed = discs.pack(parcels_for(number, changes, lists), capacity)
   proof incoming_is_apart(files_of(inside), target)
   Plan { base: inside?.top, target, changes, lists, discs: packed }
