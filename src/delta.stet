@@ -36,11 +36,25 @@ pub spec fn is_cleared(path: Str, in_the_way: Set<Text>) -> Bool {
   any other in in_the_way { path == other or is_below(path, other) }
 }
 
+pub spec fn Delta.carries_each_once(self) -> Bool {
+  paths_differ(@added) and paths_differ(@held) and every entry in @added {
+    every other in @held { other.path != entry.path }
+  }
+}
+
+spec fn paths_differ(entries: [Entry]) -> Bool {
+  every at, entry in entries {
+    every earlier in 0..at { entries[earlier].path != entry.path }
+  }
+}
+
 fn needed_files(inside: Tree, target: Edition) -> List<Entry> {
   claim every entry: Entry { result.has(entry) == is_needed(entry, inside, target) }
+  claim paths_differ(result)
 
   var needed = List<Entry>()
   for path, content in target.files {
+    invariant paths_differ(needed)
     invariant every entry: Entry {
       needed.has(entry) == (is_needed(entry, inside, target) and not _rest.has(entry.path))
     }
@@ -71,8 +85,9 @@ proof fn clears_just_the_clashes(inside: Tree, target: Tree, in_the_way: Set<Tex
 pub fn between(inside: Tree, target: Edition) -> Delta {
   proved require can_lay_out(inside)
 
-  // Exactly the new edition's files that aren't inside are carried.
+  // Exactly the new edition's files that aren't inside are carried, each once.
   claim every entry: Entry { result.carries(entry) == is_needed(entry, inside, target) }
+  claim result.carries_each_once()
 
   // Nothing is replaced before the switch, and no index is installed before it.
   claim every entry in result.added { is_safe_to_add(entry.path, inside, target) }
@@ -107,6 +122,8 @@ pub fn between(inside: Tree, target: Edition) -> Delta {
       (added.has(other) or held.has(other)) == needed[..at].has(other)
     }
 
+    invariant paths_differ(added) and paths_differ(held)
+    invariant every other in added { not held.has(other) }
     invariant every other in added { not is_cleared(other.path, in_the_way) }
 
     path = entry.path

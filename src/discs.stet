@@ -24,6 +24,10 @@ pub spec fn is_carried(discs: [Disc], parcel: Parcel) -> Bool {
   any disc in discs { disc.parcels.has(parcel) }
 }
 
+pub spec fn count_at(discs: [Disc], path: Str) -> Int {
+  discs.sum(disc => disc.parcels.count(parcel => parcel.path == path))
+}
+
 fn Disc.add(edit self, parcel: Parcel) {
   @bytes += parcel.content.size
   @parcels.push(parcel)
@@ -35,6 +39,10 @@ fn place(edit discs: List<Disc>, parcel: Parcel, capacity: Size) {
   claim all_fit(discs, capacity)
   claim every other: Parcel {
     is_carried(discs, other) == (other == parcel or is_carried(old discs, other))
+  }
+
+  claim every path: Text {
+    count_at(discs, path) == count_at(old discs, path) + Int(parcel.path == path)
   }
 
   if discs.find_where(disc => disc.bytes + parcel.content.size <= capacity) is some(at) {
@@ -58,10 +66,19 @@ pub fn pack(parcels: [Parcel], capacity: Size) -> List<Disc> {
     }
   }
 
+  claim if succeeds {
+    every path: Text {
+      count_at(result, path) == parcels.count(parcel => parcel.path == path)
+    }
+  }
+
   largest_first = parcels.sorted_by(parcel => -parcel.content.size)
   var discs = List<Disc>()
-  for parcel in largest_first {
+  for at, parcel in largest_first {
     invariant all_fit(discs, capacity)
+    invariant every path: Text {
+      count_at(discs, path) == largest_first[..at].count(other => other.path == path)
+    }
 
     if parcel.content.size > capacity { fail TooLarge { parcel } }
     place(edit discs, parcel, capacity)

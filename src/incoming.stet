@@ -17,6 +17,12 @@ spec fn in_folder(number: u64, name: [u8]) -> [u8] {
   ".incoming-" + signed_decimal(number) + "/" + name
 }
 
+// Where import.sh looks for the file that the switch puts at `path`.
+pub spec fn waits_at(number: u64, path: [u8]) -> [u8] {
+  opaque
+  in_folder(number, if path == "index" { path } else { "held/" + path })
+}
+
 spec fn part_path(number: u64, list: Deletion, ordinal: Int) -> [u8] {
   opaque
   in_folder(number, list.stem + "-" + signed_decimal(ordinal) + ".txt")
@@ -25,6 +31,12 @@ spec fn part_path(number: u64, list: Deletion, ordinal: Int) -> [u8] {
 // The file has a name that import.sh takes for a part of that list.
 pub spec fn ListFile.is_part_of(self, number: u64, list: Deletion) -> Bool {
   any ordinal: Int { @path == part_path(number, list, ordinal) }
+}
+
+pub spec fn names_differ(files: [ListFile]) -> Bool {
+  every at, file in files {
+    every earlier in 0..at { files[earlier].path != file.path }
+  }
 }
 
 // The paths that import.sh reads from a list.
@@ -43,6 +55,8 @@ pub fn incoming_path(number: u64, name: Str) -> IncomingPath {
 
 // The top index is kept apart from the rest, so that it can be installed last.
 pub fn waiting_path(number: u64, path: Str) -> IncomingPath {
+  claim result == waits_at(number, path)
+
   incoming_path(number, if path == index.top_path { path } else { "held/{path}" })
 }
 
@@ -52,6 +66,14 @@ pub fn list_text(paths: [Text]) -> Text { paths.map(path => "{path}\n").join("")
 pub fn split_list(number: u64, list: Deletion, paths: [Text], capacity: Size) -> List<ListFile> {
   proved require every path in paths { not path.has('\n') }
   claim every at, file in result { file.path == part_path(number, list, at + 1) }
+  claim names_differ(result) by {
+    prove every a: Int, b: Int {
+      if a != b { part_path(number, list, a) != part_path(number, list, b) }
+    } by {
+      parts_differ(number, list, a, b)
+    }
+  }
+
   claim every file in result { file.is_part_of(number, list) and file.text.ends_with("\n") }
   claim every path: Text {
     paths.has(path) == any file in result { lines_of(file.text).has(path) }
@@ -101,10 +123,39 @@ proof fn one_more_line(text: [u8], path: [u8]) {
   }
 }
 
-pub proof fn is_part_of_one(file: ListFile, number: u64) {
-  claim not (file.is_part_of(number, :obsolete) and file.is_part_of(number, :in_the_way))
+proof fn parts_differ(number: u64, list: Deletion, a: Int, b: Int) {
+  claim if a != b { part_path(number, list, a) != part_path(number, list, b) }
+
+  start = in_folder(number, list.stem + "-").size
+  first = part_path(number, list, a)
+  second = part_path(number, list, b)
+  prove first[start..first.size - 4] == signed_decimal(a)
+  prove second[start..second.size - 4] == signed_decimal(b)
+  distinct_ints_print_differently(a, b)
+}
+
+// Nothing in the folder can be taken for anything else.
+pub proof fn names_are_apart(number: u64) {
+  claim every file: ListFile {
+    not (file.is_part_of(number, :obsolete) and file.is_part_of(number, :in_the_way))
+  }
+
+  claim every file: ListFile, list: Deletion, path: Text {
+    if file.is_part_of(number, list) { file.path != waits_at(number, path) }
+  }
+
+  claim every a: Text, b: Text {
+    if waits_at(number, a) == waits_at(number, b) { a == b }
+  }
 
   at = in_folder(number, "").size
   prove every ordinal: Int { part_path(number, :obsolete, ordinal).get(at) == 'o' }
   prove every ordinal: Int { part_path(number, :in_the_way, ordinal).get(at) == 'i' }
+  prove every ordinal: Int { part_path(number, :in_the_way, ordinal).get(at + 2) == '-' }
+  prove every path: Text { waits_at(number, path).get(at + 2) != '-' }
+  prove every path: Text {
+    waits_at(number, path).get(at) == if path == "index" { 'i' } else { 'h' }
+  }
+
+  prove every path: Text { path == "index" or waits_at(number, path)[at + 5..] == path }
 }

@@ -4,9 +4,9 @@
 // replacements land in an incoming folder, and take their places in one switch after the last
 // disc. So the import can stop after any disc, even if the replacements alone fill several.
 import ./delta { Delta }
-import ./discs { Disc, Parcel, all_fit, is_carried }
+import ./discs { Disc, Parcel, all_fit, count_at, is_carried }
 import ./edition { Edition, Tree, is_below }
-import ./incoming { Deletion, ListFile, lines_of, split_list, waiting_path }
+import ./incoming { Deletion, ListFile, lines_of, names_differ, split_list, waiting_path }
 import ./index { Content, Entry, RepoPath, Top }
 
 // `base` is the top index that's inside, if any.
@@ -29,6 +29,12 @@ pub spec fn is_listed(path: Str, list: Deletion, number: u64, lists: [ListFile])
   }
 }
 
+spec fn are_all_parts(lists: [ListFile], number: u64) -> Bool {
+  every file in lists {
+    file.is_part_of(number, :obsolete) or file.is_part_of(number, :in_the_way)
+  }
+}
+
 fn lists_for(number: u64, changes: Delta, capacity: Size) -> List<ListFile> {
   proved require every path in changes.in_the_way { not path.has('\n') }
   claim every path: Text {
@@ -39,40 +45,79 @@ fn lists_for(number: u64, changes: Delta, capacity: Size) -> List<ListFile> {
     is_listed(path, :in_the_way, number, result) == changes.in_the_way.has(path)
   }
 
-  prove every file: ListFile {
-    not (file.is_part_of(number, :obsolete) and file.is_part_of(number, :in_the_way))
-  } by {
-    incoming.is_part_of_one(file, number)
-  }
+  claim names_differ(result) and are_all_parts(result, number)
 
+  proof incoming.names_are_apart(number)
   split_list(number, :obsolete, changes.obsolete, capacity)
     + split_list(number, :in_the_way, changes.in_the_way.keys().sorted(), capacity)
 }
 
 fn parcels_for(number: u64, changes: Delta, lists: [ListFile]) -> List<Parcel> {
+  proved require changes.carries_each_once()
+  proved require names_differ(lists), are_all_parts(lists, number)
   claim every parcel in result {
     parcel.path.starts_with(index.reserved_prefix)
       or any entry in changes.added { entry.path == parcel.path }
   }
 
+  claim every parcel in result {
+    (any entry in changes.added { parcel == in_place(entry) })
+      or (any entry in changes.held { parcel == waiting(number, entry) })
+      or any file in lists { parcel == written(file) }
+  }
+
   claim every entry in changes.added { result.has(in_place(entry)) }
   claim every entry in changes.held { result.has(waiting(number, entry)) }
   claim every file in lists { result.has(written(file)) }
+  claim every path: Text { result.count(parcel => parcel.path == path) <= 1 }
+  claim every parcel in result {
+    every other in result { other.path != incoming.waits_at(number, parcel.path) }
+  }
 
-  changes.added.map(entry => in_place(entry))
+  proof incoming.names_are_apart(number)
+  parcels = changes.added.map(entry => in_place(entry))
     + changes.held.map(entry => waiting(number, entry))
     + lists.map(file => written(file))
+  proof each_path_once(parcels)
+  parcels
 }
 
-fn in_place(entry: Entry) -> Parcel { Parcel { path: entry.path, content: entry.content } }
+proof fn each_path_once(parcels: [Parcel]) {
+  require every at, parcel in parcels {
+    every earlier in 0..at { parcels[earlier].path != parcel.path }
+  }
+
+  claim every path: Text { parcels.count(parcel => parcel.path == path) <= 1 }
+}
+
+// The code and its claims both call these four, so each has a claim of its own.
+fn in_place(entry: Entry) -> Parcel {
+  claim result.path == entry.path and result.content == entry.content
+
+  Parcel { path: entry.path, content: entry.content }
+}
 
 fn waiting(number: u64, entry: Entry) -> Parcel {
+  claim result.path == incoming.waits_at(number, entry.path) and result.content == entry.content
+
   Parcel { path: waiting_path(number, entry.path), content: entry.content }
 }
 
-fn written(file: ListFile) -> Parcel { Parcel { path: file.path, content: Content.of(file.text) } }
+fn written(file: ListFile) -> Parcel {
+  claim result.path == file.path and result.content == Content.of(file.text)
 
-fn files_of(inside: Edition?) -> Tree { inside?.files else Map() }
+  Parcel { path: file.path, content: Content.of(file.text) }
+}
+
+fn files_of(inside: Edition?) -> Tree {
+  claim if inside is some(installed) {
+    identical(result, installed.files)
+  } else {
+    result.is_empty()
+  }
+
+  inside?.files else Map()
+}
 
 proof fn incoming_is_apart(inside: Tree, target: Edition) {
   claim every path: Text {
@@ -124,6 +169,31 @@ pub fn make(inside: Edition?, target: Edition, capacity: Size) -> Plan {
         (inside is some(installed) and installed.files.get(entry.path) == entry.content)
           or is_carried(result.discs, in_place(entry))
           or is_carried(result.discs, waiting(target.top.edition, entry))
+      }
+    }
+  }
+
+  // **Nothing more.** Apart from the lists, the discs have only files that aren't inside yet.
+  claim if succeeds {
+    every parcel: Parcel {
+      if is_carried(result.discs, parcel) {
+        (any file in result.lists { parcel == written(file) }) or any entry: Entry {
+          delta.is_needed(entry, files_of(inside), target)
+            and (parcel == in_place(entry) or parcel == waiting(target.top.edition, entry))
+        }
+      }
+    }
+  }
+
+  // **Nothing twice.** No path is used twice, and no file is both put in place and left waiting.
+  claim if succeeds {
+    every path: Text { count_at(result.discs, path) <= 1 }
+  }
+
+  claim if succeeds {
+    every parcel: Parcel, other: Parcel {
+      if is_carried(result.discs, parcel) and is_carried(result.discs, other) {
+        other.path != incoming.waits_at(target.top.edition, parcel.path)
       }
     }
   }
