@@ -4,7 +4,12 @@ import ./index { BadLine, Content, Entry, RepoPath, Top }
 // The files of a repository, by path.
 pub type Tree = Map<RepoPath, Content>
 
-pub data Section { path: RepoPath, text: Text, entries: List<Entry> }
+pub type Section {
+  pub readonly path: RepoPath,
+  pub readonly text: Text,
+  pub readonly entries: List<Entry>,
+}
+  claim index.spell_entries(@text.lines(), @entries)
 
 // `files` has the indexes too.
 pub type Edition {
@@ -19,7 +24,20 @@ pub type Edition {
   claim @files.get(index.top_path) == Content.of(@top.text)
   claim has_all(@files, @top.sections)
   claim every section in @sections { has_all(@files, section.entries) }
+  // Nothing else is let in.
+  claim every path, _ in @files { is_listed(path, @top, @sections) }
+  // No path is both a file and a folder.
   claim can_lay_out(@files)
+
+spec fn is_listed(path: Str, top: Top, sections: [Section]) -> Bool {
+  path == index.top_path
+    or has_path(top.sections, path)
+    or any section in sections { has_path(section.entries, path) }
+}
+
+spec fn has_path(entries: [Entry], path: Str) -> Bool {
+  any entry in entries { entry.path == path }
+}
 
 spec fn is_listed_as(section: Section, listed: Entry) -> Bool {
   section.path == listed.path and Content.of(section.text) == listed.content
@@ -109,6 +127,7 @@ fn read_section(listed: Entry, text: Str) -> Section {
 fn add_files(edit files: Tree, entries: [Entry]) {
   claim if succeeds { has_all(files, entries) }
   claim every path, content in old files { files.get(path) == content }
+  claim every path, _ in files { (old files).has(path) or has_path(entries, path) }
 
   for entry in entries {
     if files.get_or_insert(entry.path, entry.content) != entry.content {

@@ -22,6 +22,39 @@ pub type Top {
   pub readonly sections: List<Entry>,
   pub readonly text: Text,
 }
+  claim spells_top(@text.lines(), @edition, @sections)
+
+spec fn spells_top(lines: [Str], edition: Int, sections: [Entry]) -> Bool {
+  opaque
+  lines.size >= 2
+    and lines[0].starts_with("edition ")
+    and spells_number(lines[0].bytes["edition ".size..], edition)
+    and spell_entries(lines[1..lines.size - 1], sections)
+    and lines[lines.size - 1] == "end"
+}
+
+// There's an entry for each line, in order, and no other.
+pub spec fn spell_entries(lines: [Str], entries: [Entry]) -> Bool {
+  opaque
+  lines.size == entries.size and every at, line in lines { spells_entry(line, entries[at]) }
+}
+
+spec fn spells_entry(line: [u8], entry: Entry) -> Bool {
+  opaque
+  (checksum, some(rest)) = line.cut(' ') else return false
+  (size, some(path)) = rest.cut(' ') else return false
+  spells_content(checksum, size, entry.content) and path == entry.path
+}
+
+spec fn spells_content(checksum: [u8], size: [u8], content: Content) -> Bool {
+  codec.hex_decoded(checksum) == some(content.sha256[..]) and spells_number(size, content.size)
+}
+
+spec fn spells_number(digits: [u8], number: Int) -> Bool {
+  digits.size > 0
+    and (every digit in digits { digit_of(digit) < 10 })
+    and value_of_digits(digits, 10) == number
+}
 
 pub table Flaw | message: Str {
   no_edition   | "expected `edition NUMBER`"
@@ -37,6 +70,8 @@ pub BadLine is Shown {
 }
 
 pub fn Content.of(bytes: [u8]) -> Content {
+  claim result.size == bytes.size and result.sha256 == sha256.sha256(bytes)
+
   Content { size: bytes.size, sha256: sha256.sha256(bytes) }
 }
 
@@ -44,11 +79,24 @@ pub fn Content.checksum(self) -> Text { codec.hex(@sha256) }
 
 // A plain path can't leave its folder, and takes exactly one line in a list of paths.
 fn is_plain_path(path: Str) -> Bool {
+  claim if result {
+    path != ""
+      and not path.starts_with("/")
+      and not path.has('\n')
+      and not path.parts('/').has("..")
+      and not path.parts('/').has(".")
+  }
+
   path.bytes.all(byte => byte >= ' ' and byte != 0x7f and byte != '\\')
     and path.split('/').all(name => name != "" and name != "." and name != "..")
 }
 
 fn parse_content(checksum: Str, size: Str) -> Content? {
+  claim if result is some(content) { spells_content(checksum, size, content) }
+  claim if result is none {
+    every content: Content { not spells_content(checksum, size, content) }
+  }
+
   digest = try codec.from_hex(checksum)
   if digest.size != 32 { return none }
 
@@ -58,6 +106,11 @@ fn parse_content(checksum: Str, size: Str) -> Content? {
 }
 
 fn parse_entry(line: Str, number: Int) -> Entry {
+  claim if succeeds { spells_entry(line, result) }
+  claim if fails {
+    every entry: Entry { not spells_entry(line, entry) }
+  }
+
   (checksum, some(rest)) = line.cut(' ') else fail BadLine { number, flaw: :bad_entry }
   (size, some(path)) = rest.cut(' ') else fail BadLine { number, flaw: :bad_entry }
   content = parse_content(checksum, size) else fail BadLine { number, flaw: :bad_entry }
@@ -65,18 +118,26 @@ fn parse_entry(line: Str, number: Int) -> Entry {
 }
 
 fn parse_entries(lines: [Str], first_number: Int) -> List<Entry> {
+  claim if succeeds { spell_entries(lines, result) }
+
   var entries = List<Entry>()
   for at, line in lines { entries.push(parse_entry(line, first_number + at)) }
   entries
 }
 
-pub fn parse_section(text: Str) -> List<Entry> { parse_entries(text.lines(), 1) }
+pub fn parse_section(text: Str) -> List<Entry> {
+  claim if succeeds { spell_entries(text.lines(), result) }
+
+  parse_entries(text.lines(), 1)
+}
 
 fn parse_edition(line: Str) -> u64? { (try line.strip_prefix("edition ")).to_u64() }
 
 // Nothing lists a checksum for the top index. Without its `end` line, one that was caught half
 // written would pass for an edition that had dropped its last sections.
 pub fn parse_top(text: Str) -> Top {
+  claim if succeeds { result.text == text }
+
   lines = text.lines()
   edition = parse_edition(lines.first() else "") else fail BadLine { number: 1, flaw: :no_edition }
   if lines.last() != "end" { fail BadLine { number: lines.size, flaw: :no_end } }
