@@ -75,6 +75,7 @@ fn Capture.fetch_indexes(self, offer: Offer, fetched: Downloads) -> Edition {
 
 fn Capture.complete(self, offer: Offer) -> Plan {
   proved require plan.is_newer(offer.top.edition, @inside)
+  claim if succeeds { result.is_made_for(@inside, @capacity) }
 
   fetched = output.downloads_in(@out)
   snapshot = plan.make(@inside, @fetch_indexes(offer, fetched), @capacity)
@@ -86,6 +87,7 @@ fn Capture.complete(self, offer: Offer) -> Plan {
 // since it's no reason to settle for an older edition.
 fn Capture.try_offer(self, offer: Offer) -> Plan? {
   proved require plan.is_newer(offer.top.edition, @inside)
+  claim if succeeds and result is some(snapshot) { snapshot.is_made_for(@inside, @capacity) }
 
   number = offer.top.edition
   if output.has_snapshot(@out, number) { fail NoSnapshot.already_written(number) }
@@ -104,6 +106,8 @@ fn Capture.try_offer(self, offer: Offer) -> Plan? {
 
 // Returns none if no mirror offers an edition that's newer than the one inside.
 pub fn Capture.newest_complete(self) -> Plan? {
+  claim if succeeds and result is some(snapshot) { snapshot.is_made_for(@inside, @capacity) }
+
   offers = @read_offers()
   if offers.is_empty() { fail NoSnapshot.no_top_index }
 

@@ -31,6 +31,18 @@ Options is cli.Cli {
   out as "--out DIR"
 }
 
+// Whatever is written was planned for the operator's --inside and --capacity, and goes to --out.
+claim before output.write(out, snapshot) {
+  any cli.read<Options>(_, _, _, _, _) returned options {
+    any read_inside(folder) returned inside {
+      identical(folder, options.inside?.path())
+        and identical(out, options.out.path())
+        and parse_capacity(options.capacity) is some(capacity)
+        and snapshot.is_made_for(inside, capacity)
+    }
+  }
+}
+
 table Fault | exit_code: u8 {
   mirrors   | 1
   arguments | 2
@@ -52,6 +64,13 @@ fn parse_capacity(text: Str) -> Size? {
 }
 
 fn read_inside(folder: Path?) -> Edition? {
+  claim if succeeds { (result is none) == (folder is none) }
+  claim if succeeds and result is some(inside) {
+    any saved_indexes.load(from) returned loaded {
+      identical(folder, some(from)) and identical(inside, loaded)
+    }
+  }
+
   saved_indexes.load(try folder) catch e { fail bad_argument("--inside: {e}") }
 }
 

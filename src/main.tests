@@ -264,6 +264,21 @@ test "the edition matches a simple model, whatever state the mirrors are in" (
   })
 }
 
+// ## Arguments
+
+test parse_capacity {
+  "2000"         => 2000
+  "2K"           => 2000
+  "4600M"        => 4_600_000_000
+  "4.7G"         => 4_700_000_000
+  "2KiB"         => 2048
+  "650MiB"       => 681_574_400
+  "1GiB"         => 1_073_741_824
+  ""             => none
+  "-1"           => none
+  "99999999999G" => none
+}
+
 // ## Failures
 
 test "one working mirror is enough" {

@@ -22,6 +22,14 @@ pub fn is_newer(number: u64, inside: Edition?) -> Bool {
   if inside is some(installed) { number > installed.top.edition } else { true }
 }
 
+// This is the very plan that `make` gives, so all of its claims hold for these arguments.
+pub spec fn Plan.is_made_for(self, inside: Edition?, capacity: Size) -> Bool {
+  opaque
+  (if inside is some(installed) { @target.top.edition > installed.top.edition })
+    and make(inside, @target, capacity) returns made
+    and identical(self, made)
+}
+
 // A file that the switch reads as a part of that list has `path` as one of its lines.
 pub spec fn is_listed(path: Str, list: Deletion, number: u64, lists: [ListFile]) -> Bool {
   any file in lists {
