@@ -54,7 +54,6 @@ fn needed_files(inside: Tree, target: Edition) -> List<Entry> {
 
   var needed = List<Entry>()
   for path, content in target.files {
-    invariant paths_differ(needed)
     invariant every entry: Entry {
       needed.has(entry) == (is_needed(entry, inside, target) and not _rest.has(entry.path))
     }

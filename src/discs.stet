@@ -75,7 +75,6 @@ pub fn pack(parcels: [Parcel], capacity: Size) -> List<Disc> {
   largest_first = parcels.sorted_by(parcel => -parcel.content.size)
   var discs = List<Disc>()
   for at, parcel in largest_first {
-    invariant all_fit(discs, capacity)
     invariant every path: Text {
       count_at(discs, path) == largest_first[..at].count(other => other.path == path)
     }

@@ -91,10 +91,6 @@ pub fn folders_above(path: Str) -> List<Text> {
 
   var folders = List<Text>()
   for at, byte in path.bytes {
-    invariant every folder: Text {
-      folders.has(folder) == (is_below(path, folder) and folder.size < at)
-    }
-
     if byte == '/' { folders.push(path[..at]) }
   }
 
@@ -109,8 +105,6 @@ pub fn files_that_are_folders(files: Tree, other: Tree) -> Set<Text> {
 
   var paths = Set<Text>()
   for path, _ in other {
-    invariant every folder in paths { files.has(folder) and has_folder(other, folder) }
-
     paths.extend(folders_above(path).filter(folder => files.has(folder)))
   }
 

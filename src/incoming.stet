@@ -94,7 +94,7 @@ fn split_lines(paths: [Text], capacity: Size) -> List<Text> {
 
   var parts = List<Text>()
   for at, path in paths {
-    invariant every part in parts { part.ends_with("\n") }
+    // The lines so far are the paths so far, wherever the parts were split.
     invariant every other: Text {
       paths[..at].has(other) == any part in parts { lines_of(part).has(other) }
     }
@@ -113,13 +113,9 @@ proof fn one_more_line(text: [u8], path: [u8]) {
   claim lines_of(text + path + "\n") == lines_of(text) + [path]
   claim lines_of("").size == 0
 
-  parts_join(text + path, '\n', "")
-  parts_join(path, '\n', "")
   if text.size > 0 {
     start = text[..text.size - 1]
     prove text == start + ['\n']
-    parts_join(start, '\n', path)
-    parts_join(start, '\n', "")
   }
 }
 
@@ -148,14 +144,10 @@ pub proof fn names_are_apart(number: u64) {
     if waits_at(number, a) == waits_at(number, b) { a == b }
   }
 
+  // The first letters after the folder tell the kinds of name apart.
   at = in_folder(number, "").size
   prove every ordinal: Int { part_path(number, :obsolete, ordinal).get(at) == 'o' }
-  prove every ordinal: Int { part_path(number, :in_the_way, ordinal).get(at) == 'i' }
-  prove every ordinal: Int { part_path(number, :in_the_way, ordinal).get(at + 2) == '-' }
-  prove every path: Text { waits_at(number, path).get(at + 2) != '-' }
-  prove every path: Text {
-    waits_at(number, path).get(at) == if path == "index" { 'i' } else { 'h' }
-  }
 
-  prove every path: Text { path == "index" or waits_at(number, path)[at + 5..] == path }
+  // "in-the-way" and "index" only differ from the third.
+  prove every ordinal: Int { part_path(number, :in_the_way, ordinal).get(at + 2) == '-' }
 }

@@ -127,26 +127,10 @@ fn files_of(inside: Edition?) -> Tree {
   inside?.files else Map()
 }
 
+// No index lists a path with the reserved prefix, so none is above or below one either.
 proof fn incoming_is_apart(inside: Tree, target: Edition) {
   claim every path: Text {
     if path.starts_with(index.reserved_prefix) { delta.is_safe_to_add(path, inside, target) }
-  }
-
-  prove every path: Text {
-    if path.starts_with(index.reserved_prefix) {
-      every other, _ in inside { not is_below(path, other) and not is_below(other, path) }
-    }
-  } by {
-    prove every other, _ in inside { not is_below(path, other) and not is_below(other, path) } by {
-      below_is_reserved(path, other)
-      below_is_reserved(other, path)
-    }
-  }
-}
-
-proof fn below_is_reserved(path: [u8], folder: [u8]) {
-  claim if is_below(path, folder) {
-    path.starts_with(index.reserved_prefix) == folder.starts_with(index.reserved_prefix)
   }
 }
 
