@@ -60,7 +60,7 @@ check_edition() {
 # An abandoned import may have left a file where $1 has a folder, or the reverse. The plan sees to it
 # that neither edition needs it. It's set aside and not deleted, in case it's someone's own.
 copy_in() {
-  (cd -- "$1" && find . -mindepth 1 -printf '%y%p\n') | while IFS= read -r line; do
+  find "$1/." -mindepth 1 -printf '%y./%P\n' | while IFS= read -r line; do
     path=${line#?}
     case $line in
       d*) [ -f "$path" ] || continue ;;
