@@ -2,9 +2,10 @@
 
 ## Open questions
 - **What do the real indexes look like?** SPEC.md gives no format, so README.md defines a plain one. Its checksum is SHA-256, and nothing is signed, so a mirror that lies in its top index is believed.
-- **How does the outside learn what's inside?** Nothing comes back from a sealed network, so the operator names a copy of the indexes that were last imported in full. The files that they list are taken to be there.
+- **How does the outside learn what's inside?** Nothing comes back from a sealed network, so the operator names a copy of the indexes that were last imported in full. The files that they list are taken to be there. If one that the new edition keeps is missing or damaged, the switch names it and refuses, and it has to be restored by hand.
 - **Does a disc's capacity include its file system?** Only the bytes of the files are counted, so the operator has to leave room for sectors and folders.
 - **May a file be split across discs?** It isn't. An edition with a new file that's larger than a disc can't be completed.
+- **May import.sh be carried in?** It isn't on a snapshot's discs, so it has to get inside once by itself. Without it, nothing there checks an import.
 
 ## Rules that must always hold
 1. A snapshot never mixes indexes from different editions.
@@ -14,6 +15,7 @@
 5. A finished import has every file of the new edition, with its listed size and checksum, and nothing that was already inside is carried again.
 6. No file that the new edition needs is called obsolete.
 7. A snapshot folder is whole or isn't there, however the command ends.
+8. The switch changes nothing unless it can install the whole edition, over the one that the snapshot was made for. If it's cut short, running it again finishes it.
 
 ## Other rules
 - Any file may come from either mirror, if its size and checksum match. One that's already inside needn't be on either.
@@ -23,7 +25,9 @@
 - A call is tried three times, and waits up to 30 s. A redirect is followed only below the mirror's URL. A top index may have up to 16 MiB.
 - A path can't have an empty, `.` or `..` part, a backslash or an ASCII control character, or begin with `.incoming-`.
 - An edition is passed over if an index is malformed, or if a path is listed with two contents, or as both a file and a folder.
-- Where a file becomes a folder or the reverse, the switch begins by deleting the old one, which is listed as in the way and not as obsolete. Only then, until the switch ends, can an installed index point at a missing file.
-- Files that an abandoned import added aren't known outside, so no later snapshot lists them as obsolete.
+- Where a file becomes a folder or the reverse, the switch begins by deleting the old one, which is listed as in the way and not as obsolete.
+- Files that an abandoned import added aren't known outside, so no later snapshot lists them as obsolete. They and its `.incoming-N` stay until they're deleted by hand. If one is a file where a later edition has a folder, or the reverse, import.sh moves it into `.incoming-strays` and says so.
+- Every disc has two stamps in its `.incoming-N`, which are empty files with a checksum in their names. One identifies the top index that has to be installed, and the other the new top index and the lists.
+- If discs with one number but different top indexes or lists have been copied in, the switch refuses until `.incoming-N` is deleted and one set is copied again.
 - Downloads stay in `.work` in the output folder until a snapshot is written, and a later run checks and reuses them. A failure of the local disk ends the run, and never leads to an older edition.
 - Discs are filled with the largest files first, which doesn't always give the fewest discs.

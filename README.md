@@ -48,16 +48,34 @@ Each snapshot comes with [import.sh](src/import.sh), which needs GNU's tools. It
     sh ~/import.sh disc /media/disc
     sh ~/import.sh switch 7
 
+Both steps exit with 1, and change nothing, unless the installed top index is the one that the snapshot was made for. The switch also refuses if a list of what to delete is incomplete, or if any file of the new edition is missing or damaged, as after a missed disc. To find out, it reads the whole edition, including the files that were inside already.
+
+If either step is cut short, run it again. Do that at once for the switch, which isn't atomic: until it has moved the top index, the repository may have parts of both editions.
+
 ## What's proved, and what's tested
 
-These are proved of the plan that the discs are written from, given each edition's list of files:
+**Proved of reading the indexes,** whether they're a mirror's or those in `--inside`:
+- An edition's number, sections and files are exactly those in its indexes' text. No line is dropped, and no file is added.
 - Its section indexes are exactly those that its top index lists, by path, size and checksum.
+- None of its paths is empty or absolute, has a `.` or `..` part, or is both a file and a folder.
+
+**Proved of the plan** that a snapshot is written from:
+- It was made for the edition that was loaded from `--inside`, or for none with `--first`, and for the size that was read from `--capacity`.
 - Its edition is newer than the one inside.
 - The files on a disc never add up to more than the capacity.
-- No disc has a file at the path of an installed file, or at the path of one of the new indexes.
+- No disc has a file at the path of an installed file, below one, or at an installed folder, or at the path of one of the new indexes.
 - Every file of the new edition is inside already, or is on a disc.
-- The obsolete files are exactly those that are inside and not in the new edition, apart from any that the switch deletes first because a file has become a folder, or the reverse.
+- Apart from the lists of what to delete, the discs have only files of the new edition that aren't inside. Each is carried once, and no path is used twice.
+- Those lists are on the discs. The lines of one are exactly the paths that are a file in one edition and a folder in the other. The lines of the other are exactly the files that are inside and not in the new edition, apart from those at or below a path in the first.
+- The second list, of obsolete files, names no file or folder of the new edition. Any of its files that's at or below a path in the first list waits in the incoming folder.
 
-Each download's size and checksum are checked on every run.
+The proofs stop at the plan, where "installed" and "inside" mean listed by the indexes in `--inside`. They don't say that a good edition is ever accepted.
 
-The rest is only tested: reading the arguments, reading those lists from the indexes, choosing the newest edition, finding what the switch deletes first, writing the plan's folders and lists, and import.sh. Simulated crashes, power cuts, failing disks and failing mirrors test that a snapshot is whole or absent.
+**Checked on every run:** each download's size and checksum, and all that import.sh checks above.
+
+**Only tested:**
+- Parsing the arguments and their units, loading the indexes' text, and finding and accepting the newest edition that can be completed.
+- Writing the plan's folders and lists, the discs' stamps, import-order.txt and the obsolete.txt beside it. Simulated crashes, power cuts, failing disks and failing mirrors test that a snapshot is whole or absent.
+- import.sh. The scripts in test/, which need Python and a C compiler, run it on the built program's discs. They try drawn editions, discs in any order, missed discs, damaged files, the wrong installed edition, an abandoned import followed by a later one, and an import that's killed at each copy, rename and removal and then run again.
+
+A power cut during an import isn't tested, though the switch syncs between its steps.
