@@ -50,7 +50,7 @@ Each snapshot comes with [import.sh](src/import.sh), which needs GNU's tools. It
 
 Both steps exit with 1, and change nothing, unless the installed top index is the one that the snapshot was made for. The switch also refuses if a list of what to delete is incomplete, or if any file of the new edition is missing or damaged, as after a missed disc. To find out, it reads the whole edition, including the files that were inside already.
 
-If either step is cut short, run it again. Do that at once for the switch, which isn't atomic: until it has moved the top index, the repository may have parts of both editions.
+If either step is cut short, run it again. Do that at once for the switch, which isn't atomic: until it has moved the top index, the repository may have parts of both editions. Once that edition is installed, the switch only finishes tidying up.
 
 ## What's proved, and what's tested
 
