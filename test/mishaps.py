@@ -1,5 +1,6 @@
 #!/usr/bin/env python3
 """Imports that go wrong. None may harm the installed edition, and each can be put right."""
+import resource
 import shutil
 
 from sealed import Repository, edition, listing, new_folder, read_tree, snapshot_of
@@ -128,6 +129,25 @@ def test_a_stray_from_an_abandoned_import_that_is_in_a_later_one_s_way():
         sealed.finish(later, later.discs)
         assert sealed.installed() == tree
         assert list(read_tree(sealed.folder / ".incoming-strays").values()) == [b"stray"]
+
+
+def test_a_file_that_is_hard_linked_to_one_that_changes():
+    snapshot = snapshot_of(NEW, BASE)
+    sealed = Repository(OLD)
+    (sealed.folder / "kept").unlink()
+    (sealed.folder / "kept").hardlink_to(sealed.folder / "changed")
+    sealed.finish(snapshot, snapshot.discs)
+    assert sealed.files() == NEW
+
+
+def test_a_disk_that_the_discs_have_filled():
+    snapshot = snapshot_of(NEW, BASE)
+    sealed = Repository(OLD)
+    sealed.copy(snapshot, snapshot.discs)
+    sealed.run(
+        snapshot, "switch", "10", preexec_fn=lambda: resource.setrlimit(resource.RLIMIT_FSIZE, (0, 0))
+    )
+    assert sealed.installed() == NEW
 
 
 for name, test in list(globals().items()):
