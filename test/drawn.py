@@ -6,8 +6,9 @@ SEEDS sets the number of runs.
 import itertools
 import os
 import random
+import shutil
 
-from sealed import Repository, edition, read_tree, snapshot_of
+from sealed import Repository, edition, new_folder, read_tree, snapshot_of
 
 # With so few names, a path often comes back with other contents, or as a folder.
 NAMES = ["a", "ab", "-b c"]
@@ -54,6 +55,10 @@ def run(rng):
         dropped = installed.keys() - tree.keys()
         assert snapshot.obsolete == sorted(path for path in dropped if not clashes(path, tree))
 
+        # An import never writes into a file that's there, so its other names keep what they had.
+        before = sealed.files()
+        backup = shutil.copytree(sealed.folder, new_folder() / "backup", copy_function=os.link)
+
         discs = rng.sample(snapshot.discs, len(snapshot.discs))
         pause = rng.randint(1, len(discs))
         sealed.copy(snapshot, discs[:pause])
@@ -67,6 +72,7 @@ def run(rng):
             strays -= tree.keys()
 
         assert sealed.installed() == installed
+        assert read_tree(backup) == before
         unlisted = sealed.files().keys() - installed.keys()
         assert all(path in strays or path.startswith(".incoming-strays/") for path in unlisted)
 
