@@ -25,6 +25,7 @@
 - A call is tried three times, and waits up to 30 s. A redirect is followed only below the mirror's URL. A top index may have up to 16 MiB.
 - A path can't have an empty, `.` or `..` part, a backslash or an ASCII control character, or begin with `.incoming-`.
 - An edition is passed over if an index is malformed, or if a path is listed with two contents, or as both a file and a folder.
+- An import replaces a file, and never writes into it. So its hard links keep the old contents, and the new file has the owner and permissions of any other that the import adds.
 - Where a file becomes a folder or the reverse, the switch begins by deleting the old one, which is listed as in the way and not as obsolete.
 - Files that an abandoned import added aren't known outside, so no later snapshot lists them as obsolete. They and its `.incoming-N` stay until they're deleted by hand. If one is a file where a later edition has a folder, or the reverse, import.sh moves it into `.incoming-strays` and says so.
 - Every disc has two stamps in its `.incoming-N`, which are empty files with a checksum in their names. One identifies the top index that has to be installed, and the other the new top index and the lists.

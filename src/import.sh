@@ -57,26 +57,40 @@ check_edition() {
   entries "$incoming/index" | while IFS= read -r section; do check_entries "${section#*  }"; done
 }
 
+# Succeeds if $1 is a file here and a folder in the folder $2, or the reverse.
+clashes() { if [ -d "$2/$1" ]; then [ -f "$1" ]; else [ -f "$2/$1" ] && [ -d "$1" ]; fi; }
+
 # An abandoned import may have left a file where $1 has a folder, or the reverse. The plan sees to it
 # that neither edition needs it. It's set aside and not deleted, in case it's someone's own.
-copy_in() {
-  find "$1/." -mindepth 1 -printf '%y./%P\n' | while IFS= read -r line; do
-    path=${line#?}
-    case $line in
-      d*) [ -f "$path" ] || continue ;;
-      *) [ -d "$path" ] || continue ;;
-    esac
+set_strays_aside() {
+  find "$1/." -mindepth 1 -printf './%P\n' | while IFS= read -r path; do
+    clashes "$path" "$1" || continue
     mkdir -p .incoming-strays
     mv -v "$path" "$(mktemp -d .incoming-strays/XXXXXX)"
   done
-  cp -R --no-preserve=mode -- "$1/." .
+}
+
+# Installs the files that wait in $1. Moving them needs no more room, and doesn't write into an old
+# file, which may have other names.
+move_in() {
+  # What no longer clashes was put there by a switch that was cut short.
+  listed in-the-way | while IFS= read -r path; do
+    if clashes "$path" "$1"; then rm -rf -- "$path"; fi
+  done
+  set_strays_aside "$1"
+  folders=$(find "$1" -type d -printf './%P\n')
+  printf '%s\n' "$folders" | xargs -d '\n' mkdir -p
+  printf '%s\n' "$folders" | while IFS= read -r folder; do
+    find "$1/$folder" -maxdepth 1 -type f -exec mv -ft "$folder" {} +
+  done
 }
 
 disc() {
   incoming=$(printf %s "$1"/.incoming-*)
   [ -d "$incoming" ] || refuse "$1 isn't a snapshot's disc."
   check_base "$incoming"
-  copy_in "$1"
+  set_strays_aside "$1"
+  cp -R --no-preserve=mode --remove-destination -- "$1/." .
 }
 
 is_installed() { [ -f index ] && head -n 1 index | grep -qx "[^0-9]*0*$1[^0-9]*"; }
@@ -89,8 +103,7 @@ switch() {
   if ! is_installed "$1"; then
     check_edition
     sync -f .
-    listed in-the-way | xargs -rd '\n' rm -rf --
-    if [ -d "$incoming/held" ]; then copy_in "$incoming/held"; fi
+    if [ -d "$incoming/held" ]; then move_in "$incoming/held"; fi
     sync -f .
     mv "$incoming/index" index
   fi

@@ -39,7 +39,7 @@ fn switch_steps(snapshot: Plan) -> List<Text> {
 
   // The top index is always held, and has a step of its own.
   if changes.held.size > 1 {
-    steps.push("Copy the contents of {incoming}held in, replacing files.")
+    steps.push("Move the contents of {incoming}held in, replacing files.")
   }
 
   steps.push("Move {incoming}index to index.")

@@ -19,7 +19,7 @@ test "the discs come first, then the top index, and only then is anything obsole
 
     4. Check every file of the new edition, and stop if one is missing or damaged.
     5. Delete the files and folders listed in .incoming-7/in-the-way-*.txt.
-    6. Copy the contents of .incoming-7/held in, replacing files.
+    6. Move the contents of .incoming-7/held in, replacing files.
     7. Move .incoming-7/index to index.
     8. Delete the files listed in .incoming-7/obsolete-*.txt, and any folders left empty.
     9. Delete .incoming-7.

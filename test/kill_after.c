@@ -25,6 +25,7 @@ static void count_change(void) {
 COUNTED(int, mkdir, (const char *path, mode_t mode), (path, mode))
 COUNTED(int, mkdirat, (int at, const char *path, mode_t mode), (at, path, mode))
 COUNTED(int, unlinkat, (int at, const char *path, int flags), (at, path, flags))
+COUNTED(int, renameat, (int a, const char *from, int b, const char *to), (a, from, b, to))
 COUNTED(int, renameat2, (int a, const char *from, int b, const char *to, unsigned flags),
         (a, from, b, to, flags))
 COUNTED(ssize_t, copy_file_range, (int from, off64_t *a, int to, off64_t *b, size_t n, unsigned flags),
