@@ -150,6 +150,24 @@ def test_a_disk_that_the_discs_have_filled():
     assert sealed.installed() == NEW
 
 
+def test_a_folder_that_was_moved_to_another_disk():
+    old, new = edition(1, main={"pool/a": b"1"}), edition(2, main={"pool/a": b"2"})
+    snapshot = snapshot_of(new, snapshot_of(old, None))
+    sealed = Repository(old)
+    sealed.copy(snapshot, snapshot.discs)
+    (sealed.folder / "pool").symlink_to((sealed.folder / "pool").rename(new_folder() / "pool"))
+    assert "./pool" in sealed.refuses(snapshot, "switch", "2")
+
+
+def test_a_file_that_is_a_symbolic_link_to_an_obsolete_one():
+    snapshot = snapshot_of(NEW, BASE)
+    sealed = Repository(OLD)
+    sealed.copy(snapshot, snapshot.discs)
+    (sealed.folder / "kept").unlink()
+    (sealed.folder / "kept").symlink_to("kept-not")
+    assert "./kept" in sealed.refuses(snapshot, "switch", "10")
+
+
 for name, test in list(globals().items()):
     if name.startswith("test_"):
         test()
