@@ -168,6 +168,38 @@ def test_a_file_that_is_a_symbolic_link_to_an_obsolete_one():
     assert "./kept" in sealed.refuses(snapshot, "switch", "10")
 
 
+def test_no_step_reaches_a_file_through_a_symbolic_link():
+    """A link at any name is refused by each step that would use it, and ignored by the others."""
+    same = {"kept/x/y": b"1"}
+    old = edition(1, main=same | {"changed/x/y": b"1", "gone/x/y": b"1", "pool/old": b"1"})
+    new = edition(2, main=same | {"changed/x/y": b"2", "pool/old": b"1", "pool/x/y": b"2"})
+    snapshot = snapshot_of(new, snapshot_of(old, None))
+    [disc] = snapshot.discs
+
+    def names_in(folder):
+        return {path.relative_to(folder) for path in folder.rglob("*")}
+
+    def copied():
+        sealed = Repository(old | {"own/x": b"1"})
+        sealed.copy(snapshot, [disc])
+        return sealed
+
+    for name in names_in(copied().folder):
+        sealed, elsewhere = copied(), new_folder()
+        (sealed.folder / name).symlink_to((sealed.folder / name).rename(elsewhere / "moved"))
+        before = read_tree(elsewhere)
+        if name in names_in(disc):
+            assert f"./{name}\n" in sealed.refuses(snapshot, "disc", disc)
+        else:
+            assert sealed.run(snapshot, "disc", disc).returncode == 0
+        if name.parts[0] == "own":
+            sealed.switch(snapshot)
+            assert sealed.installed() == new
+        else:
+            assert f"./{name}\n" in sealed.refuses(snapshot, "switch", "2")
+        assert read_tree(elsewhere) == before
+
+
 for name, test in list(globals().items()):
     if name.startswith("test_"):
         test()
