@@ -33,9 +33,25 @@ has_lists() {
   { cat "$1"; echo; listed in-the-way; echo; listed obsolete; } | is_stamped "$incoming" switch
 }
 
+# Prints each path in the input, and then the folders above it.
+with_folders() { sed -n ':up; p; s|/[^/]*$||; t up'; }
+
+# Refuses if a path in the input is a symbolic link or is below one. The import could change what
+# the link leads to, by another name, after that had been checked.
+check_no_links() {
+  links=$(with_folders | sed 's|^|./|' | xargs -rd '\n' stat -c '%F %n' 2>/dev/null |
+    sed -n 's/^symbolic link //p' | sort -u)
+  [ -n "$links" ] || return 0
+  printf '%s\n' "$links" >&2
+  refuse "The paths above are symbolic links. Put the files or folders themselves there."
+}
+
+# Prints the lines of the index $1 that list a file.
+lines_in() { sed '1s/^\xef\xbb\xbf//; s/\r$//' "$1" | grep ' .* '; }
+
 # For each file that the index $1 lists, prints its checksum and the copy that the switch would use.
 entries() {
-  sed '1s/^\xef\xbb\xbf//; s/\r$//' "$1" | grep ' .* ' | while IFS= read -r line; do
+  lines_in "$1" | while IFS= read -r line; do
     path=${line#* * }
     if [ -f "$incoming/held/$path" ]; then path=$incoming/held/$path; fi
     printf '%s  ./%s\n' "${line%% *}" "$path"
@@ -43,6 +59,7 @@ entries() {
 }
 
 check_entries() {
+  lines_in "$1" | cut -d ' ' -f 3- | check_no_links
   sums=$(entries "$1")
   [ -z "$sums" ] || printf '%s\n' "$sums" | sha256sum --check --strict --quiet >&2 ||
     refuse "The files above are missing or damaged. Was every disc copied in full?"
@@ -50,9 +67,11 @@ check_entries() {
 
 check_edition() {
   [ -f "$incoming/index" ] || refuse "$incoming/index is missing. Was every disc copied?"
+  { echo index; find "$incoming"; } | check_no_links
   has_lists "$incoming/index" ||
     refuse "$incoming is incomplete or mixed. Copy any missed disc, or delete it and copy them all."
   check_base "$incoming"
+  listed obsolete | check_no_links
   check_entries "$incoming/index"
   entries "$incoming/index" | while IFS= read -r section; do check_entries "${section#*  }"; done
 }
@@ -89,6 +108,7 @@ disc() {
   incoming=$(printf %s "$1"/.incoming-*)
   [ -d "$incoming" ] || refuse "$1 isn't a snapshot's disc."
   check_base "$incoming"
+  find "$1/." -mindepth 1 -printf '%P\n' | check_no_links
   set_strays_aside "$1"
   cp -R --no-preserve=mode --remove-destination -- "$1/." .
 }
