@@ -1,5 +1,5 @@
 #!/usr/bin/env python3
-"""Kills import.sh at each change that it makes to the disk, and then runs it again."""
+"""Kills or pauses import.sh at each change that it makes to the disk, and then runs it again."""
 import itertools
 import os
 import signal
@@ -22,12 +22,36 @@ SNAPSHOT = snapshot_of(NEW, snapshot_of(OLD, None))
 [DISC] = SNAPSHOT.discs
 
 
-def is_killed(sealed, changes, *arguments):
+def killing_after(changes):
     tally = new_folder() / "tally"
     variables = {"LD_PRELOAD": str(KILLER), "KILL_AFTER": str(changes), "KILL_TALLY": str(tally)}
-    run = sealed.run(SNAPSHOT, *arguments, env=os.environ | variables, start_new_session=True)
+    return os.environ | variables
+
+
+def is_killed(sealed, changes, *arguments):
+    run = sealed.run(SNAPSHOT, *arguments, env=killing_after(changes), start_new_session=True)
     assert run.returncode in (0, -signal.SIGKILL), run
     return run.returncode != 0
+
+
+def overlap(sealed, changes, first, second):
+    """Starts the second step while the first is paused, and returns their exit codes.
+
+    Returns None if the first ends without pausing.
+    """
+
+    def start(arguments, **options):
+        command = ["sh", SNAPSHOT.folder / "import.sh", *arguments]
+        return subprocess.Popen(command, cwd=sealed.folder, **options)
+
+    paused = start(first, env=killing_after(changes) | {"KILL_PAUSES": "1"}, start_new_session=True)
+    if os.waitid(os.P_PID, paused.pid, os.WSTOPPED | os.WEXITED | os.WNOWAIT).si_code != os.CLD_STOPPED:
+        assert paused.wait() == 0
+        return None
+    with start(second, stdout=subprocess.PIPE) as other:
+        other.stdout.readline()  # It ends, or says that it's waiting.
+        os.killpg(paused.pid, signal.SIGCONT)
+        return paused.wait(), other.wait()
 
 
 def check_finished(sealed):
@@ -61,3 +85,10 @@ assert top_indexes == {OLD["index"], NEW["index"]}
 # Someone who can't tell whether the switch ended may run it again.
 sealed.switch(SNAPSHOT)
 check_finished(sealed)
+
+# The switch seems to have hung, so someone runs it again.
+sealed = Repository(OLD)
+sealed.copy(SNAPSHOT, [DISC])
+codes = overlap(sealed, 0, ["switch", "2"], ["switch", "2"])
+check_finished(sealed)
+assert codes == (0, 0)

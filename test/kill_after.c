@@ -1,5 +1,6 @@
 // Preloaded into import.sh's tools. It lets them make KILL_AFTER changes to the disk between them,
 // and kills their whole process group in place of the next. KILL_TALLY gets a byte for each change.
+// With KILL_PAUSES, the group is only stopped there, and goes on after a SIGCONT.
 #define _GNU_SOURCE
 #include <dlfcn.h>
 #include <fcntl.h>
@@ -12,7 +13,12 @@
 static void count_change(void) {
   int tally = open(getenv("KILL_TALLY"), O_WRONLY | O_APPEND | O_CREAT, 0600);
   if (write(tally, ".", 1) != 1) abort();
-  if (lseek(tally, 0, SEEK_END) > atol(getenv("KILL_AFTER"))) kill(0, SIGKILL);
+  long made = lseek(tally, 0, SEEK_END) - 1, allowed = atol(getenv("KILL_AFTER"));
+  if (getenv("KILL_PAUSES")) {
+    if (made == allowed) kill(0, SIGSTOP);
+  } else if (made >= allowed) {
+    kill(0, SIGKILL);
+  }
   close(tally);
 }
 
