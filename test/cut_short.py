@@ -92,3 +92,24 @@ sealed.copy(SNAPSHOT, [DISC])
 codes = overlap(sealed, 0, ["switch", "2"], ["switch", "2"])
 check_finished(sealed)
 assert codes == (0, 0)
+
+# Wherever two steps overlap, it's as if the second had been started after the first had ended.
+COPY, SWITCH = ["disc", DISC], ["switch", "2"]
+for first, second, expected in [
+    (COPY, COPY, (0, 0)),
+    (COPY, SWITCH, (0, 0)),
+    (SWITCH, SWITCH, (0, 0)),
+    (SWITCH, COPY, (0, 1)),
+]:
+    for changes in itertools.count():
+        sealed = Repository(OLD)
+        if first == SWITCH:
+            sealed.copy(SNAPSHOT, [DISC])
+        codes = overlap(sealed, changes, first, second)
+        if codes is None:
+            break
+        assert codes == expected, (first, second, changes, codes)
+        if first == second == COPY:
+            sealed.switch(SNAPSHOT)
+        check_finished(sealed)
+    assert changes > 5
