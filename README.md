@@ -43,14 +43,14 @@ A section index has just a `SHA256 SIZE PATH` line for each file. Checksums are 
 
 A disc only adds files. Indexes, and files that replace others, wait in a folder such as `.incoming-7` until every disc is in, so the old edition stays whole wherever the import stops.
 
-Each snapshot comes with [import.sh](src/import.sh), which needs GNU's tools. It isn't on the discs, so carry it in once, and keep it outside the repository. At the top of the repository, copy in each disc from where it's mounted, and then switch to the new edition:
+Each snapshot comes with [import.sh](src/import.sh), which needs GNU's tools and flock. It isn't on the discs, so carry it in once, and keep it outside the repository. At the top of the repository, copy in each disc from where it's mounted, and then switch to the new edition:
 
     sh ~/import.sh disc /media/disc
     sh ~/import.sh switch 7
 
 Both steps exit with 1, and change nothing, unless the installed top index is the one that the snapshot was made for. The switch also refuses if a list of what to delete is incomplete, or if any file of the new edition is missing or damaged, as after a missed disc. To find out, it reads the whole edition, including the files that were inside already.
 
-If either step is cut short, run it again. Do that at once for the switch, which isn't atomic: until it has moved the top index, the repository may have parts of both editions. Once that edition is installed, the switch only finishes tidying up.
+A step waits for any other that's still running in the repository. If either is cut short, run it again. Do that at once for the switch, which isn't atomic: until it has moved the top index, the repository may have parts of both editions. Once that edition is installed, the switch only finishes tidying up.
 
 ## What's proved, and what's tested
 

@@ -1,5 +1,5 @@
 #!/bin/sh
-# Imports a snapshot. Run it inside, at the top of the repository, with GNU's tools.
+# Imports a snapshot. Run it inside, at the top of the repository, with GNU's tools and flock.
 #
 #   import.sh disc FOLDER      copies in the disc that's mounted at FOLDER
 #   import.sh switch EDITION   installs that edition, once all its discs are in
@@ -14,6 +14,12 @@ usage() {
 refuse() {
   echo "import.sh: $1 Nothing was changed." >&2
   exit 1
+}
+
+# One step runs at a time. The tools that it starts share its lock, in case they outlive it.
+take_turn() {
+  exec 9<.
+  flock --nonblock 9 || { echo "Waiting for another import.sh to end."; flock 9; }
 }
 
 # Prints the list of paths named $1, which may have come in several parts.
@@ -105,6 +111,7 @@ move_in() {
 }
 
 disc() {
+  take_turn
   incoming=$(printf %s "$1"/.incoming-*)
   [ -d "$incoming" ] || refuse "$1 isn't a snapshot's disc."
   check_base "$incoming"
@@ -119,6 +126,7 @@ is_installed() { [ -f index ] && head -n 1 index | grep -qx "[^0-9]*0*$1[^0-9]*"
 # The syncs keep a power cut from losing one step and keeping a later one.
 switch() {
   case $1 in *[!0-9]*) usage ;; esac
+  take_turn
   incoming=.incoming-$1
   if ! is_installed "$1"; then
     check_edition
