@@ -200,6 +200,16 @@ def test_no_step_reaches_a_file_through_a_symbolic_link():
         assert read_tree(elsewhere) == before
 
 
+def test_empty_folders_that_are_not_the_edition_s():
+    snapshot = snapshot_of(NEW, BASE)
+    sealed = Repository(OLD)
+    own = [sealed.folder / "lost+found", sealed.folder / ".git/refs/heads"]
+    for folder in own:
+        folder.mkdir(parents=True)
+    sealed.finish(snapshot, snapshot.discs)
+    assert all(folder.is_dir() for folder in own)
+
+
 for name, test in list(globals().items()):
     if name.startswith("test_"):
         test()
