@@ -8,7 +8,7 @@ import os
 import random
 import shutil
 
-from sealed import Repository, edition, new_folder, read_tree, snapshot_of
+from sealed import Repository, edition, folders_above, new_folder, read_tree, snapshot_of
 
 # With so few names, a path often comes back with other contents, or as a folder.
 NAMES = ["a", "ab", "-b c"]
@@ -48,12 +48,17 @@ def check_carried(snapshot, tree, installed):
 def run(rng):
     sealed, base, installed = Repository(), None, {}
     strays = set()  # what the abandoned imports copied in
+    own_folders = set()  # empty ones that the operator made
     for number in range(7, 13):
         tree = draw_edition(rng, number, installed)
         snapshot = snapshot_of(tree, base, capacity=rng.choice([520, 700, 2000]))
         check_carried(snapshot, tree, installed)
         dropped = installed.keys() - tree.keys()
         assert snapshot.obsolete == sorted(path for path in dropped if not clashes(path, tree))
+
+        own = f"{rng.choice(['.', *sorted(folders_above(installed))])}/own-{number}".removeprefix("./")
+        (sealed.folder / own).mkdir()
+        own_folders.add(own)
 
         # An import never writes into a file that's there, so its other names keep what they had.
         before = sealed.files()
@@ -75,6 +80,11 @@ def run(rng):
         assert read_tree(backup) == before
         unlisted = sealed.files().keys() - installed.keys()
         assert all(path in strays or path.startswith(".incoming-strays/") for path in unlisted)
+
+        # The only folders that go are those that were left empty, or that a file has replaced.
+        files = sealed.files()
+        own_folders = {own for own in own_folders if not clashes(own, files)}
+        assert sealed.folders() == own_folders | folders_above([*own_folders, *files])
 
 
 for seed in range(int(os.environ.get("SEEDS", 30))):

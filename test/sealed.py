@@ -56,6 +56,10 @@ def read_tree(folder):
     return {str(p.relative_to(folder)): p.read_bytes() for p in folder.rglob("*") if p.is_file()}
 
 
+def folders_above(paths):
+    return {str(folder) for path in paths for folder in Path(path).parents} - {"."}
+
+
 def new_folder():
     return Path(tempfile.mkdtemp(dir=".")).resolve()
 
@@ -94,6 +98,9 @@ class Repository:
 
     def files(self):
         return read_tree(self.folder)
+
+    def folders(self):
+        return {str(p.relative_to(self.folder)) for p in self.folder.rglob("*") if p.is_dir()}
 
     def installed(self):
         """The indexes that are installed and the files that they list, which have to be as listed."""
