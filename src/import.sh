@@ -110,6 +110,14 @@ move_in() {
   done
 }
 
+# Deletes the obsolete files, and then the folders that they leave empty, from the deepest up.
+delete_obsolete() {
+  listed obsolete | xargs -rd '\n' rm -f --
+  listed obsolete | sed -n 's|/[^/]*$||p' | with_folders | sort -ru | while IFS= read -r folder; do
+    if [ -d "$folder" ]; then printf '%s\n' "$folder"; fi
+  done | xargs -rd '\n' rmdir --ignore-fail-on-non-empty --
+}
+
 disc() {
   take_turn
   incoming=$(printf %s "$1"/.incoming-*)
@@ -139,8 +147,7 @@ switch() {
   [ -d "$incoming" ] || return 0
   sync .
   # If the lists aren't whole now, an earlier run had used them and begun to delete them.
-  if has_lists index; then listed obsolete | xargs -rd '\n' rm -f --; fi
-  find . -mindepth 1 -type d -empty -delete
+  if has_lists index; then delete_obsolete; fi
   rm -rf "$incoming"
 }
 

@@ -84,7 +84,8 @@ def run(rng):
         # The only folders that go are those that were left empty, or that a file has replaced.
         files = sealed.files()
         own_folders = {own for own in own_folders if not clashes(own, files)}
-        assert sealed.folders() == own_folders | folders_above([*own_folders, *files])
+        expected = own_folders | folders_above([*own_folders, *files])
+        assert all(folder.startswith(".incoming-strays") for folder in sealed.folders() ^ expected)
 
 
 for seed in range(int(os.environ.get("SEEDS", 30))):

@@ -30,6 +30,7 @@ static void count_change(void) {
 
 COUNTED(int, mkdir, (const char *path, mode_t mode), (path, mode))
 COUNTED(int, mkdirat, (int at, const char *path, mode_t mode), (at, path, mode))
+COUNTED(int, rmdir, (const char *path), (path))
 COUNTED(int, unlinkat, (int at, const char *path, int flags), (at, path, flags))
 COUNTED(int, renameat, (int a, const char *from, int b, const char *to), (a, from, b, to))
 COUNTED(int, renameat2, (int a, const char *from, int b, const char *to, unsigned flags),
