@@ -115,6 +115,15 @@ def test_discs_of_two_snapshots_with_one_number():
     assert sealed.files() == NEW
 
 
+def test_a_disc_of_another_snapshot_that_was_cut_short_before_its_stamps():
+    [rival] = snapshot_of(edition(10, main={"kept/x": b"3"}), BASE).discs
+    snapshot = snapshot_of(NEW, BASE)
+    sealed = Repository(OLD)
+    shutil.copytree(rival / ".incoming-10/held", sealed.folder / ".incoming-10/held")
+    sealed.copy(snapshot, snapshot.discs)
+    assert "mixed" in sealed.refuses(snapshot, "switch", "10")
+
+
 def test_a_stray_from_an_abandoned_import_that_is_in_a_later_one_s_way():
     for stray, tree in [
         ("x", edition(11, main={"x/y": b"3"})),
