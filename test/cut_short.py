@@ -2,6 +2,7 @@
 """Kills or pauses import.sh at each change that it makes to the disk, and then runs it again."""
 import itertools
 import os
+import shutil
 import signal
 import subprocess
 from pathlib import Path
@@ -18,7 +19,8 @@ OLD = edition(
     dropped={"gone/x": b"1", "gone/y/z": b"1"},
 )
 NEW = edition(2, main={"kept": b"1", "changed": b"2", "a/d": b"2", "b": b"2"}, docs={"new/x": b"2"})
-SNAPSHOT = snapshot_of(NEW, snapshot_of(OLD, None))
+BASE = snapshot_of(OLD, None)
+SNAPSHOT = snapshot_of(NEW, BASE)
 [DISC] = SNAPSHOT.discs
 
 
@@ -85,6 +87,21 @@ assert top_indexes == {OLD["index"], NEW["index"]}
 # Someone who can't tell whether the switch ended may run it again.
 sealed.switch(SNAPSHOT)
 check_finished(sealed)
+
+# Whatever part of another snapshot with this number was copied, the switch refuses or is exact.
+RIVAL = snapshot_of(edition(2, main={"kept/x": b"3", "gone/x": b"3"}), BASE)
+for changes in itertools.count():
+    sealed = Repository(OLD)
+    if not is_killed(sealed, changes, "disc", RIVAL.discs[0]):
+        break
+    sealed.copy(SNAPSHOT, [DISC])
+    if sealed.run(SNAPSHOT, "switch", "2").returncode != 0:
+        sealed.refuses(SNAPSHOT, "switch", "2")
+        shutil.rmtree(sealed.folder / ".incoming-2")
+        sealed.finish(SNAPSHOT, [DISC])
+    assert sealed.installed() == NEW
+    check_finished(sealed)
+assert changes > 5
 
 # The switch seems to have hung, so someone runs it again.
 sealed = Repository(OLD)
