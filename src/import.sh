@@ -55,6 +55,8 @@ check_no_links() {
 # Prints the lines of the index $1 that list a file.
 lines_in() { sed '1s/^\xef\xbb\xbf//; s/\r$//' "$1" | grep ' .* '; }
 
+paths_in() { lines_in "$1" | cut -d ' ' -f 3-; }
+
 # For each file that the index $1 lists, prints its checksum and the copy that the switch would use.
 entries() {
   lines_in "$1" | while IFS= read -r line; do
@@ -65,21 +67,37 @@ entries() {
 }
 
 check_entries() {
-  lines_in "$1" | cut -d ' ' -f 3- | check_no_links
+  paths_in "$1" | check_no_links
   sums=$(entries "$1")
   [ -z "$sums" ] || printf '%s\n' "$sums" | sha256sum --check --strict --quiet >&2 ||
     refuse "The files above are missing or damaged. Was every disc copied in full?"
 }
 
+# Runs the function $1 on each index of the new edition, beginning with the top one.
+each_new_index() {
+  "$1" "$incoming/index"
+  entries "$incoming/index" | while IFS= read -r section; do "$1" "${section#*  }"; done
+}
+
+# Prints the waiting files that the new edition doesn't list, as another snapshot's disc may have
+# left without its stamps. Each listed path is put in twice, so only the others occur once.
+unlisted() {
+  [ -d "$incoming/held" ] || return 0
+  { each_new_index paths_in | sed p; find "$incoming/held" -type f -printf '%P\n'; } | sort | uniq -u
+}
+
+refuse_mixed() {
+  refuse "$incoming is incomplete or mixed. Copy any missed disc, or delete it and copy them all."
+}
+
 check_edition() {
   [ -f "$incoming/index" ] || refuse "$incoming/index is missing. Was every disc copied?"
   { echo index; find "$incoming"; } | check_no_links
-  has_lists "$incoming/index" ||
-    refuse "$incoming is incomplete or mixed. Copy any missed disc, or delete it and copy them all."
+  has_lists "$incoming/index" || refuse_mixed
   check_base "$incoming"
   listed obsolete | check_no_links
-  check_entries "$incoming/index"
-  entries "$incoming/index" | while IFS= read -r section; do check_entries "${section#*  }"; done
+  each_new_index check_entries
+  [ -z "$(unlisted)" ] || refuse_mixed
 }
 
 # Succeeds if $1 is a file here and a folder in the folder $2, or the reverse.
@@ -98,6 +116,8 @@ set_strays_aside() {
 # Installs the files that wait in $1. Moving them needs no more room, and doesn't write into an old
 # file, which may have other names.
 move_in() {
+  # An empty folder may be another snapshot's, and mustn't push a file aside.
+  find "$1" -mindepth 1 -type d -empty -delete
   # What no longer clashes was put there by a switch that was cut short.
   listed in-the-way | while IFS= read -r path; do
     if clashes "$path" "$1"; then rm -rf -- "$path"; fi
