@@ -219,6 +219,14 @@ def test_empty_folders_that_are_not_the_edition_s():
     assert all(folder.is_dir() for folder in own)
 
 
+def test_a_folder_where_the_first_top_index_goes():
+    sealed = Repository()
+    sealed.copy(BASE, BASE.discs)
+    (sealed.folder / "index").mkdir()
+    assert "index is a folder" in sealed.refuses(BASE, "switch", "9")
+    assert "index is a folder" in sealed.refuses(BASE, "disc", BASE.discs[0])
+
+
 for name, test in list(globals().items()):
     if name.startswith("test_"):
         test()
