@@ -30,6 +30,7 @@ is_stamped() { [ "$(printf %s "$1/$2".*)" = "$1/$2.$(sha256sum | cut -c -64)" ];
 
 # $1 is a snapshot's incoming folder, here or on a disc.
 check_base() {
+  [ ! -d index ] || refuse "index is a folder. Is this the top of the repository?"
   if [ -f index ]; then cat index; fi | is_stamped "$1" base ||
     refuse "This snapshot wasn't made for the edition that's installed."
 }
