@@ -13,10 +13,12 @@ with scenarios
 // The text of each file, by its path.
 type Folder = Map<Text, Text>
 
-// Each time mirror two is asked for main/index, it first moves on to the next of `updates`.
+// Each time mirror two is asked for main/index, it first moves on to the next of `updates`. A
+// cache in front of both mirrors answers from `cached`, unless it's told to check.
 shared type FakeMirrors {
   folders: Map<Text, Folder> = Map(),
   updates: List<Folder> = [],
+  cached: Folder = Map(),
   requested: List<Text> = [],
 }
 
@@ -25,6 +27,10 @@ FakeMirrors is Peers {
     expect request.route[0] == "GET"
     path = request.route[1..].join("/")
     @requested.push(path)
+    if request.header("cache-control") != "no-cache" and @cached.get(path) is some(body) {
+      return FakeResponse { body }
+    }
+
     if request.peer == "two" and path == "main/index" and not @updates.is_empty() {
       @folders["two"] = @updates.remove(0)
     }
@@ -178,6 +184,13 @@ test "two mirrors in mid-update complete an edition between them" {
   with_mirrors(sample(1), one, two, () => {
     expect run_command(command()) == wrote(3)
     expect imported(sample(1), 3) == sample(3)
+  })
+}
+
+test "a cache on the way doesn't hide any of an edition" {
+  with_mirrors(sample(1), sample(2), sample(2), () => {
+    Peers.cached = sample(1)
+    expect run_command(command()) == wrote(2)
   })
 }
 
