@@ -22,7 +22,7 @@
 - "Already inside" means the same contents at the same path. A file that has only moved is carried again.
 - If the mirrors publish different top indexes under one number, the first mirror's is tried first. One with the number that's inside is ignored.
 - After it passes over an edition, the command reads the top indexes again, up to three times in a run.
-- A call is tried three times, and waits up to 30 s. A redirect is followed only below the mirror's URL. A top index may have up to 16 MiB.
+- A call asks any cache on the way to check with the mirror. It's tried three times, and waits up to 30 s. A redirect is followed only below the mirror's URL. A top index may have up to 16 MiB.
 - A path can't have an empty, `.` or `..` part, a backslash or an ASCII control character, or begin with `.incoming-`.
 - An edition is passed over if an index is malformed, or if a path is listed with two contents, or as both a file and a folder.
 - A step of the import refuses, and names the link, if a file that it would check, add or delete as obsolete is a symbolic link or is below one. Other links are left alone.

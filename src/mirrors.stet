@@ -13,7 +13,10 @@ pub data Unavailable { reason: Text }
 
 pub fn Mirror.new(name: Str, url: Url) -> Mirror {
   retry = web.Retry { max_attempts: 3, statuses: [408, 429, 500, 502, 503, 504] }
-  Mirror { name, api: web.Client { site: web.site(url), timeout: 30s, retry } }
+
+  // A cache on the way could otherwise hide that the mirror has moved on.
+  headers: List<(Text, Text)> = [("cache-control", "no-cache")]
+  Mirror { name, api: web.Client { site: web.site(url), timeout: 30s, headers, retry } }
 }
 
 fn unavailable(failure: error.Error) -> Unavailable {
@@ -26,8 +29,7 @@ fn unavailable(failure: error.Error) -> Unavailable {
 }
 
 pub fn Mirror.top(self) -> Top {
-  // A cache on the way could otherwise hide that the mirror has moved on.
-  call = web.Request { headers: [("cache-control", "no-cache")], max_redirects: 10 }
+  call = web.Request { max_redirects: 10 }
   response = @api.request("/{index.top_path}", call) catch e { fail unavailable(e) }
   text = response.body.utf8() else fail Unavailable { reason: "not UTF-8" }
   index.parse_top(text) catch line { fail Unavailable { reason: "{line}" } }
