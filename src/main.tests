@@ -395,6 +395,15 @@ test "of two runs at once, one writes the snapshot" {
   })
 }
 
+test "a download that was moved into an unfinished snapshot is used again" {
+  gone = without(sample(2), "pool/only-2")
+  with_mirrors(sample(1), gone, gone, () => {
+    write_file("out/.work/draft/disc-001/pool/only-2", "only 2")
+    expect run_command(command()) == wrote(2)
+    expect imported(sample(1), 2) == sample(2)
+  })
+}
+
 test "whatever fails, the snapshot is whole or absent, and another run finishes it" {
   with_mirrors(sample(1), sample(2), sample(2), () => {
     run = simulate(() => run_command(command()))
