@@ -404,6 +404,18 @@ test "a download that was moved into an unfinished snapshot is used again" {
   })
 }
 
+test "wherever a run is killed once it has everything, the next one fetches no file" {
+  with_mirrors(sample(1), sample(2), sample(2), () => {
+    _ = simulate(only: [:crash], () => run_command(command()))
+    if read_folder("out/.work/draft/").is_empty() { return }
+
+    Peers.requested.clear()
+    expect run_command(command()) == wrote(2)
+    expect Peers.requested == ["index", "index"]
+    expect imported(sample(1), 2) == sample(2)
+  })
+}
+
 test "whatever fails, the snapshot is whole or absent, and another run finishes it" {
   with_mirrors(sample(1), sample(2), sample(2), () => {
     run = simulate(() => run_command(command()))
