@@ -27,12 +27,22 @@ pub fn Downloads.put(self, bytes: [u8]) {
   io.save(@path_of(Content.of(bytes)), bytes, durable: false)
 }
 
+fn content_of(file: Path) -> Content {
+  var hash = sha256.Sha256.new()
+  io.open(file).read_with(chunk => hash.add(chunk))
+  Content { size: hash.size(), sha256: hash.digest() }
+}
+
+// Like `put`, for a file on the same disk.
+pub fn Downloads.move_in(self, file: Path) {
+  io.make_folders(@folder, durable: false)
+  io.rename(file, @path_of(content_of(file)), durable: false)
+}
+
 // An earlier run may have left the file, so its name isn't trusted.
 fn Downloads.has(self, content: Content) -> Bool {
-  file = io.open(@path_of(content)) catch io.Error { reason: :missing, .. } { return false }
-  var hash = sha256.Sha256.new()
-  file.read_with(chunk => hash.add(chunk))
-  hash.size() == content.size and hash.digest() == content.sha256
+  found = content_of(@path_of(content)) catch io.Error { reason: :missing, .. } { return false }
+  found == content
 }
 
 // Asks each mirror in turn, beginning at `preferred`, and leaves that at the one that had the

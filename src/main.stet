@@ -100,6 +100,7 @@ fn take_snapshot(job: Capture) -> Text {
     fail Failure { fault: :output, message: "another run is using --out" }
   }
 
+  output.reclaim_downloads(job.out)
   snapshot = job.newest_complete()
     else return "Nothing to carry: no mirror that answered has a newer edition."
   output.write(job.out, snapshot)

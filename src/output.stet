@@ -18,6 +18,20 @@ pub fn has_snapshot(out: Path, number: u64) -> Bool { io.exists("{out}/{snapshot
 
 pub fn downloads_in(out: Path) -> Downloads { Downloads { folder: "{out}/.work/downloads" } }
 
+fn draft_in(out: Path) -> Path { "{out}/.work/draft" }
+
+// Takes back the downloads that an earlier run had moved into a draft that it didn't finish.
+pub fn reclaim_downloads(out: Path) {
+  draft = draft_in(out)
+  if not io.exists(draft) { return }
+
+  for entry in io.walk(draft, _ => true) {
+    if entry.stat.kind is :file {
+      downloads_in(out).move_in(draft.inside(entry.name) else panic("it was listed in the draft"))
+    }
+  }
+}
+
 pub fn remove_work(out: Path) { io.remove_tree("{out}/.work") }
 
 // A download is moved and not copied, unless another parcel has the same contents.
@@ -52,7 +66,7 @@ fn stamp_discs(draft: Path, snapshot: Plan) {
 
 // Every file that the snapshot carries has to be in `downloads_in(out)`.
 pub fn write(out: Path, snapshot: Plan) {
-  draft: Path = "{out}/.work/draft"
+  draft = draft_in(out)
   io.remove_tree(draft)
   io.make_folders(draft)
 
