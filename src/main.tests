@@ -387,6 +387,15 @@ test "a snapshot is never overwritten" {
   })
 }
 
+test "the operator's own files in --out are left alone" {
+  own = each("out/notes", "out/.work/notes", "out/.work/old/notes", "out/edition-1/notes")
+  with_mirrors(sample(1), sample(2), sample(2), () => {
+    write_file(own, "mine")
+    expect run_command(command()) == wrote(2)
+    expect read_file(own) == "mine"
+  })
+}
+
 test "of two runs at once, one writes the snapshot" {
   with_mirrors(sample(1), sample(2), sample(2), () => {
     runs = simulate(only: [], () => tasks.map_index(2, _ => run_command(command())))
