@@ -31,5 +31,5 @@
 - Files that an abandoned import added aren't known outside, so no later snapshot lists them as obsolete. They and its `.incoming-N` stay until they're deleted by hand. If one is a file where a later edition has a folder, or the reverse, import.sh moves it into `.incoming-strays` and says so.
 - Every disc has two stamps in its `.incoming-N`, which are empty files with a checksum in their names. One identifies the top index that has to be installed, and the other the new top index and the lists.
 - If discs with one number but different top indexes or lists have been copied in, the switch refuses until `.incoming-N` is deleted and one set is copied again. So it does if a file waits there that the new edition doesn't list.
-- Downloads stay in `.work` in the output folder until a snapshot is written, and a later run checks and reuses them. A failure of the local disk ends the run, and never leads to an older edition.
+- Downloads stay in `.work` in the output folder until a snapshot is written, and a later run checks and reuses them. The command owns, and deletes, only `.work/downloads` and `.work/draft` there. A failure of the local disk ends the run, and never leads to an older edition.
 - Discs are filled with the largest files first, which doesn't always give the fewest discs.

@@ -32,7 +32,11 @@ pub fn reclaim_downloads(out: Path) {
   }
 }
 
-pub fn remove_work(out: Path) { io.remove_tree("{out}/.work") }
+// The operator may have had a folder of that name already.
+pub fn remove_work(out: Path) {
+  io.remove_tree(downloads_in(out).folder)
+  _ = io.remove_folder_if_empty("{out}/.work")
+}
 
 // A download is moved and not copied, unless another parcel has the same contents.
 fn fill_discs(draft: Path, snapshot: Plan, fetched: Downloads) {
