@@ -1,11 +1,15 @@
 # Notes
 
 ## Open questions
-- **What do the real indexes look like?** SPEC.md gives no format, so README.md defines a plain one. Its checksum is SHA-256, and nothing is signed, so a mirror that lies in its top index is believed.
+- **What do the real indexes look like?** SPEC.md gives no format, so README.md defines a plain one. Its checksum is SHA-256, and nothing is signed, so a mirror that lies in its top index is believed, and a very high number, once imported, shuts out every later edition.
+- **Do the mirrors replace their top index in one step?** That's assumed. One that's overwritten in place can be read as the start of the new one and the end of the old, and if those line up, the snapshot mixes two editions' sections. A checksum on the `end` line would rule that out.
 - **How does the outside learn what's inside?** Nothing comes back from a sealed network, so the operator names a copy of the indexes that were last imported in full. The files that they list are taken to be there. If one that the new edition keeps is missing or damaged, the switch names it and refuses, and it has to be restored by hand.
-- **Does a disc's capacity include its file system?** Only the bytes of the files are counted, so the operator has to leave room for sectors and folders.
-- **May a file be split across discs?** It isn't. An edition with a new file that's larger than a disc can't be completed.
+- **Does a disc's capacity include its file system?** Only the bytes of the files are counted, so the operator has to leave room for sectors and folders. With small files that's a lot: 20 MB of 100-byte files takes some 400 MB in sectors of 2 KiB. The alternative is an option for the sector size.
+- **May a file be split across discs?** It isn't. An edition with a new file that's larger than a disc can't be completed, so an older one is taken if a mirror offers it.
 - **May import.sh be carried in?** It isn't on a snapshot's discs, so it has to get inside once by itself. Without it, nothing there checks an import.
+- **Is the repository inside only ever changed by import.sh?** That's mostly assumed. Symbolic links among an edition's files are refused, so a copy that was seeded with them has to have them replaced. A folder that becomes a file is deleted with all that's in it, listed or not. The switch doesn't check first that it may write to every folder, or that another disk mounted inside has room, so there it can stop halfway until that's put right.
+- **Can a disc hold anything but its disc folder?** It's taken not to. All of it is copied in, so a file that was left on a reused drive replaces an installed one at that path. The alternative is to carry a list of each disc's files, within its capacity.
+- **Should an unreadable or slow mirror change the outcome?** If one top index can't be read and the other is stale, the command warns, and exits with 0 and nothing to carry. A download has no limit on its whole time, so a mirror that sends a byte every 20 s holds up the run, even if the other has the file. The alternatives are an exit code of its own, and a lowest speed.
 
 ## Rules that must always hold
 1. A snapshot never mixes indexes from different editions.
@@ -22,13 +26,14 @@
 - "Already inside" means the same contents at the same path. A file that has only moved is carried again.
 - If the mirrors publish different top indexes under one number, the first mirror's is tried first. One with the number that's inside is ignored.
 - After it passes over an edition, the command reads the top indexes again, up to three times in a run.
-- A call asks any cache on the way to check with the mirror. It's tried three times, and waits up to 30 s. A redirect is followed only below the mirror's URL. A top index may have up to 16 MiB.
+- A call asks any cache on the way to check with the mirror. It's tried three times, and each try may be silent for up to 30 s. A redirect is followed only below the mirror's URL. A top index may have up to 16 MiB.
 - A path can't have an empty, `.` or `..` part, a backslash or an ASCII control character, or begin with `.incoming-`.
 - An edition is passed over if an index is malformed, or if a path is listed with two contents, or as both a file and a folder.
 - A step of the import refuses, and names the link, if a file that it would check, add or delete as obsolete is a symbolic link or is below one. Other links are left alone.
 - An import replaces a file, and never writes into it. So its hard links keep the old contents, and the new file has the owner and permissions of any other that the import adds.
-- Where a file becomes a folder or the reverse, the switch begins by deleting the old one, which is listed as in the way and not as obsolete.
-- Files that an abandoned import added aren't known outside, so no later snapshot lists them as obsolete. They and its `.incoming-N` stay until they're deleted by hand. If one is a file where a later edition has a folder, or the reverse, import.sh moves it into `.incoming-strays` and says so.
+- Where a file becomes a folder or the reverse, the switch begins by deleting the old one, with all that it holds, which is listed as in the way and not as obsolete.
+- Files that an abandoned import added aren't known outside, so no later snapshot lists them as obsolete. They and its `.incoming-N` stay until they're deleted by hand, unless they're in a folder that's in the way. If one is a file where a later edition has a folder, or the reverse, import.sh moves it into `.incoming-strays` and says so.
+- The switch deletes a folder that its obsolete files leave empty, and no other empty folder.
 - Every disc has two stamps in its `.incoming-N`, which are empty files with a checksum in their names. One identifies the top index that has to be installed, and the other the new top index and the lists.
 - If discs with one number but different top indexes or lists have been copied in, the switch refuses until `.incoming-N` is deleted and one set is copied again. So it does if a file waits there that the new edition doesn't list.
 - Downloads stay in `.work` in the output folder until a snapshot is written, and a later run checks and reuses them. The command owns, and deletes, only `.work/downloads` and `.work/draft` there. A failure of the local disk ends the run, and never leads to an older edition.

@@ -43,12 +43,12 @@ A section index has just a `SHA256 SIZE PATH` line for each file. Checksums are 
 
 A disc only adds files. Indexes, and files that replace others, wait in a folder such as `.incoming-7` until every disc is in, so the old edition stays whole wherever the import stops.
 
-Each snapshot comes with [import.sh](src/import.sh), which needs GNU's tools and flock. It isn't on the discs, so carry it in once, and keep it outside the repository. At the top of the repository, copy in each disc from where it's mounted, and then switch to the new edition:
+Each snapshot comes with [import.sh](src/import.sh), which needs GNU's tools and flock. It isn't on the discs, so carry it in once, and again when it changes, and keep it outside the repository. At the top of the repository, copy in each disc from where it's mounted, and then switch to the new edition:
 
     sh ~/import.sh disc /media/disc
     sh ~/import.sh switch 7
 
-Both steps exit with 1, and change nothing, unless the installed top index is the one that the snapshot was made for. The switch also refuses if a list of what to delete is incomplete, or if any file of the new edition is missing or damaged, as after a missed disc. To find out, it reads the whole edition, including the files that were inside already.
+Both steps exit with 1, and change nothing, unless the installed top index is the one that the snapshot was made for and none of the files that they use is reached by a symbolic link. The switch also refuses if a list of what to delete is incomplete, if it finds another snapshot's files waiting, or if any file of the new edition is missing or damaged, as after a missed disc. To find out, it reads the whole edition, including the files that were inside already.
 
 A step waits for any other that's still running in the repository. If either is cut short, run it again. Do that at once for the switch, which isn't atomic: until it has moved the top index, the repository may have parts of both editions. Once that edition is installed, the switch only finishes tidying up.
 
@@ -56,18 +56,18 @@ A step waits for any other that's still running in the repository. If either is 
 
 **Proved of reading the indexes,** whether they're a mirror's or those in `--inside`:
 - An edition's number, sections and files are exactly those in its indexes' text. No line is dropped, and no file is added.
-- Its section indexes are exactly those that its top index lists, by path, size and checksum.
+- Its section indexes are exactly those that its top index lists, by path, size and checksum. Nothing vouches for the top index itself, so one that a mirror has garbled into a mix of two editions is believed.
 - None of its paths is empty or absolute, has a `.` or `..` part, or is both a file and a folder.
 
 **Proved of the plan** that a snapshot is written from:
 - It was made for the edition that was loaded from `--inside`, or for none with `--first`, and for the size that was read from `--capacity`.
 - Its edition is newer than the one inside.
-- The files on a disc never add up to more than the capacity.
+- The listed sizes of the files on a disc never add up to more than the capacity. The disc's file system isn't counted.
 - No disc has a file at the path of an installed file, below one, or at an installed folder, or at the path of one of the new indexes.
 - Every file of the new edition is inside already, or is on a disc.
 - Apart from the lists of what to delete, the discs have only files of the new edition that aren't inside. Each is carried once, and no path is used twice.
 - Those lists are on the discs. The lines of one are exactly the paths that are a file in one edition and a folder in the other. The lines of the other are exactly the files that are inside and not in the new edition, apart from those at or below a path in the first.
-- The second list, of obsolete files, names no file or folder of the new edition. Any of its files that's at or below a path in the first list waits in the incoming folder.
+- The second list, of obsolete files, names no file or folder of the new edition. Any file of the new edition that's at or below a path in the first list waits in the incoming folder.
 
 The proofs stop at the plan, where "installed" and "inside" mean listed by the indexes in `--inside`. They don't say that a good edition is ever accepted.
 
@@ -76,6 +76,6 @@ The proofs stop at the plan, where "installed" and "inside" mean listed by the i
 **Only tested:**
 - Parsing the arguments and their units, loading the indexes' text, and finding and accepting the newest edition that can be completed.
 - Writing the plan's folders and lists, the discs' stamps, import-order.txt and the obsolete.txt beside it. Simulated crashes, power cuts, failing disks and failing mirrors test that a snapshot is whole or absent.
-- import.sh. The scripts in test/, which need Python and a C compiler, run it on the built program's discs. They try drawn editions, discs in any order, missed discs, damaged files, the wrong installed edition, an abandoned import followed by a later one, and an import that's killed at each copy, rename and removal and then run again.
+- import.sh. The scripts in test/, which need Python and a C compiler, run it on the built program's discs. They try drawn editions, discs in any order, missed discs, damaged files, the wrong installed edition, hard and symbolic links, the operator's own folders, a switch that can't write a byte, an abandoned import followed by a later one, and an import that's killed or paused at each copy, rename and removal and then run again.
 
-A power cut during an import isn't tested, though the switch syncs between its steps.
+A power cut during an import isn't tested, though the switch syncs between its steps. Nor is a repository that spans several disks, or has folders that the importer can't write to.
