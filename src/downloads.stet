@@ -33,10 +33,12 @@ fn content_of(file: Path) -> Content {
   Content { size: hash.size(), sha256: hash.digest() }
 }
 
-// Like `put`, for a file on the same disk.
+// Like `put`, for a file. It's written anew and not renamed, since after a sync of it has failed,
+// no later one would save it, though it can still be read.
 pub fn Downloads.move_in(self, file: Path) {
   io.make_folders(@folder, durable: false)
-  io.rename(file, @path_of(content_of(file)), durable: false)
+  io.copy_file(file, @path_of(content_of(file)), durable: false)
+  io.remove(file, durable: false)
 }
 
 // An earlier run may have left the file, so its name isn't trusted.

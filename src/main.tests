@@ -439,3 +439,12 @@ test "whatever fails, the snapshot is whole or absent, and another run finishes 
       == sample(2).filter((path, _) => path.ends_with("index"))
   })
 }
+
+test "a download whose sync failed in a draft is whole in the next run's snapshot" {
+  faults = "error(Disk.sync_yielding, 42, failed(other)), late_power_loss(after_failed_sync, 1)"
+  with_mirrors(sample(1), sample(2), sample(2), () => {
+    expect simulate(replay: faults, () => run_command(command())).exit_code == 3
+    expect run_command(command()) == wrote(2)
+    expect imported(sample(1), 2) == sample(2)
+  })
+}
