@@ -3,7 +3,7 @@
 import resource
 import shutil
 
-from sealed import Repository, edition, listing, new_folder, read_tree, snapshot_of
+from sealed import Repository, drive_with, edition, listing, named_in, new_folder, read_tree, snapshot_of
 
 OLD = edition(9, main={"kept": b"1", "changed": b"1", "kept-not": b"1", "a": b"1", "b/c": b"1"})
 NEW = edition(10, main={"kept": b"1", "changed": b"22", "added": b"22", "a/d": b"22", "b": b"22"})
@@ -225,6 +225,20 @@ def test_a_folder_where_the_first_top_index_goes():
     (sealed.folder / "index").mkdir()
     assert "index is a folder" in sealed.refuses(BASE, "switch", "9")
     assert "index is a folder" in sealed.refuses(BASE, "disc", BASE.discs[0])
+
+
+def test_a_reused_drive():
+    kept = {"README": b"1", "keep": b"1"}
+    old, new = edition(1, main=kept), edition(2, main=kept | {"p/a": b"2"})
+    snapshot = snapshot_of(new, snapshot_of(old, None))
+    [disc] = snapshot.discs
+    sealed = Repository(old)
+    for leftover in ["README", "keep/x", "main/index", "main", "index"]:
+        reason = sealed.refuses(snapshot, "disc", drive_with(disc, {leftover: b"leftover"}))
+        assert named_in(reason) == {leftover.removesuffix("/x")}
+    drive = drive_with(disc, {"autorun.inf": b"leftover"})
+    sealed.finish(snapshot, [drive, drive])
+    assert sealed.files() == new | {"autorun.inf": b"leftover"}
 
 
 for name, test in list(globals().items()):

@@ -47,6 +47,10 @@ def edition(number, **sections):
 
 def publish(folder, tree):
     shutil.rmtree(folder, ignore_errors=True)
+    add_files(folder, tree)
+
+
+def add_files(folder, tree):
     for path, data in tree.items():
         Path(folder, path).parent.mkdir(parents=True, exist_ok=True)
         Path(folder, path).write_bytes(data)
@@ -62,6 +66,17 @@ def folders_above(paths):
 
 def new_folder():
     return Path(tempfile.mkdtemp(dir=".")).resolve()
+
+
+def drive_with(disc, leftovers):
+    drive = shutil.copytree(disc, new_folder() / "drive")
+    add_files(drive, leftovers)
+    return drive
+
+
+def named_in(reason):
+    """The paths that import.sh gave above its reason for refusing."""
+    return {line.removeprefix("./") for line in reason.splitlines()[:-1]}
 
 
 class Snapshot:
@@ -146,8 +161,8 @@ class Repository:
 
     def refuses(self, snapshot, *arguments):
         """Expects import.sh to change nothing, and returns its reason."""
-        before = self.files()
+        before = self.files(), self.folders()
         run = self.run(snapshot, *arguments)
         assert run.returncode == 1 and "Nothing was changed" in run.stderr, run
-        assert self.files() == before
+        assert (self.files(), self.folders()) == before
         return run.stderr
