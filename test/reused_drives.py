@@ -1,0 +1,92 @@
+#!/usr/bin/env python3
+"""Copies in discs from drives that also have drawn leftovers. The installed edition stays whole.
+
+SEEDS sets the number of drives.
+"""
+import os
+import random
+from pathlib import Path
+
+from sealed import Repository, drive_with, edition, folders_above, named_in, new_folder, snapshot_of
+
+KEPT = {"a": b"1", "-b c/a": b"1", "-b c/ab/a": b"1"}
+OLD = edition(1, main=KEPT | {"changed": b"1"}, **{"ab/a": {"gone/a": b"1"}})
+NEW = edition(2, main=KEPT | {"changed": b"2", "added/x": b"2"})
+BASE = snapshot_of(OLD, None)
+SNAPSHOT = snapshot_of(NEW, BASE)
+[DISC] = SNAPSHOT.discs
+
+NEAR_MISSES = ["a b", "ab/index", "-b c/ab/ab", "own/a", "x\na", "x\nindex", "x\n/a"]
+PATHS = sorted({*OLD, *folders_above(OLD), *NEAR_MISSES})
+ELSEWHERE = new_folder()
+KINDS = [
+    lambda path: path.write_bytes(b"1"),
+    lambda path: path.write_bytes(b"leftover"),
+    lambda path: path.symlink_to(ELSEWHERE),
+    lambda path: path.symlink_to("nowhere"),
+    os.mkfifo,
+    Path.mkdir,
+]
+
+
+def is_folder(path):
+    return path.is_dir() and not path.is_symlink()
+
+
+def try_drive(leftovers, snapshot=SNAPSHOT, installed=OLD):
+    drive = drive_with(snapshot.discs[0], {})
+    for name, make in sorted(leftovers.items(), reverse=True):
+        if not (drive / name).exists():
+            (drive / name).parent.mkdir(parents=True, exist_ok=True)
+            make(drive / name)
+
+    names = {*leftovers, *folders_above(leftovers)}
+    files, folders = {"index", *installed}, folders_above(installed)
+    harmful = {name for name in names if name in files or name in folders and not is_folder(drive / name)}
+    sealed = Repository(installed)
+    if harmful:
+        assert named_in(sealed.refuses(snapshot, "disc", drive)) == harmful
+    else:
+        sealed.copy(snapshot, [drive])
+        assert all(os.path.lexists(sealed.folder / name) for name in names)
+    assert sealed.installed() == installed
+
+
+for kind in KINDS:
+    try_drive({"index": kind}, BASE, {})
+    for path in PATHS:
+        try_drive({path: kind})
+
+for seed in range(int(os.environ.get("SEEDS", 30))):
+    print(f"seed {seed}", flush=True)
+    rng = random.Random(seed)
+    try_drive({path: rng.choice(KINDS) for path in rng.sample(PATHS, 3)})
+
+
+# In these repositories, the indexes don't show all that a leftover could harm.
+def without_a_section_index(folder):
+    (folder / "main/index").unlink()
+
+
+def with_a_switch_cut_short(folder):
+    (folder / ".incoming-2/held/main/index").rename(folder / "main/index")
+
+
+def with_a_file_behind_two_links(folder):
+    (folder / "own").mkdir()
+    (folder / "a").rename(folder / "real")
+    (folder / "own/link").symlink_to("../real")
+    (folder / "a").symlink_to("own/link")
+
+
+for upset, harmful in [
+    (without_a_section_index, ["a", "changed", "-b c"]),
+    (with_a_switch_cut_short, ["a", "changed", "-b c"]),
+    (with_a_file_behind_two_links, ["real", "own"]),
+]:
+    sealed = Repository(OLD)
+    sealed.copy(SNAPSHOT, [DISC])
+    upset(sealed.folder)
+    for path in harmful:
+        assert named_in(sealed.refuses(SNAPSHOT, "disc", drive_with(DISC, {path: b"leftover"}))) == {path}
+    assert sealed.run(SNAPSHOT, "disc", drive_with(DISC, {"autorun.inf": b"leftover"})).returncode == 0
