@@ -8,14 +8,13 @@
 - **May a file be split across discs?** It isn't. An edition with a new file that's larger than a disc can't be completed, so an older one is taken if a mirror offers it.
 - **May import.sh be carried in?** It isn't on a snapshot's discs, so it has to get inside once by itself. Without it, nothing there checks an import.
 - **Is the repository inside only ever changed by import.sh?** That's mostly assumed. Symbolic links among an edition's files are refused, so a copy that was seeded with them has to have them replaced. A folder that becomes a file is deleted with all that's in it, listed or not. The switch doesn't check first that it may write to every folder, or that another disk mounted inside has room, so there it can stop halfway until that's put right.
-- **Can a disc hold anything but its disc folder?** It's taken not to. All of it is copied in, so a file that was left on a reused drive replaces an installed one at that path. The alternative is to carry a list of each disc's files, within its capacity.
 - **Should an unreadable or slow mirror change the outcome?** If one top index can't be read and the other is stale, the command warns, and exits with 0 and nothing to carry. A download has no limit on its whole time, so a mirror that sends a byte every 20 s holds up the run, even if the other has the file. The alternatives are an exit code of its own, and a lowest speed.
 
 ## Rules that must always hold
 1. A snapshot never mixes indexes from different editions.
 2. A snapshot never goes back before the edition already imported.
 3. No disc exceeds its capacity.
-4. Stopping the import after any disc leaves no installed index pointing at a missing file, or at one with other contents.
+4. Stopping the import after any disc leaves no installed index pointing at a missing file, or at one with other contents. Whatever else is on the drive, copying a disc in leaves the installed edition whole.
 5. A finished import has every file of the new edition, with its listed size and checksum, and nothing that was already inside is carried again.
 6. No file that the new edition needs is called obsolete.
 7. A snapshot folder is whole or isn't there, however the command ends.
@@ -30,6 +29,7 @@
 - A path can't have an empty, `.` or `..` part, a backslash or an ASCII control character, or begin with `.incoming-`.
 - An edition is passed over if an index is malformed, or if a path is listed with two contents, or as both a file and a folder.
 - A step of the import refuses, and names the link, if a file that it would check, add or delete as obsolete is a symbolic link or is below one. Other links are left alone.
+- If an installed section index is missing or isn't the listed one, as after a switch that was cut short, or an installed file is behind a symbolic link, any file inside could be the edition's. The disc step then also refuses to set any file aside, or to replace one with other contents, outside `.incoming-N`.
 - An import replaces a file, and never writes into it. So its hard links keep the old contents, and the new file has the owner and permissions of any other that the import adds.
 - Where a file becomes a folder or the reverse, the switch begins by deleting the old one, with all that it holds, which is listed as in the way and not as obsolete.
 - Files that an abandoned import added aren't known outside, so no later snapshot lists them as obsolete. They and its `.incoming-N` stay until they're deleted by hand, unless they're in a folder that's in the way. If one is a file where a later edition has a folder, or the reverse, import.sh moves it into `.incoming-strays` and says so.

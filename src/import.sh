@@ -22,6 +22,20 @@ take_turn() {
   flock --nonblock 9 || { echo "Waiting for another import.sh to end."; flock 9; }
 }
 
+# Refuses, for the reason $2, if there are any paths in $1.
+refuse_any() {
+  [ -n "$1" ] || return 0
+  printf '%s\n' "$1" >&2
+  refuse "$2"
+}
+
+# These print the input's lines that the given command prints too, and those that it doesn't.
+among() { { sort -u; "$@" | sort -u; } | sort | uniq -d; }
+except() { { sort -u; "$@" | sed p; } | sort | uniq -u; }
+
+# Turns names that end in NUL into lines. A line break in one becomes a byte that no index can list.
+one_per_line() { tr '\n\0' '\1\n'; }
+
 # Prints the list of paths named $1, which may have come in several parts.
 listed() { find "$incoming" -maxdepth 1 -name "$1-*.txt" | sort -V | xargs -r cat; }
 
@@ -43,20 +57,39 @@ has_lists() {
 # Prints each path in the input, and then the folders above it.
 with_folders() { sed -n ':up; p; s|/[^/]*$||; t up'; }
 
-# Refuses if a path in the input is a symbolic link or is below one. The import could change what
-# the link leads to, by another name, after that had been checked.
+# Prints the symbolic links that are at or above the paths in the input.
+links() {
+  with_folders | sort -u | sed 's|^|./|' | xargs -rd '\n' stat -c '%F %n' 2>/dev/null |
+    sed -n 's/^symbolic link //p'
+}
+
+# The import could change what a link leads to, by another name, after that had been checked.
 check_no_links() {
-  links=$(with_folders | sed 's|^|./|' | xargs -rd '\n' stat -c '%F %n' 2>/dev/null |
-    sed -n 's/^symbolic link //p' | sort -u)
-  [ -n "$links" ] || return 0
-  printf '%s\n' "$links" >&2
-  refuse "The paths above are symbolic links. Put the files or folders themselves there."
+  refuse_any "$(links)" "The paths above are symbolic links. Put the files or folders themselves there."
 }
 
 # Prints the lines of the index $1 that list a file.
 lines_in() { sed '1s/^\xef\xbb\xbf//; s/\r$//' "$1" | grep ' .* '; }
 
 paths_in() { lines_in "$1" | cut -d ' ' -f 3-; }
+
+installed_sections() { [ ! -f index ] || paths_in index; }
+
+# Leaves out any that's missing or damaged, or was replaced by a switch that was cut short.
+intact_sections() {
+  [ -f index ] || return 0
+  lines_in index | while IFS= read -r line; do
+    path=${line#* * }
+    printf '%s  ./%s\n' "${line%% *}" "$path" | sha256sum --check --status 2>/dev/null || continue
+    printf '%s\n' "$path"
+  done
+}
+
+installed_files() {
+  echo index
+  installed_sections
+  intact_sections | while IFS= read -r section; do paths_in "./$section"; done
+}
 
 # For each file that the index $1 lists, prints its checksum and the copy that the switch would use.
 entries() {
@@ -81,10 +114,10 @@ each_new_index() {
 }
 
 # Prints the waiting files that the new edition doesn't list, as another snapshot's disc may have
-# left without its stamps. Each listed path is put in twice, so only the others occur once.
+# left without its stamps.
 unlisted() {
   [ -d "$incoming/held" ] || return 0
-  { each_new_index paths_in | sed p; find "$incoming/held" -type f -printf '%P\n'; } | sort | uniq -u
+  find "$incoming/held" -type f -printf '%P\n' | except each_new_index paths_in
 }
 
 refuse_mixed() {
@@ -104,10 +137,10 @@ check_edition() {
 # Succeeds if $1 is a file here and a folder in the folder $2, or the reverse.
 clashes() { if [ -d "$2/$1" ]; then [ -f "$1" ]; else [ -f "$2/$1" ] && [ -d "$1" ]; fi; }
 
-# An abandoned import may have left a file where $1 has a folder, or the reverse. The plan sees to it
-# that neither edition needs it. It's set aside and not deleted, in case it's someone's own.
+# An abandoned import may have left a file where $1 has a folder, or the reverse. It's set aside and
+# not deleted, in case it's someone's own.
 set_strays_aside() {
-  find "$1/." -mindepth 1 -printf './%P\n' | while IFS= read -r path; do
+  find "$1/." -mindepth 1 -printf './%P\0' | one_per_line | while IFS= read -r path; do
     clashes "$path" "$1" || continue
     mkdir -p .incoming-strays
     mv -v "$path" "$(mktemp -d .incoming-strays/XXXXXX)"
@@ -139,12 +172,44 @@ delete_obsolete() {
   done | xargs -rd '\n' rmdir --ignore-fail-on-non-empty --
 }
 
+# Prints all that's on the disc $1, with a slash after each folder.
+on_disc() { find "$1/." -mindepth 1 \( -type d -printf '%P/\0' -o -printf '%P\0' \) | one_per_line; }
+
+# In that form, anything at an installed file's path, and anything but a folder above one.
+taken_paths() { installed_files | sed 's|$|/|' | with_folders; }
+
+# Prints what's here and would be lost by copying in the disc $1, apart from the import's own files.
+displaced_by() {
+  on_disc "$1" | grep -v '^\.incoming-' | while IFS= read -r entry; do
+    path=./${entry%/}
+    case $entry in
+      */) [ ! -d "$path" ] || continue ;;
+      *) if is_file "$path" && is_file "$1/$path" && cmp -s -- "$path" "$1/$path"; then continue; fi ;;
+    esac
+    if [ -e "$path" ]; then printf '%s\n' "$entry"; fi
+  done
+}
+
+is_file() { [ -f "$1" ] && [ ! -L "$1" ]; }
+
+# Prints the paths on the disc $1 that would harm the installed edition. A snapshot has none, but
+# they may have been left on its drive.
+harmful_on() {
+  on_disc "$1" | among taken_paths
+  # Without a section index, or through a link, the edition could need any file that's here.
+  if [ -n "$(installed_sections | except intact_sections; installed_files | links)" ]; then
+    displaced_by "$1"
+  fi
+}
+
 disc() {
   take_turn
   incoming=$(printf %s "$1"/.incoming-*)
   [ -d "$incoming" ] || refuse "$1 isn't a snapshot's disc."
   check_base "$incoming"
   find "$1/." -mindepth 1 -printf '%P\n' | check_no_links
+  refuse_any "$(harmful_on "$1" | sed 's|/$||; s|^|./|' | sort -u)" \
+    "The paths above could damage the installed edition. Were they left on the drive?"
   set_strays_aside "$1"
   cp -R --no-preserve=mode --remove-destination -- "$1/." .
 }

@@ -47,7 +47,7 @@ def try_drive(leftovers, snapshot=SNAPSHOT, installed=OLD):
     if harmful:
         assert named_in(sealed.refuses(snapshot, "disc", drive)) == harmful
     else:
-        sealed.copy(snapshot, [drive])
+        assert sealed.run(snapshot, "disc", drive).returncode == 0
         assert all(os.path.lexists(sealed.folder / name) for name in names)
     assert sealed.installed() == installed
 
