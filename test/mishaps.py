@@ -241,6 +241,29 @@ def test_a_reused_drive():
     assert sealed.files() == new | {"autorun.inf": b"leftover"}
 
 
+def test_own_files_in_a_folder_that_becomes_a_file():
+    old, new = edition(1, main={"d/x": b"1", "d/e/y": b"1"}), edition(2, main={"d": b"2"})
+    snapshot = snapshot_of(new, snapshot_of(old, None))
+    own = {"d/mine": b"mine", "d/e/.hidden": b"hidden", "d/x\nd/x": b"two lines"}
+    sealed = Repository(old | own)
+    sealed.copy(snapshot, snapshot.discs)
+    run = sealed.switch(snapshot)
+    assert sealed.installed() == new
+    assert sealed.set_aside() == own
+    assert "d/mine" in run.stdout and ".incoming-strays" in run.stdout
+
+
+def test_own_links_in_a_folder_that_becomes_a_file():
+    old, new = edition(1, main={"d/x": b"1", "d/e/y": b"1"}), edition(2, main={"d": b"2"})
+    snapshot = snapshot_of(new, snapshot_of(old, None))
+    sealed, elsewhere = Repository(old), new_folder()
+    (sealed.folder / "d/e").symlink_to((sealed.folder / "d/e").rename(elsewhere / "e"))
+    sealed.finish(snapshot, snapshot.discs)
+    assert sealed.installed() == new
+    [link] = sealed.folder.glob(".incoming-strays/*/d/*")
+    assert link.is_symlink() and read_tree(link) == {"y": b"1"}
+
+
 for name, test in list(globals().items()):
     if name.startswith("test_"):
         test()

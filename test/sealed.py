@@ -117,6 +117,10 @@ class Repository:
     def folders(self):
         return {str(p.relative_to(self.folder)) for p in self.folder.rglob("*") if p.is_dir()}
 
+    def set_aside(self):
+        """What's in .incoming-strays, without the folder that's made there for each move."""
+        return {path.split("/", 1)[1]: data for path, data in read_tree(self.folder / ".incoming-strays").items()}
+
     def installed(self):
         """The indexes that are installed and the files that they list, which have to be as listed."""
         files = self.files()
@@ -154,6 +158,7 @@ class Repository:
     def switch(self, snapshot):
         run = self.run(snapshot, "switch", snapshot.number)
         assert (run.returncode, run.stderr) == (0, ""), run
+        return run
 
     def finish(self, snapshot, discs):
         self.copy(snapshot, discs)
