@@ -41,6 +41,22 @@ assert top_indexes == {OLD["index"], NEW["index"]}
 sealed.switch(SNAPSHOT)
 check_finished(sealed)
 
+# A second run still tells the operator's files from the edition's, though the first may have deleted
+# the section index that lists them.
+FOLDERS = edition(1, a={"a/x": b"1", "z/x": b"1"}, z={"a/y": b"1"})
+FILES = edition(2, main={"a": b"2", "z": b"2"})
+OWN = {"a/mine": b"3", "z/mine": b"4"}
+TO_FILES = snapshot_of(FILES, snapshot_of(FOLDERS, None))
+for changes in itertools.count():
+    sealed = Repository(FOLDERS | OWN)
+    sealed.copy(TO_FILES, TO_FILES.discs)
+    was_killed = is_killed(sealed, changes, "switch", "2")
+    sealed.switch(TO_FILES)
+    assert (sealed.installed(), sealed.set_aside()) == (FILES, OWN)
+    if not was_killed:
+        break
+assert changes > 5
+
 # Whatever part of another snapshot with this number was copied, the switch refuses or is exact.
 RIVAL = snapshot_of(edition(2, main={"kept/x": b"3", "gone/x": b"3"}), BASE)
 for changes in itertools.count():

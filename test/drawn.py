@@ -8,7 +8,7 @@ import os
 import random
 import shutil
 
-from sealed import Repository, edition, folders_above, new_folder, read_tree, snapshot_of
+from sealed import Repository, add_files, edition, folders_above, new_folder, read_tree, snapshot_of
 
 # With so few names, a path often comes back with other contents, or as a folder.
 NAMES = ["a", "ab", "-b c"]
@@ -45,10 +45,25 @@ def check_carried(snapshot, tree, installed):
     assert sorted(files) == sorted(tree.items() - installed.items())
 
 
+def check_switch(sealed, snapshot, tree, installed):
+    """The switch loses no file that neither edition lists, and sets none of theirs aside."""
+
+    def unlisted(*editions):
+        paths = sealed.files().keys() - {path for listed in editions for path in listed}
+        incoming = f".incoming-{snapshot.number}/"
+        return {(sealed.folder / path).stat().st_ino for path in paths if not path.startswith(incoming)}
+
+    before, set_aside = unlisted(installed, tree), len(read_tree(sealed.folder / ".incoming-strays"))
+    said = sealed.switch(snapshot).stdout
+    assert unlisted(tree) == before
+    assert (".incoming-strays" in said) == (len(read_tree(sealed.folder / ".incoming-strays")) > set_aside)
+
+
 def run(rng):
     sealed, base, installed = Repository(), None, {}
     strays = set()  # what the abandoned imports copied in
     own_folders = set()  # empty ones that the operator made
+    own_files = set()
     for number in range(7, 13):
         tree = draw_edition(rng, number, installed)
         snapshot = snapshot_of(tree, base, capacity=rng.choice([520, 700, 2000]))
@@ -59,6 +74,9 @@ def run(rng):
         own = f"{rng.choice(['.', *sorted(folders_above(installed))])}/own-{number}".removeprefix("./")
         (sealed.folder / own).mkdir()
         own_folders.add(own)
+        mine = {f"{folder}/mine-{number}": b"1" for folder in sorted(folders_above(installed)) if rng.random() < 0.3}
+        add_files(sealed.folder, mine)
+        own_files |= mine.keys()
 
         # An import never writes into a file that's there, so its other names keep what they had.
         before = sealed.files()
@@ -72,13 +90,14 @@ def run(rng):
         if rng.random() < 0.4:
             strays |= {path for disc in discs[:pause] for path in read_tree(disc)}
         else:
-            sealed.finish(snapshot, discs[pause:])
+            sealed.copy(snapshot, discs[pause:])
+            check_switch(sealed, snapshot, tree, installed)
             base, installed = snapshot, tree
             strays -= tree.keys()
 
         assert sealed.installed() == installed
         assert read_tree(backup) == before
-        unlisted = sealed.files().keys() - installed.keys()
+        unlisted = sealed.files().keys() - installed.keys() - own_files
         assert all(path in strays or path.startswith(".incoming-strays/") for path in unlisted)
 
         # The only folders that go are those that were left empty, or that a file has replaced.
