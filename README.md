@@ -52,6 +52,8 @@ Both steps exit with 1, and change nothing, unless the installed top index is th
 
 The disc step copies whatever else is on the drive too. But it refuses, and names each path, if that would replace or set aside a file or an index of the installed edition, or if the drive has anything named `index` at its top.
 
+Where a folder becomes a file, any file in it that the installed edition doesn't list goes into `.incoming-strays`, and the switch says so.
+
 A step waits for any other that's still running in the repository. If either is cut short, run it again. Do that at once for the switch, which isn't atomic: until it has moved the top index, the repository may have parts of both editions. Once that edition is installed, the switch only finishes tidying up.
 
 ## What's proved, and what's tested
@@ -78,6 +80,6 @@ The proofs stop at the plan, where "installed" and "inside" mean listed by the i
 **Only tested:**
 - Parsing the arguments and their units, loading the indexes' text, and finding and accepting the newest edition that can be completed.
 - Writing the plan's folders and lists, the discs' stamps, import-order.txt and the obsolete.txt beside it. Simulated crashes, power cuts, failing disks and failing mirrors test that a snapshot is whole or absent.
-- import.sh. The scripts in test/, which need Python and a C compiler, run it on the built program's discs. They try drawn editions, discs in any order, missed discs, leftovers on a reused drive, damaged files, the wrong installed edition, hard and symbolic links, the operator's own folders, a switch that can't write a byte, an abandoned import followed by a later one, and an import that's killed or paused at each copy, rename and removal and then run again.
+- import.sh. The scripts in test/, which need Python and a C compiler, run it on the built program's discs. They try drawn editions, discs in any order, missed discs, leftovers on a reused drive, damaged files, the wrong installed edition, hard and symbolic links, the operator's own files and folders, a switch that can't write a byte, an abandoned import followed by a later one, and an import that's killed or paused at each copy, rename and removal and then run again.
 
 A power cut during an import isn't tested, though the switch syncs between its steps. Nor is a repository that spans several disks, or has folders that the importer can't write to.

@@ -36,6 +36,9 @@ except() { { sort -u; "$@" | sed p; } | sort | uniq -u; }
 # Turns names that end in NUL into lines. A line break in one becomes a byte that no index can list.
 one_per_line() { tr '\n\0' '\1\n'; }
 
+# Runs find from each path in the input, with the expression $1.
+find_from() { sed 's|^|./|' | xargs -rd '\n' sh -c "find \"\$@\" $1" sh; }
+
 # Prints the list of paths named $1, which may have come in several parts.
 listed() { find "$incoming" -maxdepth 1 -name "$1-*.txt" | sort -V | xargs -r cat; }
 
@@ -147,15 +150,34 @@ set_strays_aside() {
   done
 }
 
+# Prints the paths in the input that clash with the waiting files.
+clashing() {
+  while IFS= read -r path; do
+    if clashes "$path" "$incoming/held"; then printf '%s\n' "$path"; fi
+  done
+}
+
+# What no longer clashes was put there by a switch that was cut short.
+in_the_way() { listed in-the-way | clashing; }
+
+files_in_the_way() { in_the_way | find_from '! -type d -print0' | one_per_line | cut -c 3-; }
+
+# Deletes only the installed edition's files and empty folders. Anything else is left as a stray.
+clear_the_way() {
+  [ -n "$(in_the_way)" ] || return 0
+  files_in_the_way | among installed_files | except installed_sections | xargs -rd '\n' rm -f --
+  # The section indexes go last, since a second run would need them to find the rest.
+  files_in_the_way | among installed_sections | xargs -rd '\n' rm -f --
+  in_the_way | find_from '-type d -empty -delete'
+  files_in_the_way | sed "s|.*|Moving & into .incoming-strays, since no installed index lists it.|"
+}
+
 # Installs the files that wait in $1. Moving them needs no more room, and doesn't write into an old
 # file, which may have other names.
 move_in() {
   # An empty folder may be another snapshot's, and mustn't push a file aside.
   find "$1" -mindepth 1 -type d -empty -delete
-  # What no longer clashes was put there by a switch that was cut short.
-  listed in-the-way | while IFS= read -r path; do
-    if clashes "$path" "$1"; then rm -rf -- "$path"; fi
-  done
+  clear_the_way
   set_strays_aside "$1"
   folders=$(find "$1" -type d -printf './%P\n')
   printf '%s\n' "$folders" | xargs -d '\n' mkdir -p

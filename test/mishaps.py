@@ -257,8 +257,9 @@ def test_own_links_in_a_folder_that_becomes_a_file():
     old, new = edition(1, main={"d/x": b"1", "d/e/y": b"1"}), edition(2, main={"d": b"2"})
     snapshot = snapshot_of(new, snapshot_of(old, None))
     sealed, elsewhere = Repository(old), new_folder()
+    sealed.copy(snapshot, snapshot.discs)
     (sealed.folder / "d/e").symlink_to((sealed.folder / "d/e").rename(elsewhere / "e"))
-    sealed.finish(snapshot, snapshot.discs)
+    sealed.switch(snapshot)
     assert sealed.installed() == new
     [link] = sealed.folder.glob(".incoming-strays/*/d/*")
     assert link.is_symlink() and read_tree(link) == {"y": b"1"}
