@@ -106,6 +106,8 @@ def snapshot_of(tree, base, capacity=2000):
 class Repository:
     """The repository inside. Its methods check the rules after each step that they take."""
 
+    shell = ["sh"]
+
     def __init__(self, tree=None):
         self.folder = new_folder()
         if tree:
@@ -140,7 +142,7 @@ class Repository:
         return {path: files[path] for path in paths}
 
     def run(self, snapshot, *arguments, **options):
-        command = ["sh", snapshot.folder / "import.sh", *arguments]
+        command = [*self.shell, snapshot.folder / "import.sh", *arguments]
         return subprocess.run(
             command, cwd=self.folder, capture_output=True, text=True, timeout=500, **options
         )
