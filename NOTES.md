@@ -7,7 +7,7 @@
 - **Does a disc's capacity include its file system?** Only the bytes of the files are counted, so the operator has to leave room for sectors and folders. With small files that's a lot: 20 MB of 100-byte files takes some 400 MB in sectors of 2 KiB. The alternative is an option for the sector size.
 - **May a file be split across discs?** It isn't. An edition with a new file that's larger than a disc can't be completed, so an older one is taken if a mirror offers it.
 - **May import.sh be carried in?** It isn't on a snapshot's discs, so it has to get inside once by itself. Without it, nothing there checks an import.
-- **Is the repository inside only ever changed by import.sh?** That's mostly assumed. Symbolic links among an edition's files are refused, so a copy that was seeded with them has to have them replaced. The switch doesn't check first that it may write to every folder, or that another disk mounted inside has room, so there it can stop halfway until that's put right.
+- **Is the repository inside only ever changed by import.sh?** That's mostly assumed. Symbolic links among an edition's files are refused, so a copy that was seeded with them has to have them replaced. The switch doesn't check first that another disk mounted inside has room, so there it can stop halfway until that's put right.
 - **Should an unreadable or slow mirror change the outcome?** If one top index can't be read and the other is stale, the command warns, and exits with 0 and nothing to carry. A download has no limit on its whole time, so a mirror that sends a byte every 20 s holds up the run, even if the other has the file. The alternatives are an exit code of its own, and a lowest speed.
 
 ## Rules that must always hold
@@ -33,6 +33,7 @@
 - An import replaces a file, and never writes into it. So its hard links keep the old contents, and the new file has the owner and permissions of any other that the import adds.
 - Where a file becomes a folder or the reverse, the old one is listed as in the way and not as obsolete. The switch begins by deleting the installed edition's files there, and any empty folders. The rest, links included, goes into a new folder in `.incoming-strays`, and each file is named on standard output. So does a file whose section index is missing or damaged.
 - Files that an abandoned import added aren't known outside, so no later snapshot lists them as obsolete. They and its `.incoming-N` stay until they're deleted by hand. If one is a file where a later edition has a folder, or the reverse, import.sh moves it into `.incoming-strays` and says so.
+- The folders that the switch has to change include the parent of one that it deletes, a stray folder that it moves, `.incoming-strays` if something goes there, and every folder that isn't empty in `.incoming-N` or in one that becomes a file. It can't change another user's sticky folder where it has to replace or remove another user's file.
 - The switch deletes a folder that its obsolete files leave empty, and no other empty folder.
 - Every disc has two stamps in its `.incoming-N`, which are empty files with a checksum in their names. One identifies the top index that has to be installed, and the other the new top index and the lists.
 - If discs with one number but different top indexes or lists have been copied in, the switch refuses until `.incoming-N` is deleted and one set is copied again. So it does if a file waits there that the new edition doesn't list.

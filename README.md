@@ -48,7 +48,7 @@ Each snapshot comes with [import.sh](src/import.sh), which needs GNU's tools and
     sh ~/import.sh disc /media/disc
     sh ~/import.sh switch 7
 
-Both steps exit with 1, and change nothing, unless the installed top index is the one that the snapshot was made for and none of the files that they use is reached by a symbolic link. The switch also refuses if a list of what to delete is incomplete, if it finds another snapshot's files waiting, or if any file of the new edition is missing or damaged, as after a missed disc. To find out, it reads the whole edition, including the files that were inside already.
+Both steps exit with 1, and change nothing, unless the installed top index is the one that the snapshot was made for and none of the files that they use is reached by a symbolic link. The switch also refuses if a list of what to delete is incomplete, if it finds another snapshot's files waiting, or if any file of the new edition is missing or damaged, as after a missed disc. To find out, it reads the whole edition, including the files that were inside already. It refuses too, and names each one, if it would have to change a folder that it can't write to.
 
 The disc step copies whatever else is on the drive too. But it refuses, and names each path, if that would replace or set aside a file or an index of the installed edition, or if the drive has anything named `index` at its top.
 
@@ -80,6 +80,6 @@ The proofs stop at the plan, where "installed" and "inside" mean listed by the i
 **Only tested:**
 - Parsing the arguments and their units, loading the indexes' text, and finding and accepting the newest edition that can be completed.
 - Writing the plan's folders and lists, the discs' stamps, import-order.txt and the obsolete.txt beside it. Simulated crashes, power cuts, failing disks and failing mirrors test that a snapshot is whole or absent.
-- import.sh. The scripts in test/, which need Python and a C compiler, run it on the built program's discs. They try drawn editions, discs in any order, missed discs, leftovers on a reused drive, damaged files, the wrong installed edition, hard and symbolic links, the operator's own files and folders, a switch that can't write a byte, an abandoned import followed by a later one, and an import that's killed or paused at each copy, rename and removal and then run again.
+- import.sh. The scripts in test/, which need Python, a C compiler and, as root, setpriv, run it on the built program's discs. They try drawn editions, discs in any order, missed discs, leftovers on a reused drive, damaged files, the wrong installed edition, hard and symbolic links, the operator's own files and folders, folders that the importer can't write to, a switch that can't write a byte, an abandoned import followed by a later one, and an import that's killed or paused at each copy, rename and removal and then run again.
 
-A power cut during an import isn't tested, though the switch syncs between its steps. Nor is a repository that spans several disks, or has folders that the importer can't write to.
+A power cut during an import isn't tested, though the switch syncs between its steps. Nor is a repository that spans several disks.

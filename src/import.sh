@@ -60,6 +60,9 @@ has_lists() {
 # Prints each path in the input, and then the folders above it.
 with_folders() { sed -n ':up; p; s|/[^/]*$||; t up'; }
 
+# Prints each folder above the paths in the input once, and after those that are in it.
+folders_above() { sed -n 's|/[^/]*$||p' | uniq | with_folders | sort -ru; }
+
 # Prints the symbolic links that are at or above the paths in the input.
 links() {
   with_folders | sort -u | sed 's|^|./|' | xargs -rd '\n' stat -c '%F %n' 2>/dev/null |
@@ -116,12 +119,11 @@ each_new_index() {
   entries "$incoming/index" | while IFS= read -r section; do "$1" "${section#*  }"; done
 }
 
+waiting_files() { [ ! -d "$incoming/held" ] || find "$incoming/held" -type f -printf '%P\n'; }
+
 # Prints the waiting files that the new edition doesn't list, as another snapshot's disc may have
 # left without its stamps.
-unlisted() {
-  [ -d "$incoming/held" ] || return 0
-  find "$incoming/held" -type f -printf '%P\n' | except each_new_index paths_in
-}
+unlisted() { waiting_files | except each_new_index paths_in; }
 
 refuse_mixed() {
   refuse "$incoming is incomplete or mixed. Copy any missed disc, or delete it and copy them all."
@@ -138,7 +140,9 @@ check_edition() {
 }
 
 # Succeeds if $1 is a file here and a folder in the folder $2, or the reverse.
-clashes() { if [ -d "$2/$1" ]; then [ -f "$1" ]; else [ -f "$2/$1" ] && [ -d "$1" ]; fi; }
+clashes() {
+  if [ -d "$2/$1" ]; then [ -e "$1" ] && [ ! -d "$1" ]; else [ -f "$2/$1" ] && [ -d "$1" ]; fi
+}
 
 # An abandoned import may have left a file where $1 has a folder, or the reverse. It's set aside and
 # not deleted, in case it's someone's own.
@@ -186,12 +190,82 @@ move_in() {
   done
 }
 
+obsolete_folders() { listed obsolete | folders_above; }
+
 # Deletes the obsolete files, and then the folders that they leave empty, from the deepest up.
 delete_obsolete() {
   listed obsolete | xargs -rd '\n' rm -f --
-  listed obsolete | sed -n 's|/[^/]*$||p' | with_folders | sort -ru | while IFS= read -r folder; do
+  obsolete_folders | while IFS= read -r folder; do
     if [ -d "$folder" ]; then printf '%s\n' "$folder"; fi
   done | xargs -rd '\n' rmdir --ignore-fail-on-non-empty --
+}
+
+# Prints the waiting files, and all that's in the folders above the obsolete ones.
+neighbors() {
+  obsolete_folders | find_from '-mindepth 1 -maxdepth 1 -print0' | one_per_line | cut -c 3-
+  waiting_files
+}
+
+lasting_folders() { neighbors | except listed obsolete | except obsolete_folders | folders_above; }
+
+# Prints what delete_obsolete will delete, if it's there.
+obsolete_paths() { listed obsolete; obsolete_folders | except lasting_folders; }
+
+# Prints what set_strays_aside will move, apart from what clear_the_way leaves for it.
+strays() {
+  { waiting_files | find_from '-maxdepth 0 -type d' | cut -c 3-; waiting_files | folders_above; } |
+    clashing | except listed in-the-way
+}
+
+# Prints the paths that are removed with all that's below them.
+cleared() { echo "$incoming"; in_the_way; }
+
+# Prints the other folders that the switch has to write to.
+changed_folders() {
+  { echo index; waiting_files; } | sed 's|^|./|; s|/[^/]*$||' | sort -u | while IFS= read -r folder; do
+    until [ -d "$folder" ]; do folder=${folder%/*}; done
+    printf '%s\n' "$folder"
+  done
+  obsolete_paths | find_from "-maxdepth 0 -printf '%h\n'"
+  # Moving a folder changes its entry for its parent.
+  strays | find_from '-maxdepth 0 -type d'
+}
+
+# Prints the folders where the switch has to replace or remove something of another user's.
+shared_folders() {
+  not_ours="! -uid $(id -u) -printf '%h\n'"
+  { echo index; waiting_files; obsolete_paths; strays; } | find_from "-maxdepth 0 $not_ours"
+  cleared | find_from "$not_ours"
+}
+
+is_open() { [ -d "$1" ] && [ -w "$1" ] && [ -x "$1" ]; }
+
+# Only its owner or root may open it with this flag, or remove others' files if it's sticky.
+is_ours() { dd if="$1" iflag=noatime count=0; }
+
+# Prints the folders that the switch would have to change, and can't.
+barred_folders() {
+  changed=$(changed_folders | sort -u)
+  printf '%s\n' "$changed" | while IFS= read -r folder; do
+    is_open "$folder" || printf '%s\n' "$folder"
+  done
+  obsolete_folders | find_from '-maxdepth 0 -type d ! -executable'
+  cleared | find_from '-type d \( ! -readable -o ! -empty ! \( -writable -executable \) \)'
+
+  sticky=$({ printf '%s\n' "$changed"; cleared | find_from '-type d'; } | while IFS= read -r folder; do
+    if [ -k "$folder" ] && ! is_ours "$folder"; then printf '%s\n' "$folder"; fi
+  done)
+  [ -z "$sticky" ] || printf '%s\n' "$sticky" | among shared_folders
+
+  if { [ -e .incoming-strays ] || [ -L .incoming-strays ]; } && ! is_open .incoming-strays; then
+    [ -z "$(strays; files_in_the_way | except installed_files)" ] || echo ./.incoming-strays
+  fi
+}
+
+# Some of the paths that it looks for needn't be there, so find's failures are ignored.
+check_folders() {
+  refuse_any "$(set +e; barred_folders 2>/dev/null | sort -u)" \
+    "The switch has to change the folders above, and can't."
 }
 
 # Prints all that's on the disc $1, with a slash after each folder.
@@ -246,10 +320,13 @@ switch() {
   incoming=.incoming-$1
   if ! is_installed "$1"; then
     check_edition
+    check_folders
     sync -f .
     if [ -d "$incoming/held" ]; then move_in "$incoming/held"; fi
     sync -f .
     mv "$incoming/index" index
+  elif [ -d "$incoming" ] && has_lists index; then
+    check_folders
   fi
 
   [ -d "$incoming" ] || return 0
