@@ -4,7 +4,7 @@ import server/scenarios {
   Behavior, checkpoint, power_loss, set_peer_behavior, CommandResult, FakeResponse, PeerRequest,
   Peers, main_host, peer_address, read_file, run_command, set_peer, start_command, wait, write_file,
 }
-import ./samples { tree_of }
+import ./samples { listing, sealed, top_text, tree_of }
 
 with scenarios
 
@@ -225,6 +225,60 @@ test "a mirror that never settles isn't followed forever" {
     Peers.updates = List.filled_by(7, at => sample(3 + at))
     run = run_command(command())
     expect run.exit_code == 1 and run.stderr.count("passing over") == 4
+  })
+}
+
+// Each edition changes both sections, and its top index ends with a checksum.
+fn two_sections(number: Int) -> Folder {
+  code: samples.Files = [("lib", "{number}")]
+  docs: samples.Files = [("man", "{number}")]
+  sections: samples.Files = [("main/index", listing(code)), ("docs/index", listing(docs))]
+  Map.of_pairs([("index", sealed(top_text(number, sections)))] + sections + code + docs)
+}
+
+// Edition 8, with the first two lines of its top index and the rest of edition 7's.
+fn torn() -> Folder {
+  var folder = two_sections(8)
+  lines = folder["index"].lines()[..2] + two_sections(7)["index"].lines()[2..]
+  folder["index"] = "{lines.join("\n")}\n"
+  folder
+}
+
+const torn_warning = "snapshot: can't read the top index of mirror 1: line 4: wrong checksum, so the index may be a mix of two editions\n"
+
+test "a torn top index gives way to the other mirror's" {
+  with_mirrors(two_sections(7), torn(), two_sections(8), () => {
+    run = run_command(command())
+    expect run.exit_code == 0 and run.stderr == torn_warning
+    expect imported(two_sections(7), 8) == two_sections(8)
+
+    next = run_command(command("--inside out/edition-8/indexes --capacity 300"))
+    expect next.exit_code == 0 and next.stdout.starts_with("Nothing to carry")
+  })
+}
+
+test "a torn top index isn't a newer edition" {
+  with_mirrors(two_sections(7), torn(), two_sections(7), () => {
+    run = run_command(command())
+    expect run.exit_code == 0 and run.stderr == torn_warning
+    expect run.stdout.starts_with("Nothing to carry")
+  })
+}
+
+test "a torn top index isn't taken for what's inside" {
+  var inside = torn()
+  inside["docs/index"] = two_sections(7)["docs/index"]
+  with_mirrors(inside, two_sections(9), two_sections(9), () => {
+    run = run_command(command("--inside inside --capacity 4600M"))
+    expect run.exit_code == 2 and run.stdout == "" and run.stderr.contains("checksum")
+  })
+}
+
+test "a top index with the right checksum is accepted inside" {
+  with_mirrors(two_sections(8), two_sections(9), two_sections(9), () => {
+    write_file("out", "a file\n")
+    run = run_command(command("--inside inside --capacity 4600M"))
+    expect run.exit_code == 3 and run.stdout == "" and run.stderr.contains("out")
   })
 }
 

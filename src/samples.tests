@@ -15,6 +15,12 @@ pub fn top_text(number: Int, sections: Files) -> Text {
   "edition {number}\n{listing(sections)}end\n"
 }
 
+// The same top index, with a checksum on its last line.
+pub fn sealed(top: Str) -> Text {
+  body = top.trim_suffix("end\n")
+  "{body}end {codec.hex(sha256.sha256(body))}\n"
+}
+
 // An edition with one section, whose index is main/index.
 pub fn edition_of(number: Int, files: Files) -> Edition {
   section = listing(files)
