@@ -1,4 +1,4 @@
-import ./samples { listing, top_text }
+import ./samples { listing, sealed, top_text }
 
 const abc = "ba7816bf8f01cfea414140de5dae2223b00361a396177a9cb410ff61f20015ad"
 
@@ -18,6 +18,45 @@ test "a section may be empty, and a path may have spaces and accents" {
 test "a top index that's cut short anywhere is refused" {
   text = top_text(12, [("main/index", "a"), ("weekend", "b")])
   expect parse_top(text[..each(0..text.size - 1)]) fails BadLine { .. }
+}
+
+fn refusal_of(text: Str) -> Text {
+  _ = parse_top(text) catch line { return "{line}" }
+  "none"
+}
+
+test "a top index's checksum is of every byte before its line, however that's written" {
+  body = "{each("", "\u{feff}")}edition 1{each("\n", "\r\n")}{abc} 3 end{each("\n", "\r\n")}"
+  checksum = Content.of(body).checksum()
+  ending = each("", "\n", "\r\n")
+  for right in [checksum, checksum.upper_ascii()] {
+    expect parse_top("{body}end {right}{ending}").sections.size == 1
+  }
+
+  for wrong in [abc, "", checksum[..62], "{checksum}00", "{checksum} ", " {checksum}"] {
+    expect refusal_of("{body}end {wrong}{ending}").starts_with("line 3: wrong checksum")
+  }
+}
+
+// Three sections, each with one of two contents.
+fn top_with(number: Int, changes: [Bool; 3]) -> Text {
+  sealed(top_text(number, List.filled_by(3, at => ("{at}/index", "{Int(changes[at])}"))))
+}
+
+test "wherever an overwritten top index is torn, only a whole one is believed" (
+  older: [Bool; 3],
+  newer: [Bool; 3],
+) {
+  (first, second) = (top_with(7, older), top_with(8, newer))
+  for at in 0..=first.size {
+    for text in [second[..at] + first[at..], first[..at] + second[at..]] {
+      if text == first or text == second {
+        expect parse_top(text).sections.size == 3
+      } else {
+        expect refusal_of(text).contains("checksum")
+      }
+    }
+  }
 }
 
 test "an edition is a whole number" {
