@@ -2,7 +2,6 @@
 
 ## Open questions
 - **What do the real indexes look like?** SPEC.md gives no format, so README.md defines a plain one. Its checksum is SHA-256, and nothing is signed, so a mirror that lies in its top index is believed, and a very high number, once imported, shuts out every later edition.
-- **Do the mirrors replace their top index in one step?** That's assumed. One that's overwritten in place can be read as the start of the new one and the end of the old, and if those line up, the snapshot mixes two editions' sections. A checksum on the `end` line would rule that out.
 - **How does the outside learn what's inside?** Nothing comes back from a sealed network, so the operator names a copy of the indexes that were last imported in full. The files that they list are taken to be there. If one that the new edition keeps is missing or damaged, the switch names it and refuses, and it has to be restored by hand.
 - **Does a disc's capacity include its file system?** Only the bytes of the files are counted, so the operator has to leave room for sectors and folders. With small files that's a lot: 20 MB of 100-byte files takes some 400 MB in sectors of 2 KiB. The alternative is an option for the sector size.
 - **May a file be split across discs?** It isn't. An edition with a new file that's larger than a disc can't be completed, so an older one is taken if a mirror offers it.
@@ -11,7 +10,7 @@
 - **Should an unreadable or slow mirror change the outcome?** If one top index can't be read and the other is stale, the command warns, and exits with 0 and nothing to carry. A download has no limit on its whole time, so a mirror that sends a byte every 20 s holds up the run, even if the other has the file. The alternatives are an exit code of its own, and a lowest speed.
 
 ## Rules that must always hold
-1. A snapshot never mixes indexes from different editions.
+1. A snapshot never mixes indexes from different editions. A top index that ends with a plain `end` is taken to be one edition's.
 2. A snapshot never goes back before the edition already imported.
 3. No disc exceeds its capacity.
 4. Stopping the import after any disc leaves no installed index pointing at a missing file, or at one with other contents. Whatever else is on the drive, copying a disc in leaves the installed edition whole.

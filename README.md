@@ -23,7 +23,7 @@ Captures one coherent edition of a software repository from two mirrors, either 
 |-|-|
 | 0 | It wrote a snapshot, or no mirror that answered has a newer edition. It prints which. |
 | 1 | No newer edition can be completed, or neither top index can be read. |
-| 2 | An argument is wrong, or the indexes in `--inside` are missing or mixed. |
+| 2 | An argument is wrong, or the indexes in `--inside` are missing, mixed or torn. |
 | 3 | `--out` can't be written, is in use, or already has that edition. |
 
 Each edition that it passes over is named on standard error, with the reason.
@@ -35,7 +35,9 @@ The top index is the file `index` at a mirror's URL. It lists the section indexe
     edition 7
     SHA256 SIZE main/index
     SHA256 SIZE docs/index
-    end
+    end SHA256
+
+The last line has the checksum of every byte before that line. If it doesn't match, the top index can't be read, and in `--inside` that's exit 2. A plain `end` is believed too, but then **a top index that's read while it's overwritten can mix two editions,** and nothing notices.
 
 A section index has just a `SHA256 SIZE PATH` line for each file. Checksums are in hex, sizes in bytes, and all paths start at the top of the repository.
 
@@ -60,7 +62,8 @@ A step waits for any other that's still running in the repository. If either is 
 
 **Proved of reading the indexes,** whether they're a mirror's or those in `--inside`:
 - An edition's number, sections and files are exactly those in its indexes' text. No line is dropped, and no file is added.
-- Its section indexes are exactly those that its top index lists, by path, size and checksum. Nothing vouches for the top index itself, so one that a mirror has garbled into a mix of two editions is believed.
+- Its section indexes are exactly those that its top index lists, by path, size and checksum.
+- Its top index ends with the checksum of every byte before that line, or with a plain `end`, which vouches for nothing.
 - None of its paths is empty or absolute, has a `.` or `..` part, or is both a file and a folder.
 
 **Proved of the plan** that a snapshot is written from:

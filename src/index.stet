@@ -23,6 +23,8 @@ pub type Top {
   pub readonly text: Text,
 }
   claim spells_top(@text.lines(), @edition, @sections)
+  // **Not torn,** unless it has no checksum.
+  claim @text.lines().last() is some(last) and (last == "end" or ends_with_checksum(@text, last))
 
 spec fn spells_top(lines: [Str], edition: Int, sections: [Entry]) -> Bool {
   opaque
@@ -30,7 +32,15 @@ spec fn spells_top(lines: [Str], edition: Int, sections: [Entry]) -> Bool {
     and lines[0].starts_with("edition ")
     and spells_number(lines[0].bytes["edition ".size..], edition)
     and spell_entries(lines[1..lines.size - 1], sections)
-    and lines[lines.size - 1] == "end"
+}
+
+// The text ends with `line`, which is `end` and the checksum of every byte before it.
+spec fn ends_with_checksum(text: [u8], line: [u8]) -> Bool {
+  opaque
+  line.starts_with("end ") and any start in 0..=text.size {
+    (text[start..] == line or text[start..] == line + "\n" or text[start..] == line + "\r\n")
+      and codec.hex_decoded(line["end ".size..]) == some(sha256.sha256(text[..start])[..])
+  }
 }
 
 // There's an entry for each line, in order, and no other.
@@ -59,6 +69,7 @@ spec fn spells_number(digits: [u8], number: Int) -> Bool {
 pub table Flaw | message: Str {
   no_edition   | "expected `edition NUMBER`"
   no_end       | "expected `end`, so the index may be half written"
+  torn         | "wrong checksum, so the index may be a mix of two editions"
   bad_entry    | "expected `SHA256 SIZE PATH`"
   bad_path     | "the path isn't allowed"
 }
@@ -133,14 +144,30 @@ pub fn parse_section(text: Str) -> List<Entry> {
 
 fn parse_edition(line: Str) -> u64? { (try line.strip_prefix("edition ")).to_u64() }
 
-// Nothing lists a checksum for the top index. Without its `end` line, one that was caught half
-// written would pass for an edition that had dropped its last sections.
+fn has_right_checksum(text: Str, last_line: Str) -> Bool {
+  claim if result { ends_with_checksum(text, last_line) }
+
+  checksum = last_line.strip_prefix("end ") else return false
+  ending = if text.ends_with("\r\n") { "\r\n" } else if text.ends_with("\n") { "\n" } else { "" }
+  before = text.strip_suffix("{last_line}{ending}") else return false
+  codec.from_hex(checksum) is some(digest) and digest == sha256.sha256(before)[..]
+}
+
+// No other index vouches for the top one. Without its `end` line, one that was caught half written
+// would pass for an edition that had dropped its last sections. Without a checksum there, one that
+// was caught being overwritten can pass for an edition with some of another's sections.
 pub fn parse_top(text: Str) -> Top {
   claim if succeeds { result.text == text }
 
   lines = text.lines()
+  last = lines.last() else ""
+  has_checksum = last.starts_with("end ")
+  if has_checksum and not has_right_checksum(text, last) {
+    fail BadLine { number: lines.size, flaw: :torn }
+  }
+
   edition = parse_edition(lines.first() else "") else fail BadLine { number: 1, flaw: :no_edition }
-  if lines.last() != "end" { fail BadLine { number: lines.size, flaw: :no_end } }
+  if last != "end" and not has_checksum { fail BadLine { number: lines.size, flaw: :no_end } }
 
   Top { edition, sections: parse_entries(lines[1..lines.size - 1], 2), text }
 }

@@ -1,5 +1,6 @@
 #!/usr/bin/env python3
 """Imports that go wrong. None may harm the installed edition, and each can be put right."""
+import hashlib
 import resource
 import shutil
 
@@ -263,6 +264,16 @@ def test_own_links_in_a_folder_that_becomes_a_file():
     assert sealed.installed() == new
     [link] = sealed.folder.glob(".incoming-strays/*/d/*")
     assert link.is_symlink() and read_tree(link) == {"y": b"1"}
+
+
+def test_top_indexes_that_end_with_checksums():
+    sealed, base = Repository(), None
+    for tree in [OLD, NEW]:
+        body = tree["index"].removesuffix(b"end\n")
+        tree = tree | {"index": b"%send %s\n" % (body, hashlib.sha256(body).hexdigest().encode())}
+        base = snapshot_of(tree, base)
+        sealed.finish(base, base.discs)
+        assert sealed.files() == tree
 
 
 for name, test in list(globals().items()):
