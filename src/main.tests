@@ -331,7 +331,39 @@ test "the edition matches a simple model, whatever state the mirrors are in" (
   })
 }
 
+// ## Sectors
+
+test "a disc's sectors, folders and stamps count against its capacity" {
+  set_time_limit(120s)
+  (capacity, discs) = each(("4100KiB", "1 disc"), ("4099KiB", "2 discs"), ("1M", "5 discs"))
+  small = tree_of(2, List.filled_by(1000, at => ("p/{at}", "x".repeat(100))))
+  expect small["main/index"].size == 74_890
+  with_mirrors(Map(), small, small, () => {
+    expect run_command(command("--first --sector 2KiB --capacity {capacity}"))
+      == CommandResult { stdout: "Wrote edition-2: 1,002 files on {discs}, 0 obsolete.\n" }
+  })
+}
+
+test "a file that only fits without its folders and the stamps is too large" {
+  // It takes 3 sectors, its folders 4, and the stamps 4 with their folder.
+  large = tree_of(2, [("a/b/large", "x".repeat(1001))])
+  with_mirrors(Map(), large, large, () => {
+    run = run_command(command("--first --sector 1K --capacity 10999"))
+    expect run.exit_code == 1 and run.stderr.contains("a/b/large has 1,001 bytes")
+    expect not Peers.requested.has("a/b/large")
+    expect run_command(command("--first --sector 1K --capacity 11000")).exit_code == 0
+  })
+}
+
 // ## Arguments
+
+test "a sector's size is accepted with a unit" {
+  with_mirrors(Map(), sample(1), sample(1), () => {
+    write_file("out", "a file\n")
+    run = run_command(command("--first --capacity 4600M --sector 2KiB"))
+    expect run.exit_code == 3 and run.stdout == "" and run.stderr.contains("out")
+  })
+}
 
 test parse_capacity {
   "2000"         => 2000
@@ -422,6 +454,8 @@ test "bad arguments are refused before any mirror is called" {
       (command("--inside nowhere --capacity 300"), "no such file"),
       (command("--first --capacity 0"), "--capacity has to be a size"),
       (command("--first --capacity lots"), "--capacity has to be a size"),
+      (command("--first --capacity 4600M --sector 0"), "--sector has to be a size"),
+      (command("--first --capacity 4600M --sector big"), "--sector has to be a size"),
       ("ftp://a.example http://b.example --first --capacity 1M --out out", "mirror 1 has to be"),
     ] {
       run = run_command(arguments)
