@@ -2,7 +2,7 @@
 import error
 import io
 import system
-import ./discs { TooLarge }
+import ./discs { Medium, TooLarge }
 import ./downloads { Downloads, Unobtainable }
 import ./edition { Edition, Incoherent }
 import ./index { Content, Top }
@@ -14,7 +14,7 @@ import ./plan { Plan }
 // editions that it couldn't complete would keep the run going forever.
 const max_rereads = 3
 
-pub data Capture { sources: List<Mirror>, inside: Edition?, capacity: Size, out: Path }
+pub data Capture { sources: List<Mirror>, inside: Edition?, medium: Medium, out: Path }
 
 pub type NoSnapshot = no_top_index | none_complete | already_written(edition: u64)
 
@@ -75,10 +75,10 @@ fn Capture.fetch_indexes(self, offer: Offer, fetched: Downloads) -> Edition {
 
 fn Capture.complete(self, offer: Offer) -> Plan {
   proved require plan.is_newer(offer.top.edition, @inside)
-  claim if succeeds { result.is_made_for(@inside, @capacity) }
+  claim if succeeds { result.is_made_for(@inside, @medium) }
 
   fetched = output.downloads_in(@out)
-  snapshot = plan.make(@inside, @fetch_indexes(offer, fetched), @capacity)
+  snapshot = plan.make(@inside, @fetch_indexes(offer, fetched), @medium)
   fetched.fetch_all(snapshot.changes.held + snapshot.changes.added, @sources, offer.mirror)
   snapshot
 }
@@ -87,7 +87,7 @@ fn Capture.complete(self, offer: Offer) -> Plan {
 // since it's no reason to settle for an older edition.
 fn Capture.try_offer(self, offer: Offer) -> Plan? {
   proved require plan.is_newer(offer.top.edition, @inside)
-  claim if succeeds and result is some(snapshot) { snapshot.is_made_for(@inside, @capacity) }
+  claim if succeeds and result is some(snapshot) { snapshot.is_made_for(@inside, @medium) }
 
   number = offer.top.edition
   if output.has_snapshot(@out, number) { fail NoSnapshot.already_written(number) }
@@ -106,7 +106,7 @@ fn Capture.try_offer(self, offer: Offer) -> Plan? {
 
 // Returns none if no mirror offers an edition that's newer than the one inside.
 pub fn Capture.newest_complete(self) -> Plan? {
-  claim if succeeds and result is some(snapshot) { snapshot.is_made_for(@inside, @capacity) }
+  claim if succeeds and result is some(snapshot) { snapshot.is_made_for(@inside, @medium) }
 
   offers = @read_offers()
   if offers.is_empty() { fail NoSnapshot.no_top_index }

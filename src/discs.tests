@@ -5,7 +5,8 @@ fn parcels_of(sizes: [Size]) -> List<Parcel> {
 }
 
 fn packed_sizes(sizes: [Size], capacity: Size) -> Text {
-  "{pack(parcels_of(sizes), capacity).map(disc => disc.parcels.map(parcel => parcel.content.size))}"
+  discs = pack(parcels_of(sizes), [], Medium { capacity })
+  "{discs.map(disc => disc.parcels.map(parcel => parcel.content.size))}"
 }
 
 test packed_sizes {
@@ -16,12 +17,14 @@ test packed_sizes {
 }
 
 test "a file that's one byte too large is refused" {
-  expect pack(parcels_of([1, 11]), 10) fails TooLarge { parcel: Parcel { path: "1", .. } }
+  expect pack(parcels_of([1, 11]), [], Medium { capacity: 10 }) fails TooLarge {
+    parcel: Parcel { path: "1", .. },
+  }
 }
 
 test "each file is carried once, and no two discs could have been one" (sizes: List<u8>) {
   parcels = parcels_of(sizes.map(size => Size(size)))
-  discs = pack(parcels, 300)
+  discs = pack(parcels, [], Medium { capacity: 300 })
   expect discs.flat_map(disc => disc.parcels.map(parcel => parcel.path)).sorted()
     == parcels.map(parcel => parcel.path).sorted()
 

@@ -1,7 +1,6 @@
 // The instructions for the person who imports a snapshot.
 import ./incoming { incoming_path }
 import ./plan { Plan }
-import ./stamps
 
 // The names of one snapshot's discs all have the same width, so that they sort in order.
 pub fn disc_name(at: Int, disc_count: Int) -> Text {
@@ -16,9 +15,8 @@ fn disc_steps(snapshot: Plan) -> List<Text> {
       "Go on only if there's no file named index yet."
     },
   ]
-  stamp_count = stamps.paths(snapshot).size
   for at, disc in snapshot.discs {
-    files = (disc.parcels.size + stamp_count).with_noun("file", "files")
+    files = (disc.parcels.size + disc.stamps.size).with_noun("file", "files")
     amount = "{files}, {disc.bytes.with_commas()} bytes"
     steps.push("Copy the contents of {disc_name(at, snapshot.discs.size)} in ({amount}).")
   }

@@ -1,9 +1,12 @@
+import ./discs { Medium }
 import ./samples { edition_of }
+
+const medium = Medium { capacity: 1000 }
 
 test "the discs come first, then the top index, and only then is anything obsolete" {
   inside = edition_of(6, [("a", "1"), ("gone", "1")])
   target = edition_of(7, [("a/b", "x".repeat(1000))])
-  expect text(plan.make(inside, target, 1000)) == """
+  expect text(plan.make(inside, target, medium)) == """
     Import order for edition 7
 
     Work at the top of the repository, with this snapshot's import.sh in your home folder.
@@ -28,12 +31,12 @@ test "the discs come first, then the top index, and only then is anything obsole
 }
 
 test "a step with nothing to do is left out" {
-  order = text(plan.make(edition_of(6, []), edition_of(7, []), 1000))
+  order = text(plan.make(edition_of(6, []), edition_of(7, []), medium))
   expect order.ends_with("damaged.\n4. Move .incoming-7/index to index.\n5. Delete .incoming-7.\n")
 }
 
 test "a first snapshot mustn't be imported over an edition" {
-  expect text(plan.make(none, edition_of(7, []), 1000))
+  expect text(plan.make(none, edition_of(7, []), medium))
     .contains("1. Go on only if there's no file named index yet.\n")
 }
 

@@ -1,10 +1,11 @@
-// snapshot MIRROR1 MIRROR2 (--inside DIR | --first) --capacity SIZE --out DIR
+// snapshot MIRROR1 MIRROR2 (--inside DIR | --first) --capacity SIZE [--sector SIZE] --out DIR
 import cli
 import client
 import error
 import io
 import settings
 import ./capture { Capture, NoSnapshot, warn }
+import ./discs { Medium, PositiveSize }
 import ./edition { Edition }
 import ./mirrors { Mirror }
 import ./output
@@ -18,6 +19,7 @@ data Options {
   inside: cli.File?,     // a folder with the indexes that were last imported
   first: Bool,           // nothing has been imported yet
   capacity: Text,        // the bytes that a disc holds, such as 4600M or 650MiB
+  sector: Text?,         // count whole sectors of this size, such as 2KiB, and folders too
   out: cli.File,         // where to write the folder edition-N
 }
   // If --inside could simply be left out, forgetting it could take the repository backward.
@@ -28,20 +30,24 @@ Options is cli.Cli {
   mirror2 as "MIRROR2",
   inside as "--inside DIR",
   capacity as "--capacity SIZE",
+  sector as "--sector SIZE",
   out as "--out DIR"
 }
 
-// Whatever is written was planned for the operator's --inside and --capacity, and goes to --out.
+// Whatever is written was planned for the operator's --inside, --capacity and --sector, and goes to
+// --out.
 claim before output.write(out, snapshot) {
   any cli.read<Options>(_, _, _, _, _) returned options {
     any read_inside(folder) returned inside {
       identical(folder, options.inside?.path())
         and identical(out, options.out.path())
-        and parse_capacity(options.capacity) is some(capacity)
-        and snapshot.is_made_for(inside, capacity)
+        and parse_size(options.capacity) is some(capacity)
+        and snapshot.is_made_for(inside, Medium { capacity, sector: sector_of(options) })
     }
   }
 }
+
+spec fn sector_of(options: Options) -> PositiveSize? { parse_size(try options.sector) }
 
 table Fault | exit_code: u8 {
   mirrors   | 1
@@ -58,9 +64,16 @@ fn mirror_at(name: Str, url: Url?) -> Mirror {
   Mirror(name, address) catch e { fail bad_argument("{name}: {e.operator_message()}") }
 }
 
-fn parse_capacity(text: Str) -> Size? {
-  bytes = try settings.SizeBase.decimal.parse_size(text)
-  if bytes == 0 { none } else { Size.of(bytes) }
+fn parse_size(text: Str) -> PositiveSize? {
+  PositiveSize.of(try settings.SizeBase.decimal.parse_size(text))
+}
+
+fn read_medium(options: Options) -> Medium {
+  capacity = parse_size(options.capacity)
+    else fail bad_argument("--capacity has to be a size, such as 4600M or 650MiB")
+  text = options.sector else return Medium { capacity }
+  sector = parse_size(text) else fail bad_argument("--sector has to be a size, such as 2KiB")
+  Medium { capacity, sector }
 }
 
 fn read_inside(folder: Path?) -> Edition? {
@@ -114,8 +127,7 @@ fn run(options: Options) -> Text {
       mirror_at("mirror 1", settings.parse_url(options.mirror1.setting())),
       mirror_at("mirror 2", settings.parse_url(options.mirror2.setting())),
     ],
-    capacity: parse_capacity(options.capacity)
-      else fail bad_argument("--capacity has to be a size, such as 4600M or 650MiB"),
+    medium: read_medium(options),
     inside: read_inside(options.inside?.path()),
     out: options.out.path(),
   }

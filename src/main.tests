@@ -365,7 +365,7 @@ test "a sector's size is accepted with a unit" {
   })
 }
 
-test parse_capacity {
+test parse_size {
   "2000"         => 2000
   "2K"           => 2000
   "4600M"        => 4_600_000_000

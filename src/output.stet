@@ -8,7 +8,6 @@ import ./incoming { list_text }
 import ./index { Content }
 import ./plan { Plan }
 import ./saved_indexes
-import ./stamps
 
 const import_script: [u8] = embed "import.sh"
 
@@ -59,8 +58,8 @@ fn fill_discs(draft: Path, snapshot: Plan, fetched: Downloads) {
 }
 
 fn stamp_discs(draft: Path, snapshot: Plan) {
-  for stamp in stamps.paths(snapshot) {
-    for at in 0..snapshot.discs.size {
+  for at, disc in snapshot.discs {
+    for stamp in disc.stamps {
       path = "{import_order.disc_name(at, snapshot.discs.size)}/{stamp}"
       make_parent_in(draft, path)
       io.save(path_in(draft, path), "", durable: false)

@@ -1,4 +1,5 @@
 import system { FakeDisk }
+import ./discs { Medium }
 import ./samples { edition_of }
 
 with Fs, Disk, FileInfo, FileControl = FakeDisk.new()
@@ -11,7 +12,7 @@ fn fetched_plan() -> Plan {
     io.save(fetched.path_of(Content.of(text)), text)
   }
 
-  plan.make(edition_of(1, [("gone", "1")]), target, 200)
+  plan.make(edition_of(1, [("gone", "1")]), target, Medium { capacity: 200 })
 }
 
 test "a snapshot has its discs, its lists and its indexes, and nothing from an earlier draft" {

@@ -4,10 +4,11 @@
 // replacements land in an incoming folder, and take their places in one switch after the last
 // disc. So the import can stop after any disc, even if the replacements alone fill several.
 import ./delta { Delta }
-import ./discs { Disc, Parcel, all_fit, count_at, is_carried }
+import ./discs { Disc, Medium, Parcel, all_fit, count_at, is_carried, loads_fit }
 import ./edition { Edition, Tree, is_below }
 import ./incoming { Deletion, ListFile, lines_of, names_differ, split_list, waiting_path }
 import ./index { Content, Entry, RepoPath, Top }
+import ./stamps
 
 // `base` is the top index that's inside, if any.
 pub type Plan {
@@ -23,10 +24,10 @@ pub fn is_newer(number: u64, inside: Edition?) -> Bool {
 }
 
 // This is the very plan that `make` gives, so all of its claims hold for these arguments.
-pub spec fn Plan.is_made_for(self, inside: Edition?, capacity: Size) -> Bool {
+pub spec fn Plan.is_made_for(self, inside: Edition?, medium: Medium) -> Bool {
   opaque
   (if inside is some(installed) { @target.top.edition > installed.top.edition })
-    and make(inside, @target, capacity) returns made
+    and make(inside, @target, medium) returns made
     and identical(self, made)
 }
 
@@ -134,7 +135,7 @@ proof fn incoming_is_apart(inside: Tree, target: Edition) {
   }
 }
 
-pub fn make(inside: Edition?, target: Edition, capacity: Size) -> Plan {
+pub fn make(inside: Edition?, target: Edition, medium: Medium) -> Plan {
   // **Never back.**
   proved require if inside is some(installed) { target.top.edition > installed.top.edition }
   claim if succeeds {
@@ -142,7 +143,8 @@ pub fn make(inside: Edition?, target: Edition, capacity: Size) -> Plan {
   }
 
   // **No disc exceeds its capacity.**
-  claim if succeeds { all_fit(result.discs, capacity) }
+  claim if succeeds { all_fit(result.discs, medium.capacity) }
+  claim if succeeds { loads_fit(result.discs, medium) }
 
   // **Safe to stop.** No disc installs an index, or has a file at an installed file, below one, or
   // at an installed folder.
@@ -230,8 +232,9 @@ pub fn make(inside: Edition?, target: Edition, capacity: Size) -> Plan {
 
   number = target.top.edition
   changes = delta.between(files_of(inside), target)
-  lists = lists_for(number, changes, capacity)
-  packed = discs.pack(parcels_for(number, changes, lists), capacity)
+  stamp_paths = stamps.paths(inside?.top, target.top, changes)
+  lists = lists_for(number, changes, medium.capacity)
+  packed = discs.pack(parcels_for(number, changes, lists), stamp_paths, medium)
   proof incoming_is_apart(files_of(inside), target)
   Plan { base: inside?.top, target, changes, lists, discs: packed }
 }

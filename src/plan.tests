@@ -1,7 +1,7 @@
 import ./samples { Files, edition_of }
 
 fn plan_of(inside: Files, target: Files, capacity: Size) -> Plan {
-  make(edition_of(1, inside), edition_of(2, target), capacity)
+  make(edition_of(1, inside), edition_of(2, target), Medium { capacity })
 }
 
 fn layout(plan: Plan) -> List<Text> {

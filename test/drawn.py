@@ -66,7 +66,8 @@ def run(rng):
     own_files = set()
     for number in range(7, 13):
         tree = draw_edition(rng, number, installed)
-        snapshot = snapshot_of(tree, base, capacity=rng.choice([520, 700, 2000]))
+        capacity, sector = rng.choice([(520, None), (700, None), (2000, None), (700, 7), (2100, 100)])
+        snapshot = snapshot_of(tree, base, capacity, sector)
         check_carried(snapshot, tree, installed)
         dropped = installed.keys() - tree.keys()
         assert snapshot.obsolete == sorted(path for path in dropped if not clashes(path, tree))

@@ -2,6 +2,7 @@
 import functools
 import hashlib
 import http.server
+import math
 import os
 import re
 import shutil
@@ -64,6 +65,10 @@ def folders_above(paths):
     return {str(folder) for path in paths for folder in Path(path).parents} - {"."}
 
 
+def load_of(disc, sector):
+    return sector * sum(2 if p.is_dir() else math.ceil(p.stat().st_size / sector) + 1 for p in disc.rglob("*"))
+
+
 def new_folder():
     return Path(tempfile.mkdtemp(dir=".")).resolve()
 
@@ -82,10 +87,12 @@ def named_in(reason):
 class Snapshot:
     """What the program writes for the mirrors as they are now. `base` is the Snapshot inside."""
 
-    def __init__(self, base, capacity):
+    def __init__(self, base, capacity, sector=None):
         out = new_folder()
         inside = ["--inside", base.folder / "indexes"] if base else ["--first"]
         command = [os.environ["PROGRAM"], *MIRRORS, *inside, "--capacity", str(capacity), "--out", out]
+        if sector:
+            command += ["--sector", str(sector)]
         subprocess.run(command, check=True, timeout=500, stdout=subprocess.DEVNULL)
 
         [self.folder] = out.iterdir()
@@ -95,12 +102,13 @@ class Snapshot:
         self.obsolete = (self.folder / "obsolete.txt").read_text().splitlines()
         for disc in self.discs:
             assert sum(map(len, read_tree(disc).values())) <= capacity, disc
+            assert not sector or load_of(disc, sector) <= capacity, disc
 
 
-def snapshot_of(tree, base, capacity=2000):
+def snapshot_of(tree, base, capacity=2000, sector=None):
     publish("one", tree)
     publish("two", tree)
-    return Snapshot(base, capacity)
+    return Snapshot(base, capacity, sector)
 
 
 class Repository:
