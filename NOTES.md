@@ -3,7 +3,6 @@
 ## Open questions
 - **What do the real indexes look like?** SPEC.md gives no format, so README.md defines a plain one. Its checksum is SHA-256, and nothing is signed, so a mirror that lies in its top index is believed, and a very high number, once imported, shuts out every later edition.
 - **How does the outside learn what's inside?** Nothing comes back from a sealed network, so the operator names a copy of the indexes that were last imported in full. The files that they list are taken to be there. If one that the new edition keeps is missing or damaged, the switch names it and refuses, and it has to be restored by hand.
-- **Does a disc's capacity include its file system?** Only the bytes of the files are counted, so the operator has to leave room for sectors and folders. With small files that's a lot: 20 MB of 100-byte files takes some 400 MB in sectors of 2 KiB. The alternative is an option for the sector size.
 - **May a file be split across discs?** It isn't. An edition with a new file that's larger than a disc can't be completed, so an older one is taken if a mirror offers it.
 - **May import.sh be carried in?** It isn't on a snapshot's discs, so it has to get inside once by itself. Without it, nothing there checks an import.
 - **Is the repository inside only ever changed by import.sh?** That's mostly assumed. Symbolic links among an edition's files are refused, so a copy that was seeded with them has to have them replaced. The switch doesn't check first that another disk mounted inside has room, so there it can stop halfway until that's put right.
@@ -12,7 +11,7 @@
 ## Rules that must always hold
 1. A snapshot never mixes indexes from different editions. A top index that ends with a plain `end` is taken to be one edition's.
 2. A snapshot never goes back before the edition already imported.
-3. No disc exceeds its capacity.
+3. No disc exceeds its capacity. With `--sector`, no disc's load does.
 4. Stopping the import after any disc leaves no installed index pointing at a missing file, or at one with other contents. Whatever else is on the drive, copying a disc in leaves the installed edition whole.
 5. A finished import has every file of the new edition, with its listed size and checksum, and nothing that was already inside is carried again.
 6. No file that the new edition needs is called obsolete.
@@ -37,4 +36,5 @@
 - Every disc has two stamps in its `.incoming-N`, which are empty files with a checksum in their names. One identifies the top index that has to be installed, and the other the new top index and the lists.
 - If discs with one number but different top indexes or lists have been copied in, the switch refuses until `.incoming-N` is deleted and one set is copied again. So it does if a file waits there that the new edition doesn't list.
 - Downloads stay in `.work` in the output folder until a snapshot is written, and a later run checks and reuses them. The command owns, and deletes, only `.work/downloads` and `.work/draft` there. A failure of the local disk ends the run, and never leads to an older edition.
+- With `--sector`, a file is too large if it wouldn't fit a disc with only the stamps and its folders there, which for one that waits include `.incoming-N/held`.
 - Discs are filled with the largest files first, which doesn't always give the fewest discs.

@@ -6,10 +6,15 @@ Captures one coherent edition of a software repository from two mirrors, either 
 
 `stet release -o out/snapshot` builds it. Ship the whole of out/.
 
-    snapshot https://one.example/repo https://two.example/repo --first --capacity 4600M --out carried
-    snapshot https://one.example/repo https://two.example/repo --inside carried/edition-6/indexes --capacity 4600M --out carried
+    snapshot https://one.example/repo https://two.example/repo --first --capacity 4600M --sector 2KiB --out carried
+    snapshot https://one.example/repo https://two.example/repo --inside carried/edition-6/indexes --capacity 4600M --sector 2KiB --out carried
 
-`--inside` is a folder with the indexes of the last edition that was imported in full. `--capacity` is in bytes, with K, M and G for powers of 1,000, or KiB, MiB and GiB for powers of 1,024. It counts only the files' bytes, so leave room for the disc's file system.
+`--inside` is a folder with the indexes of the last edition that was imported in full. `--capacity` is in bytes, with K, M and G for powers of 1,000, or KiB, MiB and GiB for powers of 1,024. By itself it counts only the files' bytes. With `--sector`, which has the same units, what has to fit is the disc's load:
+- each file's size, rounded up to whole sectors,
+- one more sector for each file, even an empty one,
+- and two sectors for each folder on that disc, apart from its top.
+
+That includes the stamps, the lists and the hidden folders. The load is an estimate, which leaves out the file system's fixed header, so leave room for that.
 
 | In carried/edition-7/ | |
 |-|-|
@@ -67,9 +72,9 @@ A step waits for any other that's still running in the repository. If either is 
 - None of its paths is empty or absolute, has a `.` or `..` part, or is both a file and a folder.
 
 **Proved of the plan** that a snapshot is written from:
-- It was made for the edition that was loaded from `--inside`, or for none with `--first`, and for the size that was read from `--capacity`.
+- It was made for the edition that was loaded from `--inside`, or for none with `--first`, and for the sizes that were read from `--capacity` and `--sector`.
 - Its edition is newer than the one inside.
-- The listed sizes of the files on a disc never add up to more than the capacity. The disc's file system isn't counted.
+- The listed sizes of the files on a disc never add up to more than the capacity. With `--sector`, nor does its load.
 - No disc has a file at the path of an installed file, below one, or at an installed folder, or at the path of one of the new indexes.
 - Every file of the new edition is inside already, or is on a disc.
 - Apart from the lists of what to delete, the discs have only files of the new edition that aren't inside. Each is carried once, and no path is used twice.
@@ -81,8 +86,8 @@ The proofs stop at the plan, where "installed" and "inside" mean listed by the i
 **Checked on every run:** each download's size and checksum, and all that import.sh checks above.
 
 **Only tested:**
-- Parsing the arguments and their units, loading the indexes' text, and finding and accepting the newest edition that can be completed.
-- Writing the plan's folders and lists, the discs' stamps, import-order.txt and the obsolete.txt beside it. Simulated crashes, power cuts, failing disks and failing mirrors test that a snapshot is whole or absent.
+- Parsing the arguments and their units, loading the indexes' text, splitting the lists into parts that fit a disc, and finding and accepting the newest edition that can be completed.
+- Writing the plan's folders and lists, the discs' stamps, import-order.txt and the obsolete.txt beside it, and that a written disc has no more load than the plan's. Simulated crashes, power cuts, failing disks and failing mirrors test that a snapshot is whole or absent.
 - import.sh. The scripts in test/, which need Python, a C compiler and, as root, setpriv, run it on the built program's discs. They try drawn editions, discs in any order, missed discs, leftovers on a reused drive, damaged files, the wrong installed edition, hard and symbolic links, the operator's own files and folders, folders that the importer can't write to, a switch that can't write a byte, an abandoned import followed by a later one, and an import that's killed or paused at each copy, rename and removal and then run again.
 
 A power cut during an import isn't tested, though the switch syncs between its steps. Nor is a repository that spans several disks.

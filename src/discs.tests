@@ -19,6 +19,7 @@ test packed_sizes {
 test "a file that's one byte too large is refused" {
   expect pack(parcels_of([1, 11]), [], Medium { capacity: 10 }) fails TooLarge {
     parcel: Parcel { path: "1", .. },
+    medium: _,
   }
 }
 
@@ -32,4 +33,52 @@ test "each file is carried once, and no two discs could have been one" (sizes: L
     expect disc.bytes <= 300
     expect discs[..at].all(earlier => earlier.bytes + disc.bytes > 300)
   }
+}
+
+// Up to three folders deep, with two names at each level.
+data Drawn { size: u8, folders: [Bool?; 3] }
+
+// The load as README.md gives it, from the disc's paths and sizes alone.
+fn load_of(parcels: [Parcel], stamps: [Text], sector: Int) -> Int {
+  var folders = Set<Text>(), load = 0
+  files = parcels.map(parcel => (copy parcel.path, Int(parcel.content.size)))
+    + stamps.map(stamp => (copy stamp, 0))
+  for (path, size) in files {
+    load += size.round_up(sector) + sector
+    names = path.split('/').list()
+    for depth in 1..names.size { folders.add(names[..depth].join("/")) }
+  }
+
+  load + 2 * sector * folders.size
+}
+
+test "in sectors, each file goes on the first disc where it fits" (drawn: List<Drawn>, room: u8) {
+  (sector, capacity) = (16, 160 + Int(room) * 4)
+  stamps: List<Text> = ["0/base", "0/switch"]
+  parcels = List.filled_by(drawn.size, at => {
+    folders = drawn[at].folders.filter_map(name => "{Int(try name)}/").join("")
+    Parcel {
+      path: "{folders}file-{at}",
+      content: Content { size: drawn[at].size, sha256: [0; 32] },
+    }
+  })
+
+  medium = Medium { capacity, sector }
+  small = parcels.filter(parcel => load_of([parcel], stamps, sector) <= capacity)
+  if small.size < parcels.size { expect pack(parcels, stamps, medium) fails TooLarge { .. } }
+
+  var expected = List<List<Parcel>>()
+  for parcel in small.sorted_by(parcel => -parcel.content.size) {
+    first = expected.find_where(disc => load_of(disc + [parcel], stamps, sector) <= capacity)
+    if first is some(at) { expected[at].push(parcel) } else { expected.push([parcel]) }
+  }
+
+  expect pack(small, stamps, medium).map(disc => copy disc.parcels) == expected
+}
+
+test "the largest sizes don't overflow" {
+  most: Size = 1 << 56
+  parcels = parcels_of([most - 1, most - 1])
+  expect pack(parcels, [], Medium { capacity: most, sector: 1 }).size == 2
+  expect pack(parcels, [], Medium { capacity: most, sector: most }) fails TooLarge { .. }
 }

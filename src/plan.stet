@@ -44,7 +44,7 @@ spec fn are_all_parts(lists: [ListFile], number: u64) -> Bool {
   }
 }
 
-fn lists_for(number: u64, changes: Delta, capacity: Size) -> List<ListFile> {
+fn lists_for(number: u64, changes: Delta, part_size: Size) -> List<ListFile> {
   proved require every path in changes.in_the_way { not path.has('\n') }
   claim every path: Text {
     is_listed(path, :obsolete, number, result) == any other in changes.obsolete { other == path }
@@ -57,8 +57,8 @@ fn lists_for(number: u64, changes: Delta, capacity: Size) -> List<ListFile> {
   claim names_differ(result) and are_all_parts(result, number)
 
   proof incoming.names_are_apart(number)
-  split_list(number, :obsolete, changes.obsolete, capacity)
-    + split_list(number, :in_the_way, changes.in_the_way.keys().sorted(), capacity)
+  split_list(number, :obsolete, changes.obsolete, part_size)
+    + split_list(number, :in_the_way, changes.in_the_way.keys().sorted(), part_size)
 }
 
 fn parcels_for(number: u64, changes: Delta, lists: [ListFile]) -> List<Parcel> {
@@ -142,7 +142,7 @@ pub fn make(inside: Edition?, target: Edition, medium: Medium) -> Plan {
     identical(result.target, target) and result.base == inside?.top
   }
 
-  // **No disc exceeds its capacity.**
+  // **No disc exceeds its capacity,** in bytes or in sectors.
   claim if succeeds { all_fit(result.discs, medium.capacity) }
   claim if succeeds { loads_fit(result.discs, medium) }
 
@@ -233,7 +233,7 @@ pub fn make(inside: Edition?, target: Edition, medium: Medium) -> Plan {
   number = target.top.edition
   changes = delta.between(files_of(inside), target)
   stamp_paths = stamps.paths(inside?.top, target.top, changes)
-  lists = lists_for(number, changes, medium.capacity)
+  lists = lists_for(number, changes, medium.room_beside(stamp_paths))
   packed = discs.pack(parcels_for(number, changes, lists), stamp_paths, medium)
   proof incoming_is_apart(files_of(inside), target)
   Plan { base: inside?.top, target, changes, lists, discs: packed }

@@ -33,6 +33,15 @@ test "an obsolete list that's longer than a disc is split between lines" {
   ]
 }
 
+test "a list's parts leave room for the stamps and the folder, and no more" {
+  // The stamps and their folder take 4 sectors and a part's entry 1, which leaves 3 for its lines.
+  names = List.filled_by(7, at => "{at}".repeat(99))
+  inside = edition_of(1, names.map(name => (name, "")))
+  target = Edition.assemble(index.parse_top("edition 2\nend\n"), [])
+  plan = make(inside, target, Medium { capacity: each(800, 899), sector: 100 })
+  expect plan.lists.map(file => file.text.size) == [300, 300, 111]
+}
+
 test "a file that's larger than a disc is a problem only if it's new" {
   files: Files = [("big", "x".repeat(301))]
   expect plan_of([], files, 300) fails discs.TooLarge { .. }
