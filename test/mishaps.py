@@ -1,6 +1,7 @@
 #!/usr/bin/env python3
 """Imports that go wrong. None may harm the installed edition, and each can be put right."""
 import hashlib
+import os
 import resource
 import shutil
 
@@ -240,6 +241,16 @@ def test_a_reused_drive():
     drive = drive_with(disc, {"autorun.inf": b"leftover"})
     sealed.finish(snapshot, [drive, drive])
     assert sealed.files() == new | {"autorun.inf": b"leftover"}
+
+
+def test_a_leftover_pipe_among_the_waiting_files():
+    snapshot = snapshot_of(NEW, BASE)
+    drive = drive_with(snapshot.discs[0], {})
+    (drive / ".incoming-10/held/kept").mkdir()
+    os.mkfifo(drive / ".incoming-10/held/kept/pipe")
+    sealed = Repository(OLD)
+    sealed.copy(snapshot, [drive])
+    assert "mixed" in sealed.refuses(snapshot, "switch", "10")
 
 
 def test_own_files_in_a_folder_that_becomes_a_file():
