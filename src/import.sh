@@ -119,7 +119,7 @@ each_new_index() {
   entries "$incoming/index" | while IFS= read -r section; do "$1" "${section#*  }"; done
 }
 
-waiting_files() { [ ! -d "$incoming/held" ] || find "$incoming/held" -type f -printf '%P\n'; }
+waiting_files() { [ ! -d "$incoming/held" ] || find "$incoming/held" ! -type d -printf '%P\n'; }
 
 # Prints the waiting files that the new edition doesn't list, as another snapshot's disc may have
 # left without its stamps.
