@@ -1,12 +1,7 @@
 # Notes
 
 ## Open questions
-- **What do the real indexes look like?** SPEC.md gives no format, so README.md defines a plain one. Its checksum is SHA-256, and nothing is signed, so a mirror that lies in its top index is believed, and a very high number, once imported, shuts out every later edition.
-- **How does the outside learn what's inside?** Nothing comes back from a sealed network, so the operator names a copy of the indexes that were last imported in full. The files that they list are taken to be there. If one that the new edition keeps is missing or damaged, the switch names it and refuses, and it has to be restored by hand.
-- **May a file be split across discs?** It isn't. An edition with a new file that's larger than a disc can't be completed, so an older one is taken if a mirror offers it.
-- **May import.sh be carried in?** It isn't on a snapshot's discs, so it has to get inside once by itself. Without it, nothing there checks an import.
-- **Is the repository inside only ever changed by import.sh?** That's mostly assumed. Symbolic links among an edition's files are refused, so a copy that was seeded with them has to have them replaced. The switch doesn't check first that another disk mounted inside has room, so there it can stop halfway until that's put right.
-- **Should an unreadable or slow mirror change the outcome?** If one top index can't be read and the other is stale, the command warns, and exits with 0 and nothing to carry. A download has no limit on its whole time, so a mirror that sends a byte every 20 s holds up the run, even if the other has the file. The alternatives are an exit code of its own, and a lowest speed.
+None.
 
 ## Rules that must always hold
 1. A snapshot never mixes indexes from different editions. A top index that ends with a plain `end` is taken to be one edition's.
@@ -19,6 +14,15 @@
 8. The switch changes nothing unless it can install the whole edition, over the one that the snapshot was made for. If it's cut short, running it again finishes it.
 
 ## Other rules
+The owner has decided these:
+- **The format is unsigned.** A mirror that lies in its top index is believed, and a very high number, once imported, shuts out every later edition.
+- **`--inside` is the record of what's inside.** The files that its indexes list are taken to be there. If one that the new edition keeps is missing or damaged, the switch names it and refuses, and it has to be restored by hand.
+- **import.sh is carried in by itself,** and isn't on a snapshot's discs. Without it, nothing inside checks an import.
+- **A slow or unreadable mirror doesn't change the outcome.** If one top index can't be read and the other is stale, the command warns, and exits with 0 and nothing to carry. A download has no limit on its whole time, so a mirror that sends a byte every 20 s holds up the run, even if the other has the file.
+- **A file isn't split across discs.** An edition with a new file that's larger than a disc can't be completed, so an older one is taken if a mirror offers it.
+- **A repository that spans disks isn't checked for room.** If another disk that's mounted inside fills up, the switch can stop halfway until that's put right. That's an exception to rule 8.
+
+The rest:
 - Any file may come from either mirror, if its size and checksum match. One that's already inside needn't be on either.
 - "Already inside" means the same contents at the same path. A file that has only moved is carried again.
 - If the mirrors publish different top indexes under one number, the first mirror's is tried first. One with the number that's inside is ignored.
@@ -26,7 +30,8 @@
 - A call asks any cache on the way to check with the mirror. It's tried three times, and each try may be silent for up to 30 s. A redirect is followed only below the mirror's URL. A top index may have up to 16 MiB.
 - A path can't have an empty, `.` or `..` part, a backslash or an ASCII control character, or begin with `.incoming-`.
 - An edition is passed over if an index is malformed, or if a path is listed with two contents, or as both a file and a folder.
-- A step of the import refuses, and names the link, if a file that it would check, add or delete as obsolete is a symbolic link or is below one. Other links are left alone.
+- A step of the import refuses, and names the link, if a file that it would check, add or delete as obsolete is a symbolic link or is below one. Other links are left alone. So a copy that was seeded with links has to have them replaced.
+- A drive with a second `.incoming-` name at its top, such as an earlier disc's, is refused as not being a snapshot's disc.
 - If an installed section index is missing or isn't the listed one, as after a switch that was cut short, or an installed file is behind a symbolic link, any file inside could be the edition's. The disc step then also refuses to set any file aside, or to replace one with other contents, outside `.incoming-N`.
 - An import replaces a file, and never writes into it. So its hard links keep the old contents, and the new file has the owner and permissions of any other that the import adds.
 - Where a file becomes a folder or the reverse, the old one is listed as in the way and not as obsolete. The switch begins by deleting the installed edition's files there, and any empty folders. The rest, links included, goes into a new folder in `.incoming-strays`, and each file is named on standard output. So does a file whose section index is missing or damaged.
