@@ -74,7 +74,7 @@ A step waits for any other that's still running in the repository. If either is 
 **Proved of the plan** that a snapshot is written from:
 - It was made for the edition that was loaded from `--inside`, or for none with `--first`, and for the sizes that were read from `--capacity` and `--sector`.
 - Its edition is newer than the one inside.
-- The listed sizes of the files on a disc never add up to more than the capacity. With `--sector`, nor does its load.
+- The listed sizes of the files on a disc never add up to more than the capacity. With `--sector`, nor does the disc's load, counting its stamps and every folder above its files.
 - No disc has a file at the path of an installed file, below one, or at an installed folder, or at the path of one of the new indexes.
 - Every file of the new edition is inside already, or is on a disc.
 - Apart from the lists of what to delete, the discs have only files of the new edition that aren't inside. Each is carried once, and no path is used twice.

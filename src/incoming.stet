@@ -66,13 +66,7 @@ pub fn list_text(paths: [Text]) -> Text { paths.map(path => "{path}\n").join("")
 pub fn split_list(number: u64, list: Deletion, paths: [Text], capacity: Size) -> List<ListFile> {
   proved require every path in paths { not path.has('\n') }
   claim every at, file in result { file.path == part_path(number, list, at + 1) }
-  claim names_differ(result) by {
-    prove every a: Int, b: Int {
-      if a != b { part_path(number, list, a) != part_path(number, list, b) }
-    } by {
-      parts_differ(number, list, a, b)
-    }
-  }
+  claim names_differ(result)
 
   claim every file in result { file.is_part_of(number, list) and file.text.ends_with("\n") }
   claim every path: Text {
@@ -119,17 +113,6 @@ proof fn one_more_line(text: [u8], path: [u8]) {
   }
 }
 
-proof fn parts_differ(number: u64, list: Deletion, a: Int, b: Int) {
-  claim if a != b { part_path(number, list, a) != part_path(number, list, b) }
-
-  start = in_folder(number, list.stem + "-").size
-  first = part_path(number, list, a)
-  second = part_path(number, list, b)
-  prove first[start..first.size - 4] == signed_decimal(a)
-  prove second[start..second.size - 4] == signed_decimal(b)
-  distinct_ints_print_differently(a, b)
-}
-
 // Nothing in the folder can be taken for anything else.
 pub proof fn names_are_apart(number: u64) {
   claim every file: ListFile {
@@ -144,8 +127,9 @@ pub proof fn names_are_apart(number: u64) {
     if waits_at(number, a) == waits_at(number, b) { a == b }
   }
 
-  // The first letters after the folder tell the kinds of name apart.
   at = in_folder(number, "").size
+
+  // The first letters after the folder tell the kinds of name apart.
   prove every ordinal: Int { part_path(number, :obsolete, ordinal).get(at) == 'o' }
 
   // "in-the-way" and "index" only differ from the third.
