@@ -1,5 +1,6 @@
 """An import with every kind of change, and the means to kill or pause it at each."""
 import os
+import signal
 import subprocess
 from pathlib import Path
 
@@ -24,6 +25,12 @@ def killing_after(changes):
     tally = new_folder() / "tally"
     variables = {"LD_PRELOAD": str(KILLER), "KILL_AFTER": str(changes), "KILL_TALLY": str(tally)}
     return os.environ | variables
+
+
+def is_killed(sealed, changes, *arguments):
+    run = sealed.run(SNAPSHOT, *arguments, env=killing_after(changes), start_new_session=True)
+    assert run.returncode in (0, -signal.SIGKILL), run
+    return run.returncode != 0
 
 
 def check_finished(sealed):
