@@ -1,17 +1,19 @@
 # Notes
 
 ## Open questions
-None.
+- **Does rule 9 have to hold in a repository that spans disks?** A joined file is moved from `.incoming-N` like any other that waits. To another disk that's a copy, so it needs room there too, and a switch that's killed then leaves a part of the file until it's run again. That's taken to fall under the exception for such repositories below.
 
 ## Rules that must always hold
 1. A snapshot never mixes indexes from different editions. A top index that ends with a plain `end` is taken to be one edition's.
 2. A snapshot never goes back before the edition already imported.
-3. No disc exceeds its capacity. With `--sector`, no disc's load does.
+3. No disc exceeds its capacity. With `--sector`, no disc's load does. With `--max-file`, no file on a disc is larger, including pieces and lists.
 4. Stopping the import after any disc leaves no installed index pointing at a missing file, or at one with other contents. Whatever else is on the drive, copying a disc in leaves the installed edition whole.
 5. A finished import has every file of the new edition, with its listed size and checksum, and nothing that was already inside is carried again.
 6. No file that the new edition needs is called obsolete.
 7. A snapshot folder is whole or isn't there, however the command ends.
-8. The switch changes nothing unless it can install the whole edition, over the one that the snapshot was made for. If it's cut short, running it again finishes it.
+8. The switch changes nothing unless it can install the whole edition, over the one that the snapshot was made for. If it can't write a joined file, it has changed nothing outside `.incoming-N`. If it's cut short, even while it joins, running it again finishes it.
+9. A split file appears at its listed path whole, with its listed size and checksum, or not at all, wherever the import stops.
+10. A file's pieces carry each of its bytes exactly once.
 
 ## Other rules
 The owner has decided these:
@@ -19,7 +21,7 @@ The owner has decided these:
 - **`--inside` is the record of what's inside.** The files that its indexes list are taken to be there. If one that the new edition keeps is missing or damaged, the switch names it and refuses, and it has to be restored by hand.
 - **import.sh is carried in by itself,** and isn't on a snapshot's discs. Without it, nothing inside checks an import.
 - **A slow or unreadable mirror doesn't change the outcome.** If one top index can't be read and the other is stale, the command warns, and exits with 0 and nothing to carry. A download has no limit on its whole time, so a mirror that sends a byte every 20 s holds up the run, even if the other has the file.
-- **A file isn't split across discs.** An edition with a new file that's larger than a disc can't be completed, so an older one is taken if a mirror offers it.
+- **A file is split just when it's too large for a disc, or larger than `--max-file`.** The top index, a line of a list and an empty file aren't split. An edition is passed over as too large only if one of those can't be carried, or an empty disc has no room for a piece of one byte.
 - **A repository that spans disks isn't checked for room.** If another disk that's mounted inside fills up, the switch can stop halfway until that's put right. That's an exception to rule 8.
 
 The rest:
@@ -42,4 +44,10 @@ The rest:
 - If discs with one number but different top indexes or lists have been copied in, the switch refuses until `.incoming-N` is deleted and one set is copied again. So it does if a file waits there that the new edition doesn't list.
 - Downloads stay in `.work` in the output folder until a snapshot is written, and a later run checks and reuses them. The command owns, and deletes, only `.work/downloads` and `.work/draft` there. A failure of the local disk ends the run, and never leads to an older edition.
 - With `--sector`, a file is too large if it wouldn't fit a disc with only the stamps and its folders there, which for one that waits include `.incoming-N/held`.
-- Discs are filled with the largest files first, which doesn't always give the fewest discs.
+- Discs are filled with the largest whole files first, which doesn't always give the fewest discs. Split files are then cut in order of their paths, each piece going on the first disc with room. A disc is added only when no other has room for a byte of a piece.
+- Two split files with the same contents are each carried in full.
+- A split file's download is kept until the snapshot is written, so `--out` needs room for it twice.
+- The switch checks everything before it joins anything. It then joins one file at a time and deletes its pieces, so the spare room that it needs is the size of the largest split file. That leaves out the file system's own blocks and folders.
+- The switch names each file whose pieces are missing or damaged, once the indexes and lists are sound. It names a disc only if a piece that came on it is there and is damaged or cut short.
+- If a split file is already there with its listed checksum, as after a switch that was cut short, the switch doesn't need its pieces, and deletes any that there are.
+- If a file has to be joined and has pieces from snapshots that were cut differently, the switch refuses until `.incoming-N` is deleted and one set is copied again.
