@@ -8,7 +8,7 @@ pub data Parcel { path: Text, content: Content }
 pub type PositiveSize = Size where it > 0
 
 // The kind of disc that's used. Without a sector's size, only the files' bytes count.
-pub data Medium { capacity: Size, sector: PositiveSize? = none }
+pub data Medium { capacity: Size, sector: PositiveSize? = none, max_file: PositiveSize? = none }
 
 // A disc has just its parcels, the empty files at `stamps`, and the folders above those.
 pub type Disc {
@@ -35,6 +35,10 @@ pub data TooLarge { parcel: Parcel, medium: Medium }
 pub TooLarge is Shown {
   fn text(self) -> Text {
     size = @parcel.content.size.with_commas()
+    if not @medium.allows(@parcel.content.size) {
+      return "{@parcel.path} has {size} bytes, which is more than --max-file"
+    }
+
     counting = if @medium.sector is none {
       ""
     } else {
@@ -61,6 +65,14 @@ pub spec fn loads_fit(discs: [Disc], medium: Medium) -> Bool {
   }
 }
 
+pub spec fn files_fit(discs: [Disc], medium: Medium) -> Bool {
+  every disc in discs {
+    if medium.max_file is some(most) {
+      every parcel in disc.parcels { parcel.content.size <= most }
+    }
+  }
+}
+
 pub spec fn is_carried(discs: [Disc], parcel: Parcel) -> Bool {
   any disc in discs { disc.parcels.has(parcel) }
 }
@@ -68,6 +80,10 @@ pub spec fn is_carried(discs: [Disc], parcel: Parcel) -> Bool {
 pub spec fn count_at(discs: [Disc], path: Str) -> Int {
   discs.sum(disc => disc.parcels.count(parcel => parcel.path == path))
 }
+
+fn Medium.allows(self, size: Size) -> Bool { @limited(size) == size }
+
+fn Medium.limited(self, size: Size) -> Size { min(size, @max_file else size) }
 
 fn Medium.sectors_for(self, parcel: Parcel) -> Int {
   if @sector is some(sector) { parcel.content.size.ceil_div(sector) + 1 } else { 0 }
@@ -85,9 +101,9 @@ fn folders_of(paths: [Text]) -> Set<Text> {
 
 // The most bytes that a file can have, if it's beside the stamps and has a disc to itself.
 pub fn Medium.room_beside(self, stamps: [Text]) -> Size {
-  sector = @sector else return @capacity
+  sector = @sector else return @limited(@capacity)
   sectors = @capacity / sector - stamps.size - 2 * folders_of(stamps).size - 1
-  max(sectors, 0) * sector
+  @limited(max(sectors, 0) * sector)
 }
 
 fn Disc.of(parcel: Parcel, stamps: [Text], medium: Medium) -> Disc {
@@ -108,10 +124,13 @@ fn Disc.free_sectors(self, sector: PositiveSize) -> Int {
 }
 
 fn Disc.fits(self) -> Bool {
-  claim result == (all_fit([self], @medium.capacity) and loads_fit([self], @medium))
+  claim result
+    == (all_fit([self], @medium.capacity)
+      and loads_fit([self], @medium)
+      and files_fit([self], @medium))
 
   if @medium.sector is some(sector) and @free_sectors(sector) < 0 { return false }
-  @bytes <= @medium.capacity
+  @bytes <= @medium.capacity and @parcels.all(parcel => @medium.allows(parcel.content.size))
 }
 
 // Whether all of `other`'s parcels can be added.
@@ -126,6 +145,7 @@ fn Disc.has_room(self, other: Disc) -> Bool {
 
 fn Disc.merge(edit self, other: Disc) {
   proved require other.medium == @medium and other.stamps == @stamps and @has_room(other)
+  proved require @fits() and other.fits()
   claim @fits() and @medium == old @medium and @stamps == old @stamps
   claim @parcels == old @parcels + other.parcels
 
@@ -163,11 +183,15 @@ spec fn Disc.is_like(self, other: Disc) -> Bool {
 pub fn pack(parcels: [Parcel], stamps: [Text], medium: Medium) -> List<Disc> {
   claim fails == parcels.any(parcel => not Disc.of(parcel, stamps, medium).fits())
   claim if medium.sector is none {
-    fails == parcels.any(parcel => parcel.content.size > medium.capacity)
+    fails == parcels.any(parcel => {
+      parcel.content.size > medium.capacity
+        or (medium.max_file is some(most) and parcel.content.size > most)
+    })
   }
 
   claim if succeeds { all_fit(result, medium.capacity) }
   claim if succeeds { loads_fit(result, medium) }
+  claim if succeeds { files_fit(result, medium) }
   claim if succeeds {
     every parcel in parcels { is_carried(result, parcel) }
   }

@@ -1,4 +1,5 @@
-// snapshot MIRROR1 MIRROR2 (--inside DIR | --first) --capacity SIZE [--sector SIZE] --out DIR
+// snapshot MIRROR1 MIRROR2 (--inside DIR | --first) --capacity SIZE [--sector SIZE]
+//   [--max-file SIZE] --out DIR
 import cli
 import client
 import error
@@ -20,6 +21,7 @@ data Options {
   first: Bool,           // nothing has been imported yet
   capacity: Text,        // the bytes that a disc holds, such as 4600M or 650MiB
   sector: Text?,         // count whole sectors of this size, such as 2KiB, and folders too
+  max_file: Text?,       // the largest file that a disc may have, such as 4095MiB for FAT32
   out: cli.File,         // where to write the folder edition-N
 }
   // If --inside could simply be left out, forgetting it could take the repository backward.
@@ -31,23 +33,28 @@ Options is cli.Cli {
   inside as "--inside DIR",
   capacity as "--capacity SIZE",
   sector as "--sector SIZE",
+  max_file as "--max-file SIZE",
   out as "--out DIR"
 }
 
-// Whatever is written was planned for the operator's --inside, --capacity and --sector, and goes to
-// --out.
+// Whatever is written was planned for the operator's --inside, --capacity, --sector and
+// --max-file, and goes to --out.
 claim before output.write(out, snapshot) {
   any cli.read<Options>(_, _, _, _, _) returned options {
     any read_inside(folder) returned inside {
       identical(folder, options.inside?.path())
         and identical(out, options.out.path())
         and parse_size(options.capacity) is some(capacity)
-        and snapshot.is_made_for(inside, Medium { capacity, sector: sector_of(options) })
+        and snapshot.is_made_for(inside, Medium {
+          capacity,
+          sector: size_of(options.sector),
+          max_file: size_of(options.max_file),
+        })
     }
   }
 }
 
-spec fn sector_of(options: Options) -> PositiveSize? { parse_size(try options.sector) }
+spec fn size_of(option: Text?) -> PositiveSize? { parse_size(try option) }
 
 table Fault | exit_code: u8 {
   mirrors   | 1
@@ -68,12 +75,19 @@ fn parse_size(text: Str) -> PositiveSize? {
   PositiveSize.of(try settings.SizeBase.decimal.parse_size(text))
 }
 
+fn optional_size(option: Text?, name: Str, example: Str) -> PositiveSize? {
+  size = parse_size(try option) else fail bad_argument("{name} has to be a size, such as {example}")
+  size
+}
+
 fn read_medium(options: Options) -> Medium {
   capacity = parse_size(options.capacity)
     else fail bad_argument("--capacity has to be a size, such as 4600M or 650MiB")
-  text = options.sector else return Medium { capacity }
-  sector = parse_size(text) else fail bad_argument("--sector has to be a size, such as 2KiB")
-  Medium { capacity, sector }
+  Medium {
+    capacity,
+    sector: optional_size(options.sector, "--sector", "2KiB"),
+    max_file: optional_size(options.max_file, "--max-file", "4095MiB"),
+  }
 }
 
 fn read_inside(folder: Path?) -> Edition? {

@@ -357,6 +357,15 @@ test "a file that only fits without its folders and the stamps is too large" {
 
 // ## Arguments
 
+test "the largest file's size is accepted with a unit, even above the capacity" {
+  sizes = each("4600M --sector 2KiB --max-file 4095MiB", "650MiB --max-file 8G")
+  with_mirrors(Map(), sample(1), sample(1), () => {
+    write_file("out", "a file\n")
+    run = run_command(command("--first --capacity {sizes}"))
+    expect run.exit_code == 3 and run.stdout == "" and run.stderr.contains("out")
+  })
+}
+
 test "a sector's size is accepted with a unit" {
   with_mirrors(Map(), sample(1), sample(1), () => {
     write_file("out", "a file\n")
@@ -446,6 +455,15 @@ test "a file that no disc holds is named, and isn't fetched" {
   })
 }
 
+test "an edition whose top index can't be carried is passed over, and its files aren't fetched" {
+  (sizes, limit) = each(("50K --max-file 90", "--max-file"), ("90", "a disc holds"))
+  with_mirrors(Map(), sample(2), sample(2), () => {
+    run = run_command(command("--first --capacity {sizes}"))
+    expect run.exit_code == 1 and run.stderr.contains("bytes, which is more than {limit}\n")
+    expect not Peers.requested.any(path => path.starts_with("pool/"))
+  })
+}
+
 test "bad arguments are refused before any mirror is called" {
   with_mirrors(sample(1), sample(2), sample(2), () => {
     for (arguments, message) in [
@@ -456,6 +474,8 @@ test "bad arguments are refused before any mirror is called" {
       (command("--first --capacity lots"), "--capacity has to be a size"),
       (command("--first --capacity 4600M --sector 0"), "--sector has to be a size"),
       (command("--first --capacity 4600M --sector big"), "--sector has to be a size"),
+      (command("--first --capacity 4600M --max-file 0"), "--max-file has to be a size"),
+      (command("--first --capacity 4600M --max-file large"), "--max-file has to be a size"),
       ("ftp://a.example http://b.example --first --capacity 1M --out out", "mirror 1 has to be"),
     ] {
       run = run_command(arguments)

@@ -4,7 +4,7 @@
 // replacements land in an incoming folder, and take their places in one switch after the last
 // disc. So the import can stop after any disc, even if the replacements alone fill several.
 import ./delta { Delta }
-import ./discs { Disc, Medium, Parcel, all_fit, count_at, is_carried, loads_fit }
+import ./discs { Disc, Medium, Parcel, all_fit, count_at, files_fit, is_carried, loads_fit }
 import ./edition { Edition, Tree, is_below }
 import ./incoming { Deletion, ListFile, lines_of, names_differ, split_list, waiting_path }
 import ./index { Content, Entry, RepoPath, Top }
@@ -142,9 +142,10 @@ pub fn make(inside: Edition?, target: Edition, medium: Medium) -> Plan {
     identical(result.target, target) and result.base == inside?.top
   }
 
-  // **No disc exceeds its capacity,** in bytes or in sectors.
+  // **No disc exceeds its capacity,** in bytes or in sectors, or has a file that's too large.
   claim if succeeds { all_fit(result.discs, medium.capacity) }
   claim if succeeds { loads_fit(result.discs, medium) }
+  claim if succeeds { files_fit(result.discs, medium) }
 
   // **Safe to stop.** No disc installs an index, or has a file at an installed file, below one, or
   // at an installed folder.

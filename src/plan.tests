@@ -42,6 +42,15 @@ test "a list's parts leave room for the stamps and the folder, and no more" {
   expect plan.lists.map(file => file.text.size) == [300, 300, 111]
 }
 
+test "a list's parts are no larger than the largest file allowed, and a line isn't split" {
+  inside = edition_of(1, List.filled_by(5, at => ("{at}".repeat(99), "")))
+  target = Edition.assemble(index.parse_top("edition 2\nend\n"), [])
+  medium = Medium { capacity: 10_000, sector: each(none, 100), max_file: 200 }
+  expect make(inside, target, medium).lists.map(file => file.text.size) == [200, 200, 111]
+  expect make(inside, target, Medium { ..medium, max_file: 100 }).lists.size == 6
+  expect make(inside, target, Medium { ..medium, max_file: 99 }) fails discs.TooLarge { .. }
+}
+
 test "a file that's larger than a disc is a problem only if it's new" {
   files: Files = [("big", "x".repeat(301))]
   expect plan_of([], files, 300) fails discs.TooLarge { .. }
