@@ -1,29 +1,36 @@
 // Divides files among discs.
 import ./edition { folders_above, is_below }
-import ./index { Content }
+import ./index { Content, Entry }
 
 // A file to carry. Its path on the disc is also where it lands in the repository.
 pub data Parcel { path: Text, content: Content }
 
 pub type PositiveSize = Size where it > 0
 
+// The `size` bytes from `start` of a file that's split. It's carried in the stamps' folder, so it
+// needs none of its own.
+pub data Piece { file: Entry, start: Size, size: PositiveSize }
+
 // The kind of disc that's used. Without a sector's size, only the files' bytes count.
 pub data Medium { capacity: Size, sector: PositiveSize? = none, max_file: PositiveSize? = none }
 
-// A disc has just its parcels, the empty files at `stamps`, and the folders above those.
+// A disc has just its parcels and pieces, the empty files at `stamps`, and the folders above those.
 pub type Disc {
   pub readonly parcels: List<Parcel>,
+  pub readonly pieces: List<Piece>,
   pub readonly stamps: List<Text>,
   pub readonly bytes: Size,
   folders: Set<Text>,
   medium: Medium,
-  parcel_sectors: Int,  // 0 if the medium has no sectors
+  sectors: Int,  // of the parcels and pieces, or 0 if the medium has none
 }
-  claim @bytes == @parcels.sum(parcel => parcel.content.size)
+  claim @bytes == @parcels.sum(parcel => parcel.content.size) + @pieces.sum(piece => piece.size)
   claim if @medium.sector is some(sector) {
-    @parcel_sectors == @parcels.sum(parcel => parcel.content.size.ceil_div(sector) + 1)
+    @sectors
+      == @parcels.sum(parcel => parcel.content.size.ceil_div(sector) + 1)
+        + @pieces.sum(piece => piece.size.ceil_div(sector) + 1)
   }
-  claim not @parcels.is_empty()
+  claim not (@parcels.is_empty() and @pieces.is_empty())
   claim every folder: Text {
     @folders.has(folder)
       == ((any parcel in @parcels { is_below(parcel.path, folder) })
@@ -50,12 +57,17 @@ pub TooLarge is Shown {
 }
 
 pub spec fn all_fit(discs: [Disc], capacity: Int) -> Bool {
-  every disc in discs { disc.parcels.sum(parcel => parcel.content.size) <= capacity }
+  every disc in discs {
+    disc.parcels.sum(parcel => parcel.content.size) + disc.pieces.sum(piece => piece.size)
+      <= capacity
+  }
 }
 
 // Each file takes whole sectors and one more, even an empty one, and each folder takes two.
 pub spec fn Disc.load(self, sector: PositiveSize) -> Int {
-  files = @parcels.sum(parcel => parcel.content.size.ceil_div(sector) + 1) + @stamps.size
+  files = @parcels.sum(parcel => parcel.content.size.ceil_div(sector) + 1)
+    + @pieces.sum(piece => piece.size.ceil_div(sector) + 1)
+    + @stamps.size
   (files + 2 * @folders.size) * sector
 }
 
@@ -68,7 +80,8 @@ pub spec fn loads_fit(discs: [Disc], medium: Medium) -> Bool {
 pub spec fn files_fit(discs: [Disc], medium: Medium) -> Bool {
   every disc in discs {
     if medium.max_file is some(most) {
-      every parcel in disc.parcels { parcel.content.size <= most }
+      (every parcel in disc.parcels { parcel.content.size <= most })
+        and every piece in disc.pieces { piece.size <= most }
     }
   }
 }
@@ -81,12 +94,21 @@ pub spec fn count_at(discs: [Disc], path: Str) -> Int {
   discs.sum(disc => disc.parcels.count(parcel => parcel.path == path))
 }
 
+// How many pieces have the byte at `offset` in `file`.
+pub spec fn copies_of(discs: [Disc], file: Entry, offset: Int) -> Int {
+  discs.sum(disc => disc.pieces.count(piece => piece.has_byte(file, offset)))
+}
+
+spec fn Piece.has_byte(self, file: Entry, offset: Int) -> Bool {
+  @file == file and @start <= offset < @start + @size
+}
+
 fn Medium.allows(self, size: Size) -> Bool { @limited(size) == size }
 
 fn Medium.limited(self, size: Size) -> Size { min(size, @max_file else size) }
 
-fn Medium.sectors_for(self, parcel: Parcel) -> Int {
-  if @sector is some(sector) { parcel.content.size.ceil_div(sector) + 1 } else { 0 }
+fn Medium.sectors_for(self, size: Size) -> Int {
+  if @sector is some(sector) { size.ceil_div(sector) + 1 } else { 0 }
 }
 
 fn folders_of(paths: [Text]) -> Set<Text> {
@@ -108,19 +130,36 @@ pub fn Medium.room_beside(self, stamps: [Text]) -> Size {
 
 fn Disc.of(parcel: Parcel, stamps: [Text], medium: Medium) -> Disc {
   claim result.parcels == [parcel] and result.stamps == stamps and result.medium == medium
+  claim result.pieces.is_empty()
 
   Disc {
     parcels: [parcel],
+    pieces: [],
     stamps,
     bytes: parcel.content.size,
     folders: folders_of(stamps).union(Set.of(folders_above(parcel.path))),
     medium,
-    parcel_sectors: medium.sectors_for(parcel),
+    sectors: medium.sectors_for(parcel.content.size),
+  }
+}
+
+fn Disc.of_piece(piece: Piece, stamps: [Text], medium: Medium) -> Disc {
+  claim result.pieces == [piece] and result.stamps == stamps and result.medium == medium
+  claim result.parcels.is_empty()
+
+  Disc {
+    parcels: [],
+    pieces: [piece],
+    stamps,
+    bytes: piece.size,
+    folders: folders_of(stamps),
+    medium,
+    sectors: medium.sectors_for(piece.size),
   }
 }
 
 fn Disc.free_sectors(self, sector: PositiveSize) -> Int {
-  @medium.capacity / sector - @parcel_sectors - @stamps.size - 2 * @folders.size
+  @medium.capacity / sector - @sectors - @stamps.size - 2 * @folders.size
 }
 
 fn Disc.fits(self) -> Bool {
@@ -130,14 +169,16 @@ fn Disc.fits(self) -> Bool {
       and files_fit([self], @medium))
 
   if @medium.sector is some(sector) and @free_sectors(sector) < 0 { return false }
-  @bytes <= @medium.capacity and @parcels.all(parcel => @medium.allows(parcel.content.size))
+  @bytes <= @medium.capacity
+    and @parcels.all(parcel => @medium.allows(parcel.content.size))
+    and @pieces.all(piece => @medium.allows(piece.size))
 }
 
 // Whether all of `other`'s parcels can be added.
 fn Disc.has_room(self, other: Disc) -> Bool {
   if @bytes + other.bytes > @medium.capacity { return false }
   sector = @medium.sector else return true
-  spare = @free_sectors(sector) - other.parcel_sectors
+  spare = @free_sectors(sector) - other.sectors
 
   // Most discs are full, and needn't have their folders looked up.
   spare >= 0 and spare >= 2 * other.folders.difference(@folders).size
@@ -145,19 +186,19 @@ fn Disc.has_room(self, other: Disc) -> Bool {
 
 fn Disc.merge(edit self, other: Disc) {
   proved require other.medium == @medium and other.stamps == @stamps and @has_room(other)
-  proved require @fits() and other.fits()
+  proved require @fits() and other.fits() and other.pieces.is_empty()
   claim @fits() and @medium == old @medium and @stamps == old @stamps
-  claim @parcels == old @parcels + other.parcels
+  claim @parcels == old @parcels + other.parcels and @pieces == old @pieces
 
   @folders.add_all(other.folders)
   @bytes += other.bytes
-  @parcel_sectors += other.parcel_sectors
+  @sectors += other.sectors
   @parcels.extend(other.parcels)
 }
 
 // Moves the parcel that's `alone` on a disc to the first one that has room, or else adds its disc.
 fn place(edit discs: List<Disc>, take alone: Disc) {
-  proved require alone.parcels.size == 1 and alone.fits()
+  proved require alone.parcels.size == 1 and alone.pieces.is_empty() and alone.fits()
   proved require every disc in discs { disc.is_like(alone) and disc.fits() }
   claim every disc in discs { disc.is_like(alone) and disc.fits() }
   claim every other: Parcel {
@@ -176,7 +217,14 @@ fn place(edit discs: List<Disc>, take alone: Disc) {
 }
 
 spec fn Disc.is_like(self, other: Disc) -> Bool {
-  @medium == other.medium and @stamps == other.stamps
+  @medium == other.medium and @stamps == other.stamps and @pieces == other.pieces
+}
+
+// They're all of one kind, and none is too full.
+pub spec fn are_ready(discs: [Disc], stamps: [Text], medium: Medium) -> Bool {
+  every disc in discs {
+    disc.medium == medium and disc.stamps == stamps and disc.fits()
+  }
 }
 
 // The largest parcels go first, so that the small ones fill the gaps.
@@ -192,6 +240,11 @@ pub fn pack(parcels: [Parcel], stamps: [Text], medium: Medium) -> List<Disc> {
   claim if succeeds { all_fit(result, medium.capacity) }
   claim if succeeds { loads_fit(result, medium) }
   claim if succeeds { files_fit(result, medium) }
+  claim if succeeds { are_ready(result, stamps, medium) }
+  claim if succeeds {
+    every disc in result { disc.pieces.is_empty() }
+  }
+
   claim if succeeds {
     every parcel in parcels { is_carried(result, parcel) }
   }
@@ -211,10 +264,8 @@ pub fn pack(parcels: [Parcel], stamps: [Text], medium: Medium) -> List<Disc> {
   largest_first = parcels.sorted_by(parcel => -parcel.content.size)
   var discs = List<Disc>()
   for at, parcel in largest_first {
-    invariant every disc in discs {
-      disc.medium == medium and disc.stamps == stamps and disc.fits()
-    }
-
+    invariant are_ready(discs, stamps, medium)
+    invariant every disc in discs { disc.pieces.is_empty() }
     invariant every other in largest_first[..at] { Disc.of(other, stamps, medium).fits() }
     invariant every other: Parcel { is_carried(discs, other) == largest_first[..at].has(other) }
     invariant every path: Text {
@@ -227,4 +278,71 @@ pub fn pack(parcels: [Parcel], stamps: [Text], medium: Medium) -> List<Disc> {
   }
 
   discs
+}
+
+// The most bytes that one more piece can have.
+fn Disc.room(self) -> Size {
+  proved require @fits()
+
+  sector = @medium.sector else return @medium.limited(@medium.capacity - @bytes)
+  @medium.limited(max(@free_sectors(sector) - 1, 0) * sector)
+}
+
+fn Disc.add(edit self, piece: Piece) {
+  proved require @fits() and piece.size <= @room()
+  claim @fits() and @medium == old @medium and @stamps == old @stamps
+  claim @parcels == old @parcels and @pieces == old @pieces + [piece]
+
+  @bytes += piece.size
+  @sectors += @medium.sectors_for(piece.size)
+  @pieces.push(piece)
+}
+
+// Puts as much of `file` from `start` as it can on the first disc that has any room, or else on a
+// new one. Returns the size of that piece.
+fn cut_piece(
+  edit discs: List<Disc>,
+  file: Entry,
+  start: Size,
+  stamps: [Text],
+  medium: Medium,
+) -> PositiveSize {
+  proved require start < file.content.size and are_ready(discs, stamps, medium)
+
+  rest = file.content.size - start
+  if discs.find_where(disc => disc.room() > 0) is some(at) {
+    size = min(rest, discs[at].room())
+    discs[at].add(Piece { file, start, size })
+    return size
+  }
+
+  size = PositiveSize.of(min(rest, medium.room_beside(stamps)))
+    else fail TooLarge { parcel: Parcel { path: file.path, content: file.content }, medium }
+  discs.push(Disc.of_piece(Piece { file, start, size }, stamps, medium))
+  size
+}
+
+// Cuts `files` into pieces that use up the room that's left, and adds discs for the rest.
+pub fn add_pieces(edit discs: List<Disc>, files: [Entry], stamps: [Text], medium: Medium) {
+  proved require are_ready(discs, stamps, medium)
+  claim if fails { medium.room_beside(stamps) == 0 }
+  claim are_ready(discs, stamps, medium)
+
+  // The parcels are still carried, as often as they were.
+  claim every parcel: Parcel { is_carried(discs, parcel) == is_carried(old discs, parcel) }
+  claim every path: Text { count_at(discs, path) == count_at(old discs, path) }
+
+  // Each byte of each file goes into one piece, and nothing else goes into any.
+  claim if succeeds {
+    every file: Entry, offset: Int {
+      copies_of(discs, file, offset)
+        == copies_of(old discs, file, offset)
+          + files.count(other => other == file and 0 <= offset < file.content.size)
+    }
+  }
+
+  for file in files {
+    var start: Size = 0
+    while start < file.content.size { start += cut_piece(edit discs, file, start, stamps, medium) }
+  }
 }

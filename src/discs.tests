@@ -82,3 +82,87 @@ test "the largest sizes don't overflow" {
   expect pack(parcels, [], Medium { capacity: most, sector: 1 }).size == 2
   expect pack(parcels, [], Medium { capacity: most, sector: most }) fails TooLarge { .. }
 }
+
+// ## Pieces
+
+fn entries_of(sizes: [Size]) -> List<Entry> {
+  List.filled_by(sizes.size, at => {
+    Entry { path: "split-{at}", content: Content { size: sizes[at], sha256: [0; 32] } }
+  })
+}
+
+fn piece_sizes(whole: [Size], split: [Size], max_file: PositiveSize?) -> Text {
+  medium = Medium { capacity: 10, max_file }
+  var discs = pack(parcels_of(whole), [], medium)
+  add_pieces(edit discs, entries_of(split), [], medium)
+  "{discs.map(disc => disc.pieces.map(piece => piece.size))}"
+}
+
+test piece_sizes {
+  [10], [], none          => "[[]]"
+  [10, 7, 6], [11], none  => "[[], [3], [4], [4]]"
+  [1], [16, 16, 16], none => "[[9], [7, 3], [10], [3, 7], [9]]"
+  [1], [5, 6], 4          => "[[4, 1, 4], [2]]"
+}
+
+test "a file can't be split if an empty disc has no room for a byte of it" {
+  // The stamp and its folder take 3 sectors, and a piece takes 2.
+  var discs = List<Disc>()
+  stamps: List<Text> = ["0/base"]
+  expect add_pieces(edit discs, entries_of([11]), stamps, Medium {
+    capacity: 49,
+    sector: 10,
+  }) fails TooLarge { .. }
+
+  add_pieces(edit discs, entries_of([11]), stamps, Medium { capacity: 50, sector: 10 })
+  expect discs.size == 2
+}
+
+// All that's on the disc, with each piece as a file beside the stamps.
+fn files_on(disc: Disc) -> List<Parcel> {
+  disc.parcels + parcels_of(disc.pieces.map(piece => Size(piece.size)))
+    .map(parcel => { Parcel { ..parcel, path: "0/piece-{parcel.path}" } })
+}
+
+test "pieces make up their files, and a disc is added only when the rest are full" (
+  whole: List<u8>,
+  split: List<u8>,
+  room: u8,
+  has_sectors: Bool,
+  most: u8?,
+) {
+  medium = Medium {
+    capacity: 400 + Int(room),
+    sector: if has_sectors { 16 } else { none },
+    max_file: most.map(size => PositiveSize(Int(size) + 20)),
+  }
+
+  stamps: List<Text> = ["0/base", "0/switch"]
+  parcels = parcels_of(whole.map(size => min(Size(size), medium.max_file else 255)))
+  files = entries_of(split.map(size => Size(size) * 4))
+  packed = pack(parcels, stamps, medium)
+  var discs = copy packed
+  add_pieces(edit discs, files, stamps, medium)
+
+  for file in files {
+    var end = 0
+    for piece in discs.flat_map(disc => disc.pieces.filter(piece => piece.file == file)) {
+      expect piece.start == end and piece.size <= (medium.max_file else medium.capacity)
+      end += piece.size
+    }
+
+    expect end == file.content.size
+  }
+
+  for at, disc in discs {
+    expect disc.parcels == if at < packed.size { packed[at].parcels } else { [] }
+    (load, least_piece) = if has_sectors {
+      (load_of(files_on(disc), stamps, 16), 32)
+    } else {
+      (files_on(disc).sum(file => Int(file.content.size)), 1)
+    }
+
+    expect load <= medium.capacity
+    if discs.size > max(packed.size, at + 1) { expect load + least_piece > medium.capacity }
+  }
+}
