@@ -174,6 +174,13 @@ fn Disc.fits(self) -> Bool {
     and @pieces.all(piece => @medium.allows(piece.size))
 }
 
+// Whether the parcel fits a disc that has only the stamps besides.
+pub fn Medium.holds(self, parcel: Parcel, stamps: [Text]) -> Bool {
+  claim if @sector is none { result == (parcel.content.size <= @limited(@capacity)) }
+
+  Disc.of(parcel, stamps, self).fits()
+}
+
 // Whether all of `other`'s parcels can be added.
 fn Disc.has_room(self, other: Disc) -> Bool {
   if @bytes + other.bytes > @medium.capacity { return false }

@@ -41,6 +41,21 @@ pub fn Downloads.move_in(self, file: Path) {
   io.remove(file, durable: false)
 }
 
+// Copies `size` bytes from `start` of a download into the new file `to`, and returns its contents.
+pub fn Downloads.copy_part(self, whole: Content, start: Size, size: Size, to: Path) -> Content {
+  from = io.open(@path_of(whole))
+  part = io.create_new(to, replacing: none)
+  var hash = sha256.Sha256.new()
+  from.read_with(at: start, max_bytes: size, chunk => {
+    hash.add(chunk)
+    part.add(chunk)
+  })
+
+  part.close()
+  if hash.size() != size { fail from.error(:changed) }
+  Content { size, sha256: hash.digest() }
+}
+
 // An earlier run may have left the file, so its name isn't trusted.
 fn Downloads.has(self, content: Content) -> Bool {
   found = content_of(@path_of(content)) catch io.Error { reason: :missing, .. } { return false }

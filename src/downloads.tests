@@ -55,3 +55,13 @@ test "a full disk isn't blamed on the mirrors" {
   Fs.free_bytes = 0
   expect calls_to_fetch([entry_at("a")], [(200, "new")]) fails error.Error { cause: :full, .. }
 }
+
+test "a part isn't taken from a download that has been cut short" {
+  fetched = Downloads { folder: "got" }
+  fetched.put("new")
+  expect fetched.copy_part(Content.of("new"), 1, 2, "end") == Content.of("ew")
+  expect io.read_text("end") == "ew"
+
+  io.save(saved_path(), "ne")
+  expect fetched.copy_part(Content.of("new"), 1, 2, "short") fails io.Error { reason: :changed, .. }
+}

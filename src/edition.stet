@@ -161,3 +161,14 @@ pub fn Edition.index_paths(self) -> Set<RepoPath> {
   paths.add(index.top_path)
   paths
 }
+
+// Where each path is first listed, counting from 1 through the top index's entries and then each
+// section's.
+pub fn Edition.positions(self) -> Map<RepoPath, Int> {
+  var positions = Map<RepoPath, Int>()
+  for at, entry in @top.sections + @sections.flat_map(section => copy section.entries) {
+    _ = positions.get_or_insert(entry.path, at + 1)
+  }
+
+  positions
+}

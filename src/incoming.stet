@@ -60,6 +60,26 @@ pub fn waiting_path(number: u64, path: Str) -> IncomingPath {
   incoming_path(number, if path == index.top_path { path } else { "held/{path}" })
 }
 
+const piece_prefix = "piece."
+
+// A piece's name has all that import.sh needs to know of it, so describing it takes no room. A path
+// may be too long for that, so the file is given by its position in the indexes.
+pub fn piece_path(
+  number: u64,
+  position: Int,
+  start: Size,
+  disc: Str,
+  checksum: Str,
+) -> IncomingPath {
+  incoming_path(number, "{piece_prefix}{position}.{start}.{disc}.{checksum}")
+}
+
+// `path` starts at the top of a disc.
+pub fn is_piece(path: Str) -> Bool {
+  (folder, some(name)) = path.cut('/') else return false
+  folder.starts_with(index.reserved_prefix) and name.starts_with(piece_prefix)
+}
+
 pub fn list_text(paths: [Text]) -> Text { paths.map(path => "{path}\n").join("") }
 
 // A list has to be carried in like anything else, so it's split into parts that each fit a disc.

@@ -4,6 +4,7 @@ import server/scenarios {
   Behavior, checkpoint, power_loss, set_peer_behavior, CommandResult, FakeResponse, PeerRequest,
   Peers, main_host, peer_address, read_file, run_command, set_peer, start_command, wait, write_file,
 }
+import ./index { Content }
 import ./samples { listing, sealed, top_text, tree_of }
 
 with scenarios
@@ -85,6 +86,25 @@ fn read_folder(prefix: Str) -> Folder {
   below(Map.of(paths, path => (copy path, read_file(path) else panic("it was listed"))), prefix)
 }
 
+// Joins the pieces that wait in `incoming`, and returns the files that they make.
+fn joined(incoming: Folder, target: Folder) -> Folder {
+  pieces = below(incoming, "piece.").map((name, text) => {
+    [position, start, _, checksum] = name.split('.').list() else panic("it has four parts")
+    expect checksum == Content.of(text).checksum()
+    (position.to_int() else panic("a number"), start.to_int() else panic("a number"), copy text)
+  })
+
+  var files: Folder = Map()
+  for (position, start, text) in pieces.sorted() {
+    line = (["0 0 main/index"] + target["main/index"].lines())[position - 1]
+    edit file = files.get_or_insert(line.words().last() else panic("a path"), "")
+    expect file.size == start
+    file.add(text)
+  }
+
+  files
+}
+
 // Imports a snapshot as import.sh does, checks the rules after each disc, and returns the result.
 fn imported(inside: Folder, number: Int) -> Folder {
   snapshot = read_folder("out/edition-{number}/")
@@ -104,7 +124,13 @@ fn imported(inside: Folder, number: Int) -> Folder {
   }
 
   incoming = below(repository, ".incoming-{number}/")
-  for path, text in below(incoming, "held/") {
+  var held = below(incoming, "held/")
+  for path, text in joined(incoming, below(snapshot, "indexes/")) {
+    expect not held.has(path) and repository.get(path) == inside.get(path)
+    held[path] = text
+  }
+
+  for path, text in held {
     expect inside.get(path) != text
     repository[path] = text
   }
@@ -344,14 +370,64 @@ test "a disc's sectors, folders and stamps count against its capacity" {
   })
 }
 
-test "a file that only fits without its folders and the stamps is too large" {
+test "a file that only fits without its folders and the stamps is split" {
   // It takes 3 sectors, its folders 4, and the stamps 4 with their folder.
   large = tree_of(2, [("a/b/large", "x".repeat(1001))])
   with_mirrors(Map(), large, large, () => {
-    run = run_command(command("--first --sector 1K --capacity 10999"))
-    expect run.exit_code == 1 and run.stderr.contains("a/b/large has 1,001 bytes")
-    expect not Peers.requested.has("a/b/large")
-    expect run_command(command("--first --sector 1K --capacity 11000")).exit_code == 0
+    capacity = each(10_999, 11_000)
+    expect run_command(command("--first --sector 1K --capacity {capacity}")).exit_code == 0
+    expect read_folder("out/").any((path, _) => path.ends_with("a/b/large")) == (capacity == 11_000)
+  })
+}
+
+// ## Pieces
+
+fn digits(count: Int) -> Text {
+  List.filled_by(count, at => "{at}").join("").first_bytes(count)
+}
+
+const with_large_file: samples.Files = [("pool/large", digits(301))]
+
+test "a file that no disc holds is carried in pieces, and counts once" {
+  large = tree_of(2, with_large_file)
+  with_mirrors(sample(1), large, large, () => {
+    expect run_command(command())
+      == CommandResult { stdout: "Wrote edition-2: 3 files on 2 discs, 3 obsolete.\n" }
+    expect imported(sample(1), 2) == large
+    expect read_folder("out/.work/").is_empty()
+  })
+}
+
+test "a file that's split may have the same contents as one that isn't" {
+  twins = tree_of(2, [("a", digits(90)), ("b/".repeat(20) + "c", digits(90))])
+  with_mirrors(Map(), twins, twins, () => {
+    expect run_command(command("--first --capacity 300 --sector 10")).exit_code == 0
+    expect imported(Map(), 2) == twins
+  })
+}
+
+test "wherever a run is killed while it cuts a file, the next one doesn't fetch it" {
+  large = tree_of(2, with_large_file)
+  with_mirrors(sample(1), large, large, () => {
+    _ = simulate(only: [:crash], () => run_command(command()))
+    if read_folder("out/.work/draft/").is_empty() { return }
+
+    Peers.requested.clear()
+    expect run_command(command()).exit_code == 0 and Peers.requested == ["index", "index"]
+    expect imported(sample(1), 2) == large
+  })
+}
+
+test "whatever fails, a snapshot with pieces is whole or absent" {
+  large = tree_of(2, with_large_file)
+  with_mirrors(sample(1), large, large, () => {
+    run = simulate(() => run_command(command()))
+    if run.exit_code == 0 { power_loss() }
+    if read_folder("out/edition-").is_empty() {
+      expect run.exit_code != 0 and run_command(command()).exit_code == 0
+    }
+
+    expect imported(sample(1), 2) == large
   })
 }
 
@@ -443,15 +519,6 @@ test "without a top index, it doesn't say that there's nothing newer" {
 
       """
     expect run_command(command()) == CommandResult { exit_code: 1, stderr }
-  })
-}
-
-test "a file that no disc holds is named, and isn't fetched" {
-  large = tree_of(2, [("pool/large", "x".repeat(301))])
-  with_mirrors(sample(1), large, large, () => {
-    run = run_command(command())
-    expect run.exit_code == 1 and run.stderr.contains("pool/large has 301 bytes")
-    expect not Peers.requested.has("pool/large")
   })
 }
 

@@ -4,7 +4,7 @@ import io
 import ./downloads { Downloads }
 import ./folders { make_parent_in, path_in }
 import ./import_order
-import ./incoming { list_text }
+import ./incoming { is_piece, list_text, piece_path }
 import ./index { Content }
 import ./plan { Plan }
 import ./saved_indexes
@@ -19,14 +19,20 @@ pub fn downloads_in(out: Path) -> Downloads { Downloads { folder: "{out}/.work/d
 
 fn draft_in(out: Path) -> Path { "{out}/.work/draft" }
 
-// Takes back the downloads that an earlier run had moved into a draft that it didn't finish.
+// Takes back the downloads that an earlier run had moved into a draft that it didn't finish. Its
+// pieces were only copies.
 pub fn reclaim_downloads(out: Path) {
   draft = draft_in(out)
   if not io.exists(draft) { return }
 
   for entry in io.walk(draft, _ => true) {
-    if entry.stat.kind is :file {
-      downloads_in(out).move_in(draft.inside(entry.name) else panic("it was listed in the draft"))
+    if entry.stat.kind is not :file { continue }
+
+    file = draft.inside(entry.name) else panic("it was listed in the draft")
+    if entry.name.cut('/') is (_, some(on_disc)) and is_piece(on_disc) {
+      io.remove(file, durable: false)
+    } else {
+      downloads_in(out).move_in(file)
     }
   }
 }
@@ -35,6 +41,27 @@ pub fn reclaim_downloads(out: Path) {
 pub fn remove_work(out: Path) {
   io.remove_tree(downloads_in(out).folder)
   _ = io.remove_folder_if_empty("{out}/.work")
+}
+
+// The downloads are left whole, so a run that's stopped here needn't fetch them again.
+fn cut_pieces(draft: Path, snapshot: Plan, fetched: Downloads) {
+  if snapshot.split.is_empty() { return }
+
+  number = snapshot.target.top.edition
+  positions = snapshot.target.positions()
+  for at, disc in snapshot.discs {
+    name = import_order.disc_name(at, snapshot.discs.size)
+    for piece in disc.pieces {
+      // Its checksum is only known once it has been copied.
+      position = positions[piece.file.path]
+      unchecked = "{name}/{piece_path(number, position, piece.start, name, "new")}"
+      make_parent_in(draft, unchecked)
+      part =
+        fetched.copy_part(piece.file.content, piece.start, piece.size, path_in(draft, unchecked))
+      path = "{name}/{piece_path(number, position, piece.start, name, part.checksum())}"
+      io.rename_new(path_in(draft, unchecked), path_in(draft, path), durable: false)
+    }
+  }
 }
 
 // A download is moved and not copied, unless another parcel has the same contents.
@@ -73,6 +100,8 @@ pub fn write(out: Path, snapshot: Plan) {
   io.remove_tree(draft)
   io.make_folders(draft)
 
+  // The pieces go first, since a whole file with the same contents would take their download away.
+  cut_pieces(draft, snapshot, downloads_in(out))
   fill_discs(draft, snapshot, downloads_in(out))
   stamp_discs(draft, snapshot)
   saved_indexes.save("{draft}/indexes", snapshot.target)

@@ -50,3 +50,12 @@ test "there's no snapshot if a download has gone missing" {
   expect write("out", snapshot) fails io.Error { reason: :missing, .. }
   expect not has_snapshot("out", 2)
 }
+
+test "an unfinished draft's pieces aren't kept as downloads" {
+  io.make_folders("out/.work/draft/disc-001/.incoming-2/held")
+  io.save("out/.work/draft/disc-001/.incoming-2/piece.2.0.disc-001.new", "cut")
+  io.save("out/.work/draft/disc-001/.incoming-2/held/piece.txt", "whole")
+  reclaim_downloads("out")
+  expect io.walk("out", _ => true).count(entry => entry.stat.kind is :file) == 1
+  expect io.read_text(downloads_in("out").path_of(Content.of("whole"))) == "whole"
+}

@@ -1,20 +1,25 @@
 // Decides what goes on each disc.
 //
 // A disc is imported by copying it over the repository, and it only ever adds files. Indexes and
-// replacements land in an incoming folder, and take their places in one switch after the last
-// disc. So the import can stop after any disc, even if the replacements alone fill several.
+// replacements land in an incoming folder, as do the pieces of files that are too large, and take
+// their places in one switch after the last disc. So the import can stop after any disc, even if
+// the replacements alone fill several.
 import ./delta { Delta }
-import ./discs { Disc, Medium, Parcel, all_fit, count_at, files_fit, is_carried, loads_fit }
+import ./discs {
+  Disc, Medium, Parcel, all_fit, copies_of, count_at, files_fit, is_carried, loads_fit,
+}
 import ./edition { Edition, Tree, is_below }
 import ./incoming { Deletion, ListFile, lines_of, names_differ, split_list, waiting_path }
 import ./index { Content, Entry, RepoPath, Top }
 import ./stamps
 
-// `base` is the top index that's inside, if any.
+// `base` is the top index that's inside, if any. `split` has those of the changed files that are
+// carried in pieces, sorted by path.
 pub type Plan {
   pub readonly base: Top?,
   pub readonly target: Edition,
   pub readonly changes: Delta,
+  pub readonly split: List<Entry>,
   pub readonly lists: List<ListFile>,
   pub readonly discs: List<Disc>,
 }
@@ -59,6 +64,18 @@ fn lists_for(number: u64, changes: Delta, part_size: Size) -> List<ListFile> {
   proof incoming.names_are_apart(number)
   split_list(number, :obsolete, changes.obsolete, part_size)
     + split_list(number, :in_the_way, changes.in_the_way.keys().sorted(), part_size)
+}
+
+// `whole` is how the file would be carried otherwise.
+fn must_split(entry: Entry, whole: Parcel, stamp_paths: [Text], medium: Medium) -> Bool {
+  entry.path != index.top_path and entry.content.size > 0 and not medium.holds(whole, stamp_paths)
+}
+
+fn files_to_split(number: u64, changes: Delta, stamp_paths: [Text], medium: Medium) -> List<Entry> {
+  added = changes.added.filter(entry => must_split(entry, in_place(entry), stamp_paths, medium))
+  held =
+    changes.held.filter(entry => must_split(entry, waiting(number, entry), stamp_paths, medium))
+  (added + held).sorted_by(entry => entry.path[..])
 }
 
 fn parcels_for(number: u64, changes: Delta, lists: [ListFile]) -> List<Parcel> {
@@ -157,14 +174,41 @@ pub fn make(inside: Edition?, target: Edition, medium: Medium) -> Plan {
     }
   }
 
-  // **Complete.** Each file of the new edition is inside already, or is on a disc.
+  // **Complete.** Each file of the new edition is inside already, is on a disc or is split.
   claim if succeeds {
     every entry: Entry {
       if target.files.get(entry.path) == entry.content {
         (inside is some(installed) and installed.files.get(entry.path) == entry.content)
           or is_carried(result.discs, in_place(entry))
           or is_carried(result.discs, waiting(target.top.edition, entry))
+          or result.split.has(entry)
       }
+    }
+  }
+
+  // **Each byte once.** One piece has each byte of a split file, and no piece has anything else.
+  claim if succeeds {
+    every entry: Entry, offset: Int {
+      copies_of(result.discs, entry, offset)
+        == Int(result.split.has(entry) and 0 <= offset < entry.content.size)
+    }
+  }
+
+  // **What's split** isn't inside yet, isn't carried whole too, and isn't empty or the top index.
+  claim if succeeds {
+    every entry in result.split {
+      delta.is_needed(entry, files_of(inside), target)
+        and not is_carried(result.discs, in_place(entry))
+        and not is_carried(result.discs, waiting(target.top.edition, entry))
+        and entry.content.size > 0
+        and entry.path != "index"
+    }
+  }
+
+  claim if succeeds and medium.sector is none {
+    every entry in result.split {
+      entry.content.size > medium.capacity
+        or (medium.max_file is some(most) and entry.content.size > most)
     }
   }
 
@@ -220,13 +264,15 @@ pub fn make(inside: Edition?, target: Edition, medium: Medium) -> Plan {
   }
 
   // **No loss.** If a listed path is or holds a file of the new edition, it isn't deleted at the
-  // end of the switch, and a copy of the file is waiting to take its place.
+  // end of the switch, and a copy of the file, or its pieces, are waiting to take its place.
   claim if succeeds {
     every entry: Entry, deleted: Text, list: Deletion {
       if target.files.get(entry.path) == entry.content
           and is_listed(deleted, list, target.top.edition, result.lists)
           and (entry.path == deleted or is_below(entry.path, deleted)) {
-        list is :in_the_way and is_carried(result.discs, waiting(target.top.edition, entry))
+        list is :in_the_way
+          and (is_carried(result.discs, waiting(target.top.edition, entry))
+            or result.split.has(entry))
       }
     }
   }
@@ -235,7 +281,9 @@ pub fn make(inside: Edition?, target: Edition, medium: Medium) -> Plan {
   changes = delta.between(files_of(inside), target)
   stamp_paths = stamps.paths(inside?.top, target.top, changes)
   lists = lists_for(number, changes, medium.room_beside(stamp_paths))
-  packed = discs.pack(parcels_for(number, changes, lists), stamp_paths, medium)
+  split = files_to_split(number, changes, stamp_paths, medium)
+  var packed = discs.pack(parcels_for(number, changes.without(split), lists), stamp_paths, medium)
+  discs.add_pieces(edit packed, split, stamp_paths, medium)
   proof incoming_is_apart(files_of(inside), target)
-  Plan { base: inside?.top, target, changes, lists, discs: packed }
+  Plan { base: inside?.top, target, changes, split, lists, discs: packed }
 }

@@ -51,10 +51,30 @@ test "a list's parts are no larger than the largest file allowed, and a line isn
   expect make(inside, target, Medium { ..medium, max_file: 99 }) fails discs.TooLarge { .. }
 }
 
-test "a file that's larger than a disc is a problem only if it's new" {
+fn split_paths(plan: Plan) -> Text { plan.split.map(entry => entry.path).join(" ") }
+
+test "a file that's larger than a disc is split only if it's new" {
   files: Files = [("big", "x".repeat(301))]
-  expect plan_of([], files, 300) fails discs.TooLarge { .. }
+  expect split_paths(plan_of([], files, 300)) == "big"
+  expect split_paths(plan_of([], files, 301)) == ""
   expect layout(plan_of(files, files, 300)) == [".incoming-2/index"]
+}
+
+test "a file or a section index is split just when it's larger than the largest file allowed" {
+  (max_file, split) = each((201, ""), (200, "a z"), (143, "a z"), (141, "a main/index z"))
+  files: Files = [("z", "x".repeat(201)), ("a", "x".repeat(201))]
+  expect samples.listing(files).size == 142
+  plan = make(none, edition_of(2, files), Medium { capacity: 1000, max_file })
+  expect split_paths(plan) == split and plan.discs.size == 1
+}
+
+test "in sectors, a file is split if its folders don't fit, unless it's empty" {
+  // The stamps take 4 sectors with their folder, and a/b/c takes 6, or 8 if it has to wait.
+  medium = Medium { capacity: 10_000, sector: 1000 }
+  target = edition_of(2, [("a/b/c", "1")])
+  expect split_paths(make(none, target, medium)) == ""
+  expect split_paths(make(edition_of(1, [("a/b/c", "0")]), target, medium)) == "a/b/c"
+  expect make(none, edition_of(2, [("a/b/c/d", "")]), medium) fails discs.TooLarge { .. }
 }
 
 test "editions are compared as numbers" {
