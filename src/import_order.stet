@@ -16,12 +16,29 @@ fn disc_steps(snapshot: Plan) -> List<Text> {
     },
   ]
   for at, disc in snapshot.discs {
-    files = (disc.parcels.size + disc.stamps.size).with_noun("file", "files")
+    files = (disc.parcels.size + disc.pieces.size + disc.stamps.size).with_noun("file", "files")
     amount = "{files}, {disc.bytes.with_commas()} bytes"
     steps.push("Copy the contents of {disc_name(at, snapshot.discs.size)} in ({amount}).")
   }
 
   steps
+}
+
+// A paragraph on the split files, or nothing if there are none.
+fn pieces_text(snapshot: Plan) -> Text {
+  largest = snapshot.split.map(entry => entry.content.size).max() else return ""
+
+  var carriers = Map<Text, Set<Text>>()
+  for at, disc in snapshot.discs {
+    name = disc_name(at, snapshot.discs.size)
+    for piece in disc.pieces { carriers.get_or_insert(piece.file.path, Set()).add(name) }
+  }
+
+  lines = snapshot.split.map(entry => {
+    "{entry.path} is in pieces on {carriers[entry.path].keys().join(", ")}.\n"
+  })
+
+  "{lines.join("")}The switch needs {largest.with_commas()} bytes of spare room to join them.\n\n"
 }
 
 fn switch_steps(snapshot: Plan) -> List<Text> {
@@ -31,12 +48,16 @@ fn switch_steps(snapshot: Plan) -> List<Text> {
   var steps: List<Text> = [
     "Check every file of the new edition, and stop if one is missing or damaged.",
   ]
+  if not snapshot.split.is_empty() {
+    steps.push("Join each split file in {incoming}held, and delete its pieces.")
+  }
+
   if not changes.in_the_way.is_empty() {
     steps.push("Delete the files and folders listed in {incoming}in-the-way-*.txt.")
   }
 
   // The top index is always held, and has a step of its own.
-  if changes.held.size > 1 {
+  if changes.held.size > 1 or not snapshot.split.is_empty() {
     steps.push("Move the contents of {incoming}held in, replacing files.")
   }
 
@@ -63,7 +84,7 @@ pub fn text(snapshot: Plan) -> Text {
     You may stop after any disc, and go on later.
 
     {numbered(first_steps, 1)}
-    When every disc is in, run: sh ~/import.sh switch {number}
+    {pieces_text(snapshot)}When every disc is in, run: sh ~/import.sh switch {number}
     It takes these steps. If it's cut short, run it again at once.
 
     {numbered(switch_steps(snapshot), first_steps.size + 1)}

@@ -30,6 +30,29 @@ test "the discs come first, then the top index, and only then is anything obsole
     """
 }
 
+test "each split file has a line, and the spare room is the largest one's size" {
+  target = edition_of(7, [("z", "x".repeat(1500)), ("whole", "1"), ("a b", "x".repeat(601))])
+  expect text(plan.make(none, target, Medium { ..medium, max_file: 600 })).ends_with("""
+    2. Copy the contents of disc-001 in (8 files, 1,000 bytes).
+    3. Copy the contents of disc-002 in (4 files, 1,000 bytes).
+    4. Copy the contents of disc-003 in (3 files, 414 bytes).
+
+    a b is in pieces on disc-001.
+    z is in pieces on disc-001, disc-002, disc-003.
+    The switch needs 1,500 bytes of spare room to join them.
+
+    When every disc is in, run: sh ~/import.sh switch 7
+    It takes these steps. If it's cut short, run it again at once.
+
+    5. Check every file of the new edition, and stop if one is missing or damaged.
+    6. Join each split file in .incoming-7/held, and delete its pieces.
+    7. Move the contents of .incoming-7/held in, replacing files.
+    8. Move .incoming-7/index to index.
+    9. Delete .incoming-7.
+
+    """)
+}
+
 test "a step with nothing to do is left out" {
   order = text(plan.make(edition_of(6, []), edition_of(7, []), medium))
   expect order.ends_with("damaged.\n4. Move .incoming-7/index to index.\n5. Delete .incoming-7.\n")

@@ -109,7 +109,8 @@ fn joined(incoming: Folder, target: Folder) -> Folder {
 fn imported(inside: Folder, number: Int) -> Folder {
   snapshot = read_folder("out/edition-{number}/")
   var repository = copy inside
-  for name in snapshot["import-order.txt"].words().filter(word => word.starts_with("disc-")) {
+  steps = snapshot["import-order.txt"].lines().filter(line => line.contains("Copy the contents"))
+  for name in steps.join(" ").words().filter(word => word.starts_with("disc-")) {
     disc = below(snapshot, "{name}/")
     expect disc.values().sum(text => text.size) <= 300
     for path, text in disc {

@@ -97,8 +97,8 @@ class Snapshot:
 
         [self.folder] = out.iterdir()
         self.number = self.folder.name.removeprefix("edition-")
-        order = (self.folder / "import-order.txt").read_text()
-        self.discs = [self.folder / name for name in re.findall(r"disc-\d+", order)]
+        self.order = (self.folder / "import-order.txt").read_text()
+        self.discs = [self.folder / name for name in re.findall(r"contents of (disc-\d+)", self.order)]
         self.obsolete = (self.folder / "obsolete.txt").read_text().splitlines()
         for disc in self.discs:
             assert sum(map(len, read_tree(disc).values())) <= capacity, disc
