@@ -78,9 +78,11 @@ fn Capture.complete(self, offer: Offer) -> Plan {
   claim if succeeds { result.is_made_for(@inside, @medium) }
 
   fetched = output.downloads_in(@out)
-  snapshot = plan.make(@inside, @fetch_indexes(offer, fetched), @medium)
-  fetched.fetch_all(snapshot.changes.held + snapshot.changes.added, @sources, offer.mirror)
-  snapshot
+  target = @fetch_indexes(offer, fetched)
+
+  // Fetching checks the listed sizes. A wrong one could otherwise call for billions of pieces.
+  fetched.fetch_all(plan.files_to_fetch(@inside, target, @medium), @sources, offer.mirror)
+  plan.make(@inside, target, @medium)
 }
 
 // Returns none if the edition can't be completed. A failure of the local disk ends the run instead,

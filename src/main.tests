@@ -407,6 +407,15 @@ test "a file that's split may have the same contents as one that isn't" {
   })
 }
 
+test "a file that's listed with an absurd size isn't cut up, and its edition is passed over" {
+  sections: samples.Files = [("main/index", "{Content.of("1").checksum()} {1 << 56} huge\n")]
+  absurd = Map.of_pairs([("index", top_text(3, sections)), ("huge", "1")] + sections)
+  with_mirrors(sample(1), absurd, sample(2), () => {
+    reason = "can't get huge (mirror 1: too small; mirror 2: not found)"
+    expect run_command(command()) == wrote(2, "snapshot: passing over edition 3: {reason}\n")
+  })
+}
+
 test "wherever a run is killed while it cuts a file, the next one doesn't fetch it" {
   large = tree_of(2, with_large_file)
   with_mirrors(sample(1), large, large, () => {

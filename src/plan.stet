@@ -152,6 +152,36 @@ proof fn incoming_is_apart(inside: Tree, target: Edition) {
   }
 }
 
+// All that goes on the discs, before it's divided among them.
+data Cargo {
+  changes: Delta,
+  stamp_paths: List<Text>,
+  lists: List<ListFile>,
+  split: List<Entry>,
+  parcels: List<Parcel>,
+}
+
+fn cargo_for(inside: Edition?, target: Edition, medium: Medium) -> Cargo {
+  number = target.top.edition
+  changes = delta.between(files_of(inside), target)
+  stamp_paths = stamps.paths(inside?.top, target.top, changes)
+  lists = lists_for(number, changes, medium.room_beside(stamp_paths))
+  split = files_to_split(number, changes, stamp_paths, medium)
+  parcels = parcels_for(number, changes.without(split), lists)
+  Cargo { changes, stamp_paths, lists, split, parcels }
+}
+
+// The files that `make` would carry. It fails if something's too large and can't be split.
+pub fn files_to_fetch(inside: Edition?, target: Edition, medium: Medium) -> List<Entry> {
+  cargo = cargo_for(inside, target, medium)
+  if cargo.parcels.first_where(parcel => not medium.holds(parcel, cargo.stamp_paths))
+      is some(parcel) {
+    fail discs.TooLarge { parcel, medium }
+  }
+
+  cargo.changes.held + cargo.changes.added
+}
+
 pub fn make(inside: Edition?, target: Edition, medium: Medium) -> Plan {
   // **Never back.**
   proved require if inside is some(installed) { target.top.edition > installed.top.edition }
@@ -277,12 +307,8 @@ pub fn make(inside: Edition?, target: Edition, medium: Medium) -> Plan {
     }
   }
 
-  number = target.top.edition
-  changes = delta.between(files_of(inside), target)
-  stamp_paths = stamps.paths(inside?.top, target.top, changes)
-  lists = lists_for(number, changes, medium.room_beside(stamp_paths))
-  split = files_to_split(number, changes, stamp_paths, medium)
-  var packed = discs.pack(parcels_for(number, changes.without(split), lists), stamp_paths, medium)
+  Cargo { changes, stamp_paths, lists, split, parcels } = take cargo_for(inside, target, medium)
+  var packed = discs.pack(parcels, stamp_paths, medium)
   discs.add_pieces(edit packed, split, stamp_paths, medium)
   proof incoming_is_apart(files_of(inside), target)
   Plan { base: inside?.top, target, changes, split, lists, discs: packed }
