@@ -6,6 +6,14 @@
 set -eu
 export LC_ALL=C
 
+tab=$(printf '\t')
+newline='
+'
+
+# A line for each split file that the switch has to join: its position, checksum and path, with tabs
+# between them.
+unjoined=
+
 usage() {
   echo "usage: import.sh (disc FOLDER | switch EDITION)" >&2
   exit 2
@@ -42,8 +50,10 @@ find_from() { sed 's|^|./|' | xargs -rd '\n' sh -c "find \"\$@\" $1" sh; }
 # Prints the list of paths named $1, which may have come in several parts.
 listed() { find "$incoming" -maxdepth 1 -name "$1-*.txt" | sort -V | xargs -r cat; }
 
+checksum() { sha256sum | cut -c -64; }
+
 # Succeeds if the folder $1 has just one stamp named $2, and that has the input's checksum.
-is_stamped() { [ "$(printf %s "$1/$2".*)" = "$1/$2.$(sha256sum | cut -c -64)" ]; }
+is_stamped() { [ "$(printf %s "$1/$2".*)" = "$1/$2.$(checksum)" ]; }
 
 # $1 is a snapshot's incoming folder, here or on a disc.
 check_base() {
@@ -75,7 +85,7 @@ check_no_links() {
 }
 
 # Prints the lines of the index $1 that list a file.
-lines_in() { sed '1s/^\xef\xbb\xbf//; s/\r$//' "$1" | grep ' .* '; }
+lines_in() { sed '1s/^\xef\xbb\xbf//; s/\r$//' "$1" | grep ' .* ' || true; }
 
 paths_in() { lines_in "$1" | cut -d ' ' -f 3-; }
 
@@ -97,33 +107,98 @@ installed_files() {
   intact_sections | while IFS= read -r section; do paths_in "./$section"; done
 }
 
-# For each file that the index $1 lists, prints its checksum and the copy that the switch would use.
-entries() {
-  lines_in "$1" | while IFS= read -r line; do
+# Prints, in order, the pieces of the file at position $1 among new_lines, or of every file for '*'.
+# Each is named piece.POSITION.START.DISC.CHECKSUM.
+pieces() {
+  find "$incoming" -maxdepth 1 -type f -name "piece.$1.*" \
+    -regex '.*/piece\.[1-9][0-9]*\.[0-9]+\.disc-[0-9]+\.[0-9a-f]+' | sort -t . -k 3,3n -k 4,4n
+}
+
+split_positions() { pieces '*' | cut -d . -f 3 | uniq; }
+
+joined() { pieces "$1" | xargs -r cat; }
+
+is_unjoined() { case $unjoined$newline in *"$tab$1$newline"*) ;; *) false ;; esac; }
+
+# Runs the given command for each file in $unjoined, with its $position, $sum and $path.
+each_unjoined() {
+  [ -n "$unjoined" ] || return 0
+  printf '%s\n' "$unjoined" | while IFS=$tab read -r position sum path; do "$@"; done
+}
+
+# Sets $copy to the whole copy of the file $1 that the switch would use.
+find_copy() { if [ -f "$incoming/held/$1" ]; then copy=./$incoming/held/$1; else copy=./$1; fi; }
+
+# Prints $unjoined's lines for the index lines in the input. A file isn't joined again if a switch
+# that was cut short has done that, since some of its pieces may be gone.
+find_unjoined() {
+  set -- $(split_positions)
+  position=0
+  while IFS= read -r line; do
+    position=$((position + 1))
+    [ "$position" = "${1-}" ] || continue
+    shift
+    sum=$(echo "${line%% *}" | tr A-F a-f)
     path=${line#* * }
-    if [ -f "$incoming/held/$path" ]; then path=$incoming/held/$path; fi
-    printf '%s  ./%s\n' "${line%% *}" "$path"
+    find_copy "$path"
+    if [ -f "$copy" ] && [ -r "$copy" ] && [ "$(checksum <"$copy")" = "$sum" ]; then continue; fi
+    printf '%s\t%s\t%s\n' "$position" "$sum" "$path"
   done
 }
 
-check_entries() {
-  paths_in "$1" | check_no_links
-  sums=$(entries "$1")
-  [ -z "$sums" ] || printf '%s\n' "$sums" | sha256sum --check --strict --quiet >&2 ||
-    refuse "The files above are missing or damaged. Was every disc copied in full?"
+top_lines() { lines_in "$incoming/index"; }
+
+position_of() { [ "$path" != "$1" ] || echo "$position"; }
+
+# Prints the lines that list the new edition's files, beginning with the top index's.
+new_lines() {
+  top_lines
+  top_lines | while IFS= read -r line; do
+    section=${line#* * }
+    if is_unjoined "$section"; then
+      joined "$(each_unjoined position_of "$section" | head -n 1)" | lines_in -
+    else
+      find_copy "$section"
+      lines_in "$copy"
+    fi
+  done
 }
 
-# Runs the function $1 on each index of the new edition, beginning with the top one.
-each_new_index() {
-  "$1" "$incoming/index"
-  entries "$incoming/index" | while IFS= read -r section; do "$1" "${section#*  }"; done
+new_paths() { new_lines | cut -d ' ' -f 3-; }
+
+# For each whole file that the input lists, prints its checksum and the copy that the switch would use.
+entries() {
+  while IFS= read -r line; do
+    path=${line#* * }
+    if is_unjoined "$path"; then continue; fi
+    find_copy "$path"
+    printf '%s  %s\n' "${line%% *}" "$copy"
+  done
+}
+
+report_unjoinable() {
+  [ "$(joined "$position" | checksum)" = "$sum" ] || printf './%s: FAILED to join its pieces\n' "$path"
+}
+
+# Checks the files whose lines the function $1 prints, and sets $unjoined for them.
+check_entries() {
+  "$1" | cut -d ' ' -f 3- | check_no_links
+  if [ -n "$(split_positions)" ]; then unjoined=$("$1" | find_unjoined); fi
+  sums=$("$1" | entries)
+  is_sound=true
+  [ -z "$sums" ] || printf '%s\n' "$sums" | sha256sum --check --strict --quiet >&2 || is_sound=false
+  unjoinable=$(each_unjoined report_unjoinable)
+  if $is_sound && [ -z "$unjoinable" ]; then return; fi
+
+  [ -z "$unjoinable" ] || printf '%s\n' "$unjoinable" >&2
+  refuse "The files above are missing or damaged. Was every disc copied in full?"
 }
 
 waiting_files() { [ ! -d "$incoming/held" ] || find "$incoming/held" ! -type d -printf '%P\n'; }
 
 # Prints the waiting files that the new edition doesn't list, as another snapshot's disc may have
 # left without its stamps.
-unlisted() { waiting_files | except each_new_index paths_in; }
+unlisted() { waiting_files | except new_paths; }
 
 refuse_mixed() {
   refuse "$incoming is incomplete or mixed. Copy any missed disc, or delete it and copy them all."
@@ -135,7 +210,9 @@ check_edition() {
   has_lists "$incoming/index" || refuse_mixed
   check_base "$incoming"
   listed obsolete | check_no_links
-  each_new_index check_entries
+  # The section indexes have to be sound before they're read.
+  check_entries top_lines
+  check_entries new_lines
   [ -z "$(unlisted)" ] || refuse_mixed
 }
 
@@ -174,6 +251,34 @@ clear_the_way() {
   files_in_the_way | among installed_sections | xargs -rd '\n' rm -f --
   in_the_way | find_from '-type d -empty -delete'
   files_in_the_way | sed "s|.*|Moving & into .incoming-strays, since no installed index lists it.|"
+}
+
+delete_pieces() { pieces "$1" | xargs -r rm -f; }
+
+# Leaves a split file waiting like a whole one. Its pieces only go once that's safely on the disk.
+join_file() {
+  held=$incoming/held/$path
+  trap '' XFSZ  # That signal could leave a core dump in the repository.
+  [ ! -d "$held" ] || rm -r "$held"  # It has only empty folders.
+  joined "$position" >"$joining" && [ "$(checksum <"$joining")" = "$sum" ] &&
+    mkdir -p "${held%/*}" && mv -f "$joining" "$held" && sync -f "$incoming" || {
+    rm -f "$joining"
+    printf 'import.sh: %s\n' "Can't write ./$path, so nothing was changed outside $incoming." \
+      "Make room for it, and run the switch again." >&2
+    exit 1
+  }
+  delete_pieces "$position"
+}
+
+# Only one file at a time takes room twice, so what an earlier run left has to go first.
+join_files() {
+  joining=$incoming/joining
+  rm -rf "$joining"
+  for position in $(split_positions); do
+    case $newline$unjoined in *"$newline$position$tab"*) ;; *) delete_pieces "$position" ;; esac
+  done
+  each_unjoined join_file
+  unjoined=
 }
 
 # Installs the files that wait in $1. Moving them needs no more room, and doesn't write into an old
@@ -322,6 +427,7 @@ switch() {
     check_edition
     check_folders
     sync -f .
+    join_files
     if [ -d "$incoming/held" ]; then move_in "$incoming/held"; fi
     sync -f .
     mv "$incoming/index" index

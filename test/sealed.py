@@ -4,6 +4,7 @@ import hashlib
 import http.server
 import math
 import os
+import random
 import re
 import shutil
 import subprocess
@@ -69,6 +70,10 @@ def load_of(disc, sector):
     return sector * sum(2 if p.is_dir() else math.ceil(p.stat().st_size / sector) + 1 for p in disc.rglob("*"))
 
 
+def noise(size, seed=0):
+    return random.Random(seed).randbytes(size)
+
+
 def new_folder():
     return Path(tempfile.mkdtemp(dir=".")).resolve()
 
@@ -87,28 +92,32 @@ def named_in(reason):
 class Snapshot:
     """What the program writes for the mirrors as they are now. `base` is the Snapshot inside."""
 
-    def __init__(self, base, capacity, sector=None):
+    def __init__(self, base, capacity, sector=None, max_file=None):
         out = new_folder()
         inside = ["--inside", base.folder / "indexes"] if base else ["--first"]
         command = [os.environ["PROGRAM"], *MIRRORS, *inside, "--capacity", str(capacity), "--out", out]
         if sector:
             command += ["--sector", str(sector)]
-        subprocess.run(command, check=True, timeout=500, stdout=subprocess.DEVNULL)
+        if max_file:
+            command += ["--max-file", str(max_file)]
+        self.summary = subprocess.check_output(command, timeout=500, text=True)
 
         [self.folder] = out.iterdir()
         self.number = self.folder.name.removeprefix("edition-")
         self.order = (self.folder / "import-order.txt").read_text()
         self.discs = [self.folder / name for name in re.findall(r"contents of (disc-\d+)", self.order)]
+        self.split = re.findall(r"^(.*) is in pieces on ", self.order, re.M)
         self.obsolete = (self.folder / "obsolete.txt").read_text().splitlines()
         for disc in self.discs:
-            assert sum(map(len, read_tree(disc).values())) <= capacity, disc
+            sizes = [len(data) for data in read_tree(disc).values()]
+            assert sum(sizes) <= capacity and max(sizes) <= (max_file or capacity), disc
             assert not sector or load_of(disc, sector) <= capacity, disc
 
 
-def snapshot_of(tree, base, capacity=2000, sector=None):
+def snapshot_of(tree, base, capacity=2000, sector=None, max_file=None):
     publish("one", tree)
     publish("two", tree)
-    return Snapshot(base, capacity, sector)
+    return Snapshot(base, capacity, sector, max_file)
 
 
 class Repository:
