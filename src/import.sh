@@ -180,6 +180,21 @@ report_unjoinable() {
   [ "$(joined "$position" | checksum)" = "$sum" ] || printf './%s: FAILED to join its pieces\n' "$path"
 }
 
+damaged_discs() {
+  pieces '*' | while IFS= read -r piece; do
+    [ "$(checksum <"$piece")" = "${piece##*.}" ] || echo "$piece"
+  done | cut -d . -f 5 | sort -u
+}
+
+refuse_damaged() {
+  advice="Was every disc copied in full?"
+  if [ -n "$(split_positions)" ]; then
+    damaged_discs | sed 's/.*/A piece from & is damaged or cut short. Copy that disc in again./' >&2
+    advice="$advice If some were cut for another capacity, delete $incoming and copy one set again."
+  fi
+  refuse "The files above are missing or damaged. $advice"
+}
+
 # Checks the files whose lines the function $1 prints, and sets $unjoined for them.
 check_entries() {
   "$1" | cut -d ' ' -f 3- | check_no_links
@@ -191,7 +206,7 @@ check_entries() {
   if $is_sound && [ -z "$unjoinable" ]; then return; fi
 
   [ -z "$unjoinable" ] || printf '%s\n' "$unjoinable" >&2
-  refuse "The files above are missing or damaged. Was every disc copied in full?"
+  refuse_damaged
 }
 
 waiting_files() { [ ! -d "$incoming/held" ] || find "$incoming/held" ! -type d -printf '%P\n'; }
