@@ -209,7 +209,11 @@ check_entries() {
   refuse_damaged
 }
 
-waiting_files() { [ ! -d "$incoming/held" ] || find "$incoming/held" ! -type d -printf '%P\n'; }
+# Includes those that are still in pieces.
+waiting_files() {
+  [ ! -d "$incoming/held" ] || find "$incoming/held" ! -type d -printf '%P\n'
+  [ -z "$unjoined" ] || printf '%s\n' "$unjoined" | cut -f 3-
+}
 
 # Prints the waiting files that the new edition doesn't list, as another snapshot's disc may have
 # left without its stamps.
@@ -246,10 +250,19 @@ set_strays_aside() {
   done
 }
 
+# The same as clashes, for the files that are still in pieces.
+will_clash() {
+  case $unjoined$newline in
+    *"$tab$1$newline"*) [ -d "$1" ] ;;
+    *"$tab$1/"*) [ -e "$1" ] && [ ! -d "$1" ] ;;
+    *) false ;;
+  esac
+}
+
 # Prints the paths in the input that clash with the waiting files.
 clashing() {
   while IFS= read -r path; do
-    if clashes "$path" "$incoming/held"; then printf '%s\n' "$path"; fi
+    if clashes "$path" "$incoming/held" || will_clash "$path"; then printf '%s\n' "$path"; fi
   done
 }
 

@@ -140,6 +140,28 @@ def test_a_place_for_strays_that_is_needed_or_not():
             sealed.switch(SNAPSHOT)
 
 
+def test_the_folders_for_split_files_are_checked_before_any_is_joined():
+    old = edition(1, main=dict.fromkeys(["changed/in/x", "d/in/x", "f/a", "refill/in/x", "up/k"], b"1"))
+    large = ["changed/in/x", "d", "f/a/x", "refill/in/y", "up/new/x", "stray/x", "stray/y/z"]
+    new = edition(2, main={"up/k": b"1"} | dict.fromkeys(large, b"2" * 1001))
+    snapshot = snapshot_of(new, snapshot_of(old, None), capacity=10_000, max_file=1000)
+    assert snapshot.split == sorted(large)
+    changed = {".", "main", "changed/in", "d", "d/in", "f", "refill/in", "up"}
+    for stray, also in [
+        ("stray/k", {"stray"}),
+        ("stray/x/in/k", {"stray", "stray/x", ".incoming-strays"}),
+        ("stray/y", {"stray", ".incoming-strays"}),
+    ]:
+        sealed = Restricted(old | {stray: b"own", ".incoming-strays/earlier/x": b"own"})
+        folders = {".", *sealed.folders()}
+        sealed.copy(snapshot, snapshot.discs)
+        sealed.modes = dict.fromkeys(folders, READ_ONLY)
+        assert named_in(sealed.refuses(snapshot, "switch", "2")) == changed | also
+        sealed.modes = dict.fromkeys(folders - changed - also, READ_ONLY)
+        sealed.switch(snapshot)
+        assert sealed.installed() == new
+
+
 def test_a_pipe_where_a_folder_has_to_be_made():
     sealed = ready({})
     os.mkfifo(sealed.folder / "up/new")
