@@ -16,6 +16,9 @@ PATHS = ["/".join(names) for depth in (1, 2, 3) for names in itertools.product(N
 WEIGHTS = [3 ** -path.count("/") for path in PATHS]
 CONTENTS = [b"", b"1", b"2", b"x" * 400, b"y" * 400]
 
+# Each is a capacity, a sector's size and a limit on each file.
+ROOMY = [(520, None, None), (700, None, None), (2000, None, None), (700, 7, None), (2100, 100, None)]
+
 
 def clashes(path, others):
     return any(path.startswith(f"{other}/") or other.startswith(f"{path}/") for other in others)
@@ -34,7 +37,7 @@ def draw_edition(rng, number, installed):
 
 
 def check_carried(snapshot, tree, installed):
-    """Each new file is on one disc, and nothing else is but the import's own files."""
+    """Each new file is on one disc or in pieces, and nothing else is but the import's own files."""
     incoming = f".incoming-{snapshot.number}/"
     carried = [
         ("index" if path == f"{incoming}index" else path.removeprefix(f"{incoming}held/"), data)
@@ -42,6 +45,12 @@ def check_carried(snapshot, tree, installed):
         for path, data in read_tree(disc).items()
     ]
     files = [(path, data) for path, data in carried if not path.startswith(incoming)]
+    split = {}
+    pieces = [(path.split(".")[2:4], data) for path, data in carried if path.startswith(f"{incoming}piece.")]
+    for (position, _), data in sorted(pieces, key=lambda piece: int(piece[0][1])):
+        split[position] = split.get(position, b"") + data
+    assert sorted(split.values()) == sorted(tree[path] for path in snapshot.split)
+    files += [(path, tree[path]) for path in snapshot.split]
     assert sorted(files) == sorted(tree.items() - installed.items())
 
 
@@ -59,15 +68,14 @@ def check_switch(sealed, snapshot, tree, installed):
     assert (".incoming-strays" in said) == (len(read_tree(sealed.folder / ".incoming-strays")) > set_aside)
 
 
-def run(rng):
+def run(rng, media):
     sealed, base, installed = Repository(), None, {}
     strays = set()  # what the abandoned imports copied in
     own_folders = set()  # empty ones that the operator made
     own_files = set()
     for number in range(7, 13):
         tree = draw_edition(rng, number, installed)
-        capacity, sector = rng.choice([(520, None), (700, None), (2000, None), (700, 7), (2100, 100)])
-        snapshot = snapshot_of(tree, base, capacity, sector)
+        snapshot = snapshot_of(tree, base, *rng.choice(media))
         check_carried(snapshot, tree, installed)
         dropped = installed.keys() - tree.keys()
         assert snapshot.obsolete == sorted(path for path in dropped if not clashes(path, tree))
@@ -108,6 +116,7 @@ def run(rng):
         assert all(folder.startswith(".incoming-strays") for folder in sealed.folders() ^ expected)
 
 
-for seed in range(int(os.environ.get("SEEDS", 30))):
-    print(f"seed {seed}", flush=True)
-    run(random.Random(seed))
+if __name__ == "__main__":
+    for seed in range(int(os.environ.get("SEEDS", 30))):
+        print(f"seed {seed}", flush=True)
+        run(random.Random(seed), ROOMY)
