@@ -48,16 +48,6 @@ spec fn paths_differ(entries: [Entry]) -> Bool {
   }
 }
 
-// The same changes, apart from carrying `entries`.
-pub fn Delta.without(self, entries: [Entry]) -> Delta {
-  left_out = Set.of(entries)
-  Delta {
-    ..self,
-    added: @added.filter(entry => not left_out.has(entry)),
-    held: @held.filter(entry => not left_out.has(entry)),
-  }
-}
-
 fn needed_files(inside: Tree, target: Edition) -> List<Entry> {
   claim every entry: Entry { result.has(entry) == is_needed(entry, inside, target) }
   claim paths_differ(result)

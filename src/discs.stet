@@ -30,6 +30,7 @@ pub type Disc {
       == @parcels.sum(parcel => parcel.content.size.ceil_div(sector) + 1)
         + @pieces.sum(piece => piece.size.ceil_div(sector) + 1)
   }
+  claim if @medium.sector is some(sector) { @bytes <= @sectors * sector }
   claim not (@parcels.is_empty() and @pieces.is_empty())
   claim every folder: Text {
     @folders.has(folder)
@@ -315,6 +316,18 @@ fn cut_piece(
   medium: Medium,
 ) -> PositiveSize {
   proved require start < file.content.size and are_ready(discs, stamps, medium)
+  claim if fails { medium.room_beside(stamps) == 0 }
+  claim are_ready(discs, stamps, medium)
+  claim every parcel: Parcel { is_carried(discs, parcel) == is_carried(old discs, parcel) }
+  claim every path: Text { count_at(discs, path) == count_at(old discs, path) }
+  claim if succeeds { start + result <= file.content.size }
+  claim if succeeds {
+    every other: Entry, offset: Int {
+      copies_of(discs, other, offset)
+        == copies_of(old discs, other, offset)
+          + Int(other == file and start <= offset < start + result)
+    }
+  }
 
   rest = file.content.size - start
   if discs.find_where(disc => disc.room() > 0) is some(at) {
@@ -327,6 +340,32 @@ fn cut_piece(
     else fail TooLarge { parcel: Parcel { path: file.path, content: file.content }, medium }
   discs.push(Disc.of_piece(Piece { file, start, size }, stamps, medium))
   size
+}
+
+fn cut(edit discs: List<Disc>, file: Entry, stamps: [Text], medium: Medium) {
+  proved require are_ready(discs, stamps, medium)
+  claim if fails { medium.room_beside(stamps) == 0 }
+  claim are_ready(discs, stamps, medium)
+  claim every parcel: Parcel { is_carried(discs, parcel) == is_carried(old discs, parcel) }
+  claim every path: Text { count_at(discs, path) == count_at(old discs, path) }
+  claim if succeeds {
+    every other: Entry, offset: Int {
+      copies_of(discs, other, offset)
+        == copies_of(old discs, other, offset)
+          + Int(other == file and 0 <= offset < file.content.size)
+    }
+  }
+
+  var start: Size = 0
+  while start < file.content.size {
+    invariant start <= file.content.size
+    invariant every other: Entry, offset: Int {
+      copies_of(discs, other, offset)
+        == copies_of(old discs, other, offset) + Int(other == file and 0 <= offset < start)
+    }
+
+    start += cut_piece(edit discs, file, start, stamps, medium)
+  }
 }
 
 // Cuts `files` into pieces that use up the room that's left, and adds discs for the rest.
@@ -348,8 +387,13 @@ pub fn add_pieces(edit discs: List<Disc>, files: [Entry], stamps: [Text], medium
     }
   }
 
-  for file in files {
-    var start: Size = 0
-    while start < file.content.size { start += cut_piece(edit discs, file, start, stamps, medium) }
+  for at, file in files {
+    invariant every other: Entry, offset: Int {
+      copies_of(discs, other, offset)
+        == copies_of(old discs, other, offset)
+          + files[..at].count(done => done == other and 0 <= offset < other.content.size)
+    }
+
+    cut(edit discs, file, stamps, medium)
   }
 }

@@ -72,14 +72,56 @@ fn must_split(entry: Entry, whole: Parcel, stamp_paths: [Text], medium: Medium) 
 }
 
 fn files_to_split(number: u64, changes: Delta, stamp_paths: [Text], medium: Medium) -> List<Entry> {
+  proved require changes.carries_each_once()
+  claim every entry: Entry { result.count(other => other == entry) <= 1 }
+  claim every entry in result {
+    changes.carries(entry) and entry.content.size > 0 and entry.path != "index"
+  }
+
+  claim if medium.sector is none {
+    every entry in result {
+      entry.content.size > medium.capacity
+        or (medium.max_file is some(most) and entry.content.size > most)
+    }
+  }
+
   added = changes.added.filter(entry => must_split(entry, in_place(entry), stamp_paths, medium))
   held =
     changes.held.filter(entry => must_split(entry, waiting(number, entry), stamp_paths, medium))
+  prove every entry: Entry {
+    (changes.added + changes.held).count(other => other == entry) <= 1
+  } by {
+    each_entry_once(changes.added + changes.held)
+  }
+
+  prove every entry: Entry {
+    added.count(other => other == entry) <= changes.added.count(other => other == entry)
+  }
+
+  prove every entry: Entry {
+    held.count(other => other == entry) <= changes.held.count(other => other == entry)
+  }
+
   (added + held).sorted_by(entry => entry.path[..])
 }
 
-fn parcels_for(number: u64, changes: Delta, lists: [ListFile]) -> List<Parcel> {
+proof fn each_entry_once(entries: [Entry]) {
+  require every at, entry in entries {
+    every earlier in 0..at { entries[earlier].path != entry.path }
+  }
+
+  claim every entry: Entry { entries.count(other => other == entry) <= 1 }
+}
+
+// A whole copy of the file would be carried at `path`.
+spec fn is_place_of(path: Str, number: u64, entry: Entry) -> Bool {
+  path == entry.path or path == incoming.waits_at(number, entry.path)
+}
+
+// All that's carried whole.
+fn parcels_for(number: u64, changes: Delta, split: [Entry], lists: [ListFile]) -> List<Parcel> {
   proved require changes.carries_each_once()
+  proved require every entry in split { changes.carries(entry) }
   proved require names_differ(lists), are_all_parts(lists, number)
   claim every parcel in result {
     parcel.path.starts_with(index.reserved_prefix)
@@ -92,8 +134,12 @@ fn parcels_for(number: u64, changes: Delta, lists: [ListFile]) -> List<Parcel> {
       or any file in lists { parcel == written(file) }
   }
 
-  claim every entry in changes.added { result.has(in_place(entry)) }
-  claim every entry in changes.held { result.has(waiting(number, entry)) }
+  claim every entry in changes.added { result.has(in_place(entry)) or split.has(entry) }
+  claim every entry in changes.held { result.has(waiting(number, entry)) or split.has(entry) }
+  claim every entry in split {
+    every parcel in result { not is_place_of(parcel.path, number, entry) }
+  }
+
   claim every file in lists { result.has(written(file)) }
   claim every path: Text { result.count(parcel => parcel.path == path) <= 1 }
   claim every parcel in result {
@@ -101,10 +147,34 @@ fn parcels_for(number: u64, changes: Delta, lists: [ListFile]) -> List<Parcel> {
   }
 
   proof incoming.names_are_apart(number)
-  parcels = changes.added.map(entry => in_place(entry))
-    + changes.held.map(entry => waiting(number, entry))
+  left_out = Set.of(split)
+  added = changes.added.filter(entry => not left_out.has(entry))
+  held = changes.held.filter(entry => not left_out.has(entry))
+  prove Delta { ..changes, added, held }.carries_each_once()
+  prove every entry in added { changes.added.has(entry) and not split.has(entry) }
+  prove every entry in held { changes.held.has(entry) and not split.has(entry) }
+  prove every entry in split {
+    every other in added { other.path != entry.path }
+  }
+
+  prove every entry in split {
+    every other in held { other.path != entry.path }
+  }
+
+  parcels = added.map(entry => in_place(entry))
+    + held.map(entry => waiting(number, entry))
     + lists.map(file => written(file))
   proof each_path_once(parcels)
+  prove every parcel in parcels {
+    (any entry in added { parcel.path == entry.path })
+      or (any entry in held { parcel.path == incoming.waits_at(number, entry.path) })
+      or any file in lists { parcel.path == file.path }
+  }
+
+  prove every path: Text {
+    incoming.waits_at(number, path).starts_with(index.reserved_prefix)
+  }
+
   parcels
 }
 
@@ -161,13 +231,14 @@ data Cargo {
   parcels: List<Parcel>,
 }
 
-fn cargo_for(inside: Edition?, target: Edition, medium: Medium) -> Cargo {
+// It's inline so that the proof of `make` sees the claims of what it calls.
+inline fn cargo_for(inside: Edition?, target: Edition, medium: Medium) -> Cargo {
   number = target.top.edition
   changes = delta.between(files_of(inside), target)
   stamp_paths = stamps.paths(inside?.top, target.top, changes)
   lists = lists_for(number, changes, medium.room_beside(stamp_paths))
   split = files_to_split(number, changes, stamp_paths, medium)
-  parcels = parcels_for(number, changes.without(split), lists)
+  parcels = parcels_for(number, changes, split, lists)
   Cargo { changes, stamp_paths, lists, split, parcels }
 }
 
@@ -228,10 +299,18 @@ pub fn make(inside: Edition?, target: Edition, medium: Medium) -> Plan {
   claim if succeeds {
     every entry in result.split {
       delta.is_needed(entry, files_of(inside), target)
-        and not is_carried(result.discs, in_place(entry))
-        and not is_carried(result.discs, waiting(target.top.edition, entry))
         and entry.content.size > 0
         and entry.path != "index"
+    }
+  }
+
+  claim if succeeds {
+    every entry in result.split {
+      every parcel: Parcel {
+        if is_carried(result.discs, parcel) {
+          not is_place_of(parcel.path, target.top.edition, entry)
+        }
+      }
     }
   }
 
@@ -309,7 +388,14 @@ pub fn make(inside: Edition?, target: Edition, medium: Medium) -> Plan {
 
   Cargo { changes, stamp_paths, lists, split, parcels } = take cargo_for(inside, target, medium)
   var packed = discs.pack(parcels, stamp_paths, medium)
+  prove every entry: Entry, offset: Int { copies_of(packed, entry, offset) == 0 }
   discs.add_pieces(edit packed, split, stamp_paths, medium)
+  prove every parcel: Parcel { is_carried(packed, parcel) == parcels.has(parcel) }
+  prove every entry: Entry, offset: Int {
+    split.count(other => other == entry and 0 <= offset < entry.content.size)
+      == Int(split.has(entry) and 0 <= offset < entry.content.size)
+  }
+
   proof incoming_is_apart(files_of(inside), target)
   Plan { base: inside?.top, target, changes, split, lists, discs: packed }
 }
