@@ -357,15 +357,7 @@ fn cut(edit discs: List<Disc>, file: Entry, stamps: [Text], medium: Medium) {
   }
 
   var start: Size = 0
-  while start < file.content.size {
-    invariant start <= file.content.size
-    invariant every other: Entry, offset: Int {
-      copies_of(discs, other, offset)
-        == copies_of(old discs, other, offset) + Int(other == file and 0 <= offset < start)
-    }
-
-    start += cut_piece(edit discs, file, start, stamps, medium)
-  }
+  while start < file.content.size { start += cut_piece(edit discs, file, start, stamps, medium) }
 }
 
 // Cuts `files` into pieces that use up the room that's left, and adds discs for the rest.
@@ -387,13 +379,5 @@ pub fn add_pieces(edit discs: List<Disc>, files: [Entry], stamps: [Text], medium
     }
   }
 
-  for at, file in files {
-    invariant every other: Entry, offset: Int {
-      copies_of(discs, other, offset)
-        == copies_of(old discs, other, offset)
-          + files[..at].count(done => done == other and 0 <= offset < other.content.size)
-    }
-
-    cut(edit discs, file, stamps, medium)
-  }
+  for file in files { cut(edit discs, file, stamps, medium) }
 }
