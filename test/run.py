@@ -5,7 +5,7 @@ FILE_COUNT and LARGE_BYTES set the size of the large edition.
 """
 import os
 
-from sealed import Repository, Snapshot, edition, publish
+from sealed import Repository, Snapshot, edition, noise, publish
 
 FILE_COUNT = int(os.environ.get("FILE_COUNT", 2000))
 LARGE_BYTES = int(os.environ.get("LARGE_BYTES", 40_000_000))
@@ -39,4 +39,10 @@ inside = carry(inside, second, 800, in_the_way={"a", "b/c"})
 many = {f"pool/{n % 100}/{n}.tar": b"%d " % n * 200 for n in range(FILE_COUNT)}
 third = edition(3, main=many, images={"pool/large": b"z" * LARGE_BYTES})
 publish("two", third)
-carry(inside, third, LARGE_BYTES)
+inside = carry(inside, third, LARGE_BYTES)
+
+# An image that's 4% larger than a disc doesn't hold up the packages that come with it.
+updated = {path: b"new " + data for path, data in list(many.items())[:300]}
+fourth = edition(4, main=many | updated, images={"pool/large": noise(LARGE_BYTES * 104 // 100)})
+publish("two", fourth)
+assert carry(inside, fourth, LARGE_BYTES).split == ["pool/large"]
