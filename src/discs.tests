@@ -118,6 +118,9 @@ test "a file can't be split if an empty disc has no room for a byte of it" {
   expect discs.size == 2
 }
 
+// The check looks at every piece for each file, so thousands of files would take it minutes.
+type FewSizes = List<u8> where it.size <= 40
+
 // All that's on the disc, with each piece as a file beside the stamps.
 fn files_on(disc: Disc) -> List<Parcel> {
   disc.parcels + parcels_of(disc.pieces.map(piece => Size(piece.size)))
@@ -125,8 +128,8 @@ fn files_on(disc: Disc) -> List<Parcel> {
 }
 
 test "pieces make up their files, and a disc is added only when the rest are full" (
-  whole: List<u8>,
-  split: List<u8>,
+  whole: FewSizes,
+  split: FewSizes,
   room: u8,
   has_sectors: Bool,
   most: u8?,
