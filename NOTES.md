@@ -1,12 +1,12 @@
 # Notes
 
 ## Open questions
-- **Does rule 9 have to hold in a repository that spans disks?** A joined file is moved from `.incoming-N` like any other that waits. To another disk that's a copy, so it needs room there too, and a switch that's killed then leaves a part of the file until it's run again. That's taken to fall under the exception for such repositories below.
+- **What should `--with-script` do if the two copies don't fit?** They may be too large for one disc together, or one may be larger than `--max-file`. Rule 3 is taken to come first, and a copy can't be split, so the edition is passed over like any other that's too large.
 
 ## Rules that must always hold
 1. A snapshot never mixes indexes from different editions. A top index that ends with a plain `end` is taken to be one edition's.
 2. A snapshot never goes back before the edition already imported.
-3. No disc exceeds its capacity. With `--sector`, no disc's load does. With `--max-file`, no file on a disc is larger, including pieces and lists.
+3. No disc exceeds its capacity. With `--sector`, no disc's load does. With `--max-file`, no file on a disc is larger, including pieces and lists. The copies that `--with-script` adds count toward all three.
 4. Stopping the import after any disc leaves no installed index pointing at a missing file, or at one with other contents. Whatever else is on the drive, copying a disc in leaves the installed edition whole.
 5. A finished import has every file of the new edition, with its listed size and checksum, and nothing that was already inside is carried again.
 6. No file that the new edition needs is called obsolete.
@@ -14,15 +14,17 @@
 8. The switch changes nothing unless it can install the whole edition, over the one that the snapshot was made for. If it can't write a joined file, it has changed nothing outside `.incoming-N`. If it's cut short, even while it joins, running it again finishes it.
 9. A split file appears at its listed path whole, with its listed size and checksum, or not at all, wherever the import stops.
 10. A file's pieces carry each of its bytes exactly once.
+11. With `--with-script`, the discs alone are enough to import the snapshot, and the first disc's `import.sh` and `import-order.txt` are exactly those beside it.
+12. Without `--with-script`, no disc has those copies, the import order doesn't mention them, and files with their names are carried and imported like any others.
 
 ## Other rules
 The owner has decided these:
 - **The format is unsigned.** A mirror that lies in its top index is believed, and a very high number, once imported, shuts out every later edition.
 - **`--inside` is the record of what's inside.** The files that its indexes list are taken to be there. If one that the new edition keeps is missing or damaged, the switch names it and refuses, and it has to be restored by hand.
-- **import.sh is carried in by itself,** and isn't on a snapshot's discs. Without it, nothing inside checks an import.
+- **With `--with-script`, import.sh and the import order travel on the first disc.** Those copies are the operator's. The disc step doesn't bring them in, and neither the summary line nor the import order counts them.
 - **A slow or unreadable mirror doesn't change the outcome.** If one top index can't be read and the other is stale, the command warns, and exits with 0 and nothing to carry. A download has no limit on its whole time, so a mirror that sends a byte every 20 s holds up the run, even if the other has the file.
-- **A file is split just when it's too large for a disc, or larger than `--max-file`.** The top index, a line of a list and an empty file aren't split. An edition is passed over as too large only if one of those can't be carried, or an empty disc has no room for a piece of one byte.
-- **A repository that spans disks isn't checked for room.** If another disk that's mounted inside fills up, the switch can stop halfway until that's put right. That's an exception to rule 8.
+- **A file is split just when it's too large for a disc, or larger than `--max-file`.** The top index, a line of a list and an empty file aren't split. An edition is passed over as too large only if one of those can't be carried, an empty disc has no room for a piece of one byte, or the copies don't fit.
+- **A repository that spans disks isn't checked for room.** If another disk that's mounted inside fills up, the switch can stop halfway until that's put right. That's an exception to rule 8. A switch that's killed there may leave part of a joined file at its path until it's run again, which is an exception to rule 9.
 
 The rest:
 - Any file may come from either mirror, if its size and checksum match. One that's already inside needn't be on either.
@@ -41,6 +43,9 @@ The rest:
 - The folders that the switch has to change include the parent of one that it deletes, a stray folder that it moves, `.incoming-strays` if something goes there, and every folder that isn't empty in `.incoming-N` or in one that becomes a file. It can't change another user's sticky folder where it has to replace or remove another user's file.
 - The switch deletes a folder that its obsolete files leave empty, and no other empty folder.
 - Every disc has two stamps in its `.incoming-N`, which are empty files with a checksum in their names. One identifies the top index that has to be installed, and the other the new top index and the lists.
+- The disc with the copies has a third stamp, `.incoming-N/with-script`, which the import order counts like the other two. On a disc without it, `import.sh` and `import-order.txt` are ordinary files.
+- An edition may have its own `import.sh` or `import-order.txt` at its top, as a file or a folder. With `--with-script`, a new file there waits in `.incoming-N` for the switch. The copies never disturb what the repository has under those names.
+- The copies take their room before any file does, so the first disc may have nothing else but its stamps. They never cause a file to be split. The room that's kept for the import order may be a little more than it needs.
 - If discs with one number but different top indexes or lists have been copied in, the switch refuses until `.incoming-N` is deleted and one set is copied again. So it does if a file waits there that the new edition doesn't list.
 - Downloads stay in `.work` in the output folder until a snapshot is written, and a later run checks and reuses them. The command owns, and deletes, only `.work/downloads` and `.work/draft` there. A failure of the local disk ends the run, and never leads to an older edition.
 - With `--sector`, a file is too large if it wouldn't fit a disc with only the stamps and its folders there, which for one that waits include `.incoming-N/held`.

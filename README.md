@@ -69,6 +69,8 @@ Where a folder becomes a file, any file in it that the installed edition doesn't
 
 A step waits for any other that's still running in the repository. If either is cut short, run it again. Do that at once for the switch, which isn't atomic: until it has moved the top index, the repository may have parts of both editions. Once that edition is installed, the switch only finishes tidying up.
 
+In a repository that spans disks, a switch that's killed may leave part of a joined file at its path until it's run again.
+
 ## What's proved, and what's tested
 
 **Proved of reading the indexes,** whether they're a mirror's or those in `--inside`:
