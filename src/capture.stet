@@ -2,7 +2,7 @@
 import error
 import io
 import system
-import ./discs { Medium, TooLarge }
+import ./discs { Medium, NoRoomForCopies, TooLarge }
 import ./downloads { Downloads, Unobtainable }
 import ./edition { Edition, Incoherent }
 import ./index { Content, Top }
@@ -96,7 +96,7 @@ fn Capture.try_offer(self, offer: Offer) -> Plan? {
 
   @complete(offer) catch e {
     reason = match e {
-      Unobtainable(_) | Incoherent(_) | TooLarge(_) => "{e}"
+      Unobtainable(_) | Incoherent(_) | TooLarge(_) | NoRoomForCopies(_) => "{e}"
       io.Error(cause) => fail cause
       error.Error(cause) => fail cause
     }

@@ -11,27 +11,37 @@ pub type PositiveSize = Size where it > 0
 // needs none of its own.
 pub data Piece { file: Entry, start: Size, size: PositiveSize }
 
+// The bytes that the first disc keeps for the operator's copies of import.sh and the import order.
+// They're at its top, and come with one more empty file beside the stamps.
+pub data Copies { script: Size, order: Size }
+
 // The kind of disc that's used. Without a sector's size, only the files' bytes count.
 pub data Medium { capacity: Size, sector: PositiveSize? = none, max_file: PositiveSize? = none }
 
-// A disc has just its parcels and pieces, the empty files at `stamps`, and the folders above those.
+// A disc has just its parcels, pieces and copies, the empty files at `stamps`, and the folders
+// above those.
 pub type Disc {
   pub readonly parcels: List<Parcel>,
   pub readonly pieces: List<Piece>,
+  pub readonly copies: Copies?,
   pub readonly stamps: List<Text>,
-  pub readonly bytes: Size,
+  bytes: Size,
   folders: Set<Text>,
   medium: Medium,
-  sectors: Int,  // of the parcels and pieces, or 0 if the medium has none
+  sectors: Int,  // of the parcels, pieces and copies, or 0 if the medium has none
 }
-  claim @bytes == @parcels.sum(parcel => parcel.content.size) + @pieces.sum(piece => piece.size)
+  claim @bytes
+    == @parcels.sum(parcel => parcel.content.size)
+      + @pieces.sum(piece => piece.size)
+      + bytes_kept(@copies)
   claim if @medium.sector is some(sector) {
     @sectors
       == @parcels.sum(parcel => parcel.content.size.ceil_div(sector) + 1)
         + @pieces.sum(piece => piece.size.ceil_div(sector) + 1)
+        + sectors_kept(@copies, sector)
   }
   claim if @medium.sector is some(sector) { @bytes <= @sectors * sector }
-  claim not (@parcels.is_empty() and @pieces.is_empty())
+  claim not (@parcels.is_empty() and @pieces.is_empty() and @copies is none)
   claim every folder: Text {
     @folders.has(folder)
       == ((any parcel in @parcels { is_below(parcel.path, folder) })
@@ -57,9 +67,35 @@ pub TooLarge is Shown {
   }
 }
 
+pub data NoRoomForCopies { copies: Copies, medium: Medium }
+
+pub NoRoomForCopies is Shown {
+  fn text(self) -> Text {
+    larger = max(@copies.script, @copies.order)
+    if not @medium.allows(larger) {
+      return "--with-script adds a file of {larger.with_commas()} bytes, which is more than --max-file"
+    }
+
+    size = (@copies.script + @copies.order).with_commas()
+    counting = if @medium.sector is none { "" } else { " in sectors, with the stamps" }
+    "--with-script adds at least {size} bytes, which is more than a disc holds{counting}"
+  }
+}
+
+spec fn bytes_kept(copies: Copies?) -> Int {
+  if copies is some(kept) { kept.script + kept.order } else { 0 }
+}
+
+spec fn sectors_kept(copies: Copies?, sector: PositiveSize) -> Int {
+  kept = copies else return 0
+  kept.script.ceil_div(sector) + kept.order.ceil_div(sector) + 3
+}
+
 pub spec fn all_fit(discs: [Disc], capacity: Int) -> Bool {
   every disc in discs {
-    disc.parcels.sum(parcel => parcel.content.size) + disc.pieces.sum(piece => piece.size)
+    disc.parcels.sum(parcel => parcel.content.size)
+        + disc.pieces.sum(piece => piece.size)
+        + bytes_kept(disc.copies)
       <= capacity
   }
 }
@@ -68,6 +104,7 @@ pub spec fn all_fit(discs: [Disc], capacity: Int) -> Bool {
 pub spec fn Disc.load(self, sector: PositiveSize) -> Int {
   files = @parcels.sum(parcel => parcel.content.size.ceil_div(sector) + 1)
     + @pieces.sum(piece => piece.size.ceil_div(sector) + 1)
+    + sectors_kept(@copies, sector)
     + @stamps.size
   (files + 2 * @folders.size) * sector
 }
@@ -82,7 +119,8 @@ pub spec fn files_fit(discs: [Disc], medium: Medium) -> Bool {
   every disc in discs {
     if medium.max_file is some(most) {
       (every parcel in disc.parcels { parcel.content.size <= most })
-        and every piece in disc.pieces { piece.size <= most }
+        and (every piece in disc.pieces { piece.size <= most })
+        and if disc.copies is some(kept) { kept.script <= most and kept.order <= most }
     }
   }
 }
@@ -136,6 +174,7 @@ fn Disc.of(parcel: Parcel, stamps: [Text], medium: Medium) -> Disc {
   Disc {
     parcels: [parcel],
     pieces: [],
+    copies: none,
     stamps,
     bytes: parcel.content.size,
     folders: folders_of(stamps).union(Set.of(folders_above(parcel.path))),
@@ -151,12 +190,33 @@ fn Disc.of_piece(piece: Piece, stamps: [Text], medium: Medium) -> Disc {
   Disc {
     parcels: [],
     pieces: [piece],
+    copies: none,
     stamps,
     bytes: piece.size,
     folders: folders_of(stamps),
     medium,
     sectors: medium.sectors_for(piece.size),
   }
+}
+
+fn Disc.of_copies(copies: Copies, stamps: [Text], medium: Medium) -> Disc {
+  Disc {
+    parcels: [],
+    pieces: [],
+    copies,
+    stamps,
+    bytes: copies.script + copies.order,
+    folders: folders_of(stamps),
+    medium,
+    sectors: medium.sectors_for(copies.script)
+      + medium.sectors_for(copies.order)
+      + medium.sectors_for(0),
+  }
+}
+
+// The copies stay on the disc.
+pub fn Disc.bytes_to_import(self) -> Int {
+  @parcels.sum(parcel => parcel.content.size) + @pieces.sum(piece => piece.size)
 }
 
 fn Disc.free_sectors(self, sector: PositiveSize) -> Int {
@@ -170,6 +230,7 @@ fn Disc.fits(self) -> Bool {
       and files_fit([self], @medium))
 
   if @medium.sector is some(sector) and @free_sectors(sector) < 0 { return false }
+  if @copies is some(kept) and not @medium.allows(max(kept.script, kept.order)) { return false }
   @bytes <= @medium.capacity
     and @parcels.all(parcel => @medium.allows(parcel.content.size))
     and @pieces.all(piece => @medium.allows(piece.size))
@@ -180,6 +241,11 @@ pub fn Medium.holds(self, parcel: Parcel, stamps: [Text]) -> Bool {
   claim if @sector is none { result == (parcel.content.size <= @limited(@capacity)) }
 
   Disc.of(parcel, stamps, self).fits()
+}
+
+// Whether the copies fit a disc that has only the stamps besides.
+pub fn Medium.holds_copies(self, copies: Copies, stamps: [Text]) -> Bool {
+  Disc.of_copies(copies, stamps, self).fits()
 }
 
 // Whether all of `other`'s parcels can be added.
@@ -235,8 +301,13 @@ pub spec fn are_ready(discs: [Disc], stamps: [Text], medium: Medium) -> Bool {
   }
 }
 
-// The largest parcels go first, so that the small ones fill the gaps.
-pub fn pack(parcels: [Parcel], stamps: [Text], medium: Medium) -> List<Disc> {
+// Any copies go first, and then the largest parcels, so that the small ones fill the gaps.
+pub fn pack(
+  parcels: [Parcel],
+  stamps: [Text],
+  medium: Medium,
+  copies: Copies? = none,
+) -> List<Disc> {
   claim fails == parcels.any(parcel => not Disc.of(parcel, stamps, medium).fits())
   claim if medium.sector is none {
     fails == parcels.any(parcel => {
@@ -271,6 +342,11 @@ pub fn pack(parcels: [Parcel], stamps: [Text], medium: Medium) -> List<Disc> {
 
   largest_first = parcels.sorted_by(parcel => -parcel.content.size)
   var discs = List<Disc>()
+  if copies is some(kept) {
+    if not medium.holds_copies(kept, stamps) { fail NoRoomForCopies { copies: kept, medium } }
+    discs.push(Disc.of_copies(kept, stamps, medium))
+  }
+
   for at, parcel in largest_first {
     invariant are_ready(discs, stamps, medium)
     invariant every disc in discs { disc.pieces.is_empty() }

@@ -169,3 +169,43 @@ test "pieces make up their files, and a disc is added only when the rest are ful
     if discs.size > max(packed.size, at + 1) { expect load + least_piece > medium.capacity }
   }
 }
+
+// ## The operator's copies
+
+const two_copies = Copies { script: 5, order: 2 }
+
+fn bytes_beside_copies(whole: [Size], split: [Size]) -> Text {
+  medium = Medium { capacity: 10 }
+  var discs = pack(parcels_of(whole), [], medium, two_copies)
+  add_pieces(edit discs, entries_of(split), [], medium)
+  expect discs[0].copies == two_copies and discs[1..].all(disc => disc.copies is none)
+  "{discs.map(disc => disc.bytes_to_import())}"
+}
+
+test bytes_beside_copies {
+  [3], []     => "[3]"
+  [4], []     => "[0, 4]"
+  [10, 2], [] => "[2, 10]"
+  [1], [13]   => "[3, 10, 1]"
+}
+
+test "the copies are refused just when they break a limit" {
+  // In sectors of 2, the stamp and its folder take 3, the copies 4 and 2, and their own stamp 1.
+  (enough, too_little, reason) = each(
+    (Medium { capacity: 7 }, Medium { capacity: 6 }, "7 bytes, which is more than a disc holds"),
+    (
+      Medium { capacity: 20, sector: 2 },
+      Medium { capacity: 19, sector: 2 },
+      "7 bytes, which is more than a disc holds in sectors, with the stamps",
+    ),
+    (
+      Medium { capacity: 7, max_file: 5 },
+      Medium { capacity: 7, max_file: 4 },
+      "5 bytes, which is more than --max-file",
+    ),
+  )
+  copies = each(two_copies, Copies { script: 2, order: 5 })
+  expect pack([], ["0/base"], enough, copies).size == 1
+  expect pack([], ["0/base"], too_little, copies) fails NoRoomForCopies { .. }
+  expect "{NoRoomForCopies { copies, medium: too_little }}".ends_with(reason)
+}

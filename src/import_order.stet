@@ -17,7 +17,7 @@ fn disc_steps(snapshot: Plan) -> List<Text> {
   ]
   for at, disc in snapshot.discs {
     files = (disc.parcels.size + disc.pieces.size + disc.stamps.size).with_noun("file", "files")
-    amount = "{files}, {disc.bytes.with_commas()} bytes"
+    amount = "{files}, {disc.bytes_to_import().with_commas()} bytes"
     steps.push("Copy the contents of {disc_name(at, snapshot.discs.size)} in ({amount}).")
   }
 
