@@ -14,6 +14,9 @@ newline='
 # between them.
 unjoined=
 
+# find's test for whether the disc has the operator's copies of this script and the import order.
+has_copies=-false
+
 usage() {
   echo "usage: import.sh (disc FOLDER | switch EDITION)" >&2
   exit 2
@@ -46,6 +49,14 @@ one_per_line() { tr '\n\0' '\1\n'; }
 
 # Runs find from each path in the input, with the expression $1.
 find_from() { sed 's|^|./|' | xargs -rd '\n' sh -c "find \"\$@\" $1" sh; }
+
+# Runs find, with the expression after $1, on all that's to be imported from the folder $1.
+find_in() {
+  top=$1/.
+  shift
+  find "$top" -mindepth 1 \
+    "$has_copies" \( -path '*/./import.sh' -o -path '*/./import-order.txt' \) -prune -o "$@"
+}
 
 # Prints the list of paths named $1, which may have come in several parts.
 listed() { find "$incoming" -maxdepth 1 -name "$1-*.txt" | sort -V | xargs -r cat; }
@@ -243,7 +254,7 @@ clashes() {
 # An abandoned import may have left a file where $1 has a folder, or the reverse. It's set aside and
 # not deleted, in case it's someone's own.
 set_strays_aside() {
-  find "$1/." -mindepth 1 -printf './%P\0' | one_per_line | while IFS= read -r path; do
+  find_in "$1" -printf './%P\0' | one_per_line | while IFS= read -r path; do
     clashes "$path" "$1" || continue
     mkdir -p .incoming-strays
     mv -v "$path" "$(mktemp -d .incoming-strays/XXXXXX)"
@@ -401,8 +412,8 @@ check_folders() {
     "The switch has to change the folders above, and can't."
 }
 
-# Prints all that's on the disc $1, with a slash after each folder.
-on_disc() { find "$1/." -mindepth 1 \( -type d -printf '%P/\0' -o -printf '%P\0' \) | one_per_line; }
+# Prints all that's to be imported from the disc $1, with a slash after each folder.
+on_disc() { find_in "$1" \( -type d -printf '%P/\0' -o -printf '%P\0' \) | one_per_line; }
 
 # In that form, anything at an installed file's path, and anything but a folder above one.
 taken_paths() { installed_files | sed 's|$|/|' | with_folders; }
@@ -436,11 +447,13 @@ disc() {
   incoming=$(printf %s "$1"/.incoming-*)
   [ -d "$incoming" ] || refuse "$1 isn't a snapshot's disc."
   check_base "$incoming"
-  find "$1/." -mindepth 1 -printf '%P\n' | check_no_links
+  # Without this stamp, files with the copies' names may be the edition's own.
+  if [ -f "$incoming/with-script" ]; then has_copies=-true; fi
+  find_in "$1" -printf '%P\n' | check_no_links
   refuse_any "$(harmful_on "$1" | sed 's|/$||; s|^|./|' | sort -u)" \
     "The paths above could damage the installed edition. Were they left on the drive?"
   set_strays_aside "$1"
-  cp -R --no-preserve=mode --remove-destination -- "$1/." .
+  find_in "$1" -prune -exec cp -R --no-preserve=mode --remove-destination -t . -- {} +
 }
 
 is_installed() { [ -f index ] && head -n 1 index | grep -qx "[^0-9]*0*$1[^0-9]*"; }
