@@ -81,7 +81,7 @@ fn Capture.complete(self, offer: Offer) -> Plan {
   target = @fetch_indexes(offer, fetched)
 
   // Fetching checks the listed sizes. A wrong one could otherwise call for billions of pieces.
-  fetched.fetch_all(plan.files_to_fetch(@inside, target, @medium), @sources, offer.mirror)
+  fetched.fetch_all(plan.files_to_fetch(@inside, target, @medium, false), @sources, offer.mirror)
   plan.make(@inside, target, @medium)
 }
 

@@ -81,7 +81,9 @@ proof fn clears_just_the_clashes(inside: Tree, target: Tree, in_the_way: Set<Tex
   claim every path, _ in inside { not clashes(path, inside) }
 }
 
-pub fn between(inside: Tree, target: Edition) -> Delta {
+// A disc may have something else at the paths in `taken`, so a new file at or below one has to
+// wait.
+pub fn between(inside: Tree, target: Edition, taken: Set<Text> = Set()) -> Delta {
   proved require can_lay_out(inside)
 
   // Exactly the new edition's files that aren't inside are carried, each once.
@@ -90,6 +92,7 @@ pub fn between(inside: Tree, target: Edition) -> Delta {
 
   // Nothing is replaced before the switch, and no index is installed before it.
   claim every entry in result.added { is_safe_to_add(entry.path, inside, target) }
+  claim every entry in result.added { not is_cleared(entry.path, taken) }
 
   claim every path: Text {
     result.in_the_way.has(path) == is_in_the_way(path, inside, target.files)
@@ -126,7 +129,10 @@ pub fn between(inside: Tree, target: Edition) -> Delta {
     invariant every other in added { not is_cleared(other.path, in_the_way) }
 
     path = entry.path
-    must_wait = inside.has(path) or index_paths.has(path) or is_blocked(path, in_the_way)
+    must_wait = inside.has(path)
+      or index_paths.has(path)
+      or is_blocked(path, in_the_way)
+      or is_blocked(path, taken)
     if must_wait { held.push(entry) } else { added.push(entry) }
   }
 

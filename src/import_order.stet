@@ -7,6 +7,12 @@ pub fn disc_name(at: Int, disc_count: Int) -> Text {
   "disc-{(at + 1).zero_pad(max(3, "{disc_count}".size))}"
 }
 
+// A line on where to get import.sh, or nothing if it isn't on the discs.
+fn script_text(snapshot: Plan) -> Text {
+  if not snapshot.has_script() { return "" }
+  "Copy import.sh from the first disc, {disc_name(0, snapshot.discs.size)}, to your home folder.\n"
+}
+
 fn disc_steps(snapshot: Plan) -> List<Text> {
   var steps: List<Text> = [
     if snapshot.base is some(base) {
@@ -16,7 +22,9 @@ fn disc_steps(snapshot: Plan) -> List<Text> {
     },
   ]
   for at, disc in snapshot.discs {
-    files = (disc.parcels.size + disc.pieces.size + disc.stamps.size).with_noun("file", "files")
+    // The copies aren't copied in, but their stamp is.
+    stamps = disc.stamps.size + Int(disc.copies is not none)
+    files = (disc.parcels.size + disc.pieces.size + stamps).with_noun("file", "files")
     amount = "{files}, {disc.bytes_to_import().with_commas()} bytes"
     steps.push("Copy the contents of {disc_name(at, snapshot.discs.size)} in ({amount}).")
   }
@@ -79,7 +87,7 @@ pub fn text(snapshot: Plan) -> Text {
   """
     Import order for edition {number}
 
-    Work at the top of the repository, with this snapshot's import.sh in your home folder.
+    {script_text(snapshot)}Work at the top of the repository, with this snapshot's import.sh in your home folder.
     To copy a disc in, run: sh ~/import.sh disc MOUNTED-FOLDER
     You may stop after any disc, and go on later.
 

@@ -53,6 +53,23 @@ test "each split file has a line, and the spare room is the largest one's size" 
     """)
 }
 
+test "with the script, the order says where it is, and doesn't count the copies" {
+  target = edition_of(1, [("a", "x".repeat(1000)), ("p/b", "y".repeat(1000))])
+  expect text(plan.make(none, target, Medium { capacity: 1_000_000 }, with_script: true))
+    .starts_with("""
+      Import order for edition 1
+
+      Copy import.sh from the first disc, disc-001, to your home folder.
+      Work at the top of the repository, with this snapshot's import.sh in your home folder.
+      To copy a disc in, run: sh ~/import.sh disc MOUNTED-FOLDER
+      You may stop after any disc, and go on later.
+
+      1. Go on only if there's no file named index yet.
+      2. Copy the contents of disc-001 in (7 files, 2,240 bytes).
+
+      """)
+}
+
 test "a step with nothing to do is left out" {
   order = text(plan.make(edition_of(6, []), edition_of(7, []), medium))
   expect order.ends_with("damaged.\n4. Move .incoming-7/index to index.\n5. Delete .incoming-7.\n")

@@ -6,11 +6,13 @@
 // the replacements alone fill several.
 import ./delta { Delta }
 import ./discs {
-  Disc, Medium, Parcel, all_fit, copies_of, count_at, files_fit, is_carried, loads_fit,
+  Copies, Disc, Medium, Parcel, all_fit, copies_of, count_at, files_fit, is_carried, loads_fit,
 }
 import ./edition { Edition, Tree, is_below }
+import ./import_order
 import ./incoming { Deletion, ListFile, lines_of, names_differ, split_list, waiting_path }
 import ./index { Content, Entry, RepoPath, Top }
+import ./script
 import ./stamps
 
 // `base` is the top index that's inside, if any. `split` has those of the changed files that are
@@ -23,6 +25,8 @@ pub type Plan {
   pub readonly lists: List<ListFile>,
   pub readonly discs: List<Disc>,
 }
+
+pub fn Plan.has_script(self) -> Bool { @discs.any(disc => disc.copies is not none) }
 
 pub fn is_newer(number: u64, inside: Edition?) -> Bool {
   if inside is some(installed) { number > installed.top.edition } else { true }
@@ -232,9 +236,10 @@ data Cargo {
 }
 
 // It's inline so that the proof of `make` sees the claims of what it calls.
-inline fn cargo_for(inside: Edition?, target: Edition, medium: Medium) -> Cargo {
+inline fn cargo_for(inside: Edition?, target: Edition, medium: Medium, with_script: Bool) -> Cargo {
   number = target.top.edition
-  changes = delta.between(files_of(inside), target)
+  taken: List<Text> = if with_script { [script.name, script.order_name] } else { [] }
+  changes = delta.between(files_of(inside), target, Set.of(taken))
   stamp_paths = stamps.paths(inside?.top, target.top, changes)
   lists = lists_for(number, changes, medium.room_beside(stamp_paths))
   split = files_to_split(number, changes, stamp_paths, medium)
@@ -242,9 +247,20 @@ inline fn cargo_for(inside: Edition?, target: Edition, medium: Medium) -> Cargo 
   Cargo { changes, stamp_paths, lists, split, parcels }
 }
 
+const least_copies = Copies { script: script.text.size, order: 0 }
+
 // The files that `make` would carry. It fails if something's too large and can't be split.
-pub fn files_to_fetch(inside: Edition?, target: Edition, medium: Medium) -> List<Entry> {
-  cargo = cargo_for(inside, target, medium)
+pub fn files_to_fetch(
+  inside: Edition?,
+  target: Edition,
+  medium: Medium,
+  with_script: Bool,
+) -> List<Entry> {
+  cargo = cargo_for(inside, target, medium, with_script)
+  if with_script and not medium.holds_copies(least_copies, cargo.stamp_paths) {
+    fail discs.NoRoomForCopies { copies: least_copies, medium }
+  }
+
   if cargo.parcels.first_where(parcel => not medium.holds(parcel, cargo.stamp_paths))
       is some(parcel) {
     fail discs.TooLarge { parcel, medium }
@@ -253,7 +269,7 @@ pub fn files_to_fetch(inside: Edition?, target: Edition, medium: Medium) -> List
   cargo.changes.held + cargo.changes.added
 }
 
-pub fn make(inside: Edition?, target: Edition, medium: Medium) -> Plan {
+pub fn make(inside: Edition?, target: Edition, medium: Medium, with_script: Bool = false) -> Plan {
   // **Never back.**
   proved require if inside is some(installed) { target.top.edition > installed.top.edition }
   claim if succeeds {
@@ -386,16 +402,28 @@ pub fn make(inside: Edition?, target: Edition, medium: Medium) -> Plan {
     }
   }
 
-  Cargo { changes, stamp_paths, lists, split, parcels } = take cargo_for(inside, target, medium)
-  var packed = discs.pack(parcels, stamp_paths, medium)
-  prove every entry: Entry, offset: Int { copies_of(packed, entry, offset) == 0 }
-  discs.add_pieces(edit packed, split, stamp_paths, medium)
-  prove every parcel: Parcel { is_carried(packed, parcel) == parcels.has(parcel) }
+  Cargo { changes, stamp_paths, lists, split, parcels } =
+    take cargo_for(inside, target, medium, with_script)
+  proof incoming_is_apart(files_of(inside), target)
   prove every entry: Entry, offset: Int {
     split.count(other => other == entry and 0 <= offset < entry.content.size)
       == Int(split.has(entry) and 0 <= offset < entry.content.size)
   }
 
-  proof incoming_is_apart(files_of(inside), target)
-  Plan { base: inside?.top, target, changes, split, lists, discs: packed }
+  // The import order describes the discs, and takes room on the first. So they're filled again,
+  // with more room kept for it each time, until it fits.
+  var snapshot = Plan { base: inside?.top, target, changes, split, lists, discs: [] }
+  var copies = least_copies
+  loop {
+    var packed = discs.pack(parcels, stamp_paths, medium, if with_script { copies } else { none })
+    prove every entry: Entry, offset: Int { copies_of(packed, entry, offset) == 0 }
+    discs.add_pieces(edit packed, snapshot.split, stamp_paths, medium)
+    prove every parcel: Parcel { is_carried(packed, parcel) == parcels.has(parcel) }
+    snapshot.discs = packed
+    if not with_script { return snapshot }
+
+    order_size = import_order.text(snapshot).size
+    if order_size <= copies.order { return snapshot }
+    copies.order = order_size
+  }
 }

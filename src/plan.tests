@@ -82,3 +82,48 @@ test "editions are compared as numbers" {
   expect is_newer(10, inside) and not is_newer(9, inside) and not is_newer(8, inside)
   expect is_newer(0, none)
 }
+
+// ## The operator's copies
+
+test "with the script, a new file under a copy's name waits, and no other does" {
+  name = each("import.sh", "import-order.txt")
+  (path, is_in_the_way) =
+    each(("{name}", true), ("{name}/x", true), ("{name}.sig", false), ("p/{name}", false))
+  with_script = each(true, false)
+  plan = make(none, edition_of(2, [(path, "1")]), Medium { capacity: 1_000_000 }, with_script)
+  place = if with_script and is_in_the_way { ".incoming-2/held/{path}" } else { path }
+  expect layout(plan) == [".incoming-2/index .incoming-2/held/main/index {place}"]
+}
+
+test "one disc is enough just when it holds the files, the script and the order" {
+  target = edition_of(2, [("a", "x".repeat(1000))])
+  roomy = make(none, target, Medium { capacity: 1_000_000 }, with_script: true)
+  exact = roomy.discs[0].bytes_to_import() + script.text.size + import_order.text(roomy).size
+  expect make(none, target, Medium { capacity: exact }, with_script: true).discs.size == 1
+  expect make(none, target, Medium { capacity: exact - 1 }, with_script: true).discs.size == 2
+}
+
+test "a file as large as a disc stays whole, after the disc with the copies" {
+  target = edition_of(2, [("a", "x".repeat(50_000))])
+  expect layout(make(none, target, Medium { capacity: 50_000 }, with_script: true))
+    == [".incoming-2/index .incoming-2/held/main/index", "a"]
+}
+
+test "the order has room and little to spare, though keeping that room changes it" {
+  target = edition_of(2, [("a", "x".repeat(3 * script.text.size))])
+  capacity = script.text.size + 1100 + 7 * each(0..60)
+  plan = make(none, target, Medium { capacity }, with_script: true)
+  used = plan.discs[0].bytes_to_import() + script.text.size + import_order.text(plan).size
+
+  // Keeping the room can shorten the order too, as the first disc loses its piece and some bytes.
+  expect capacity - "disc-001, ".size - ",000".size <= used <= capacity
+}
+
+test "an order that outgrows a limit is refused" {
+  // Each of these files is split, and so has its long name in the order.
+  size = script.text.size + 1000
+  target = edition_of(2, List.filled_by(10, at => ("{at}".repeat(size / 10), "x".repeat(size + 1))))
+  medium = each(Medium { capacity: size }, Medium { capacity: 1_000_000, max_file: size })
+  expect not make(none, target, medium).has_script()
+  expect make(none, target, medium, with_script: true) fails discs.NoRoomForCopies { .. }
+}
