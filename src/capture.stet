@@ -14,7 +14,13 @@ import ./plan { Plan }
 // editions that it couldn't complete would keep the run going forever.
 const max_rereads = 3
 
-pub data Capture { sources: List<Mirror>, inside: Edition?, medium: Medium, out: Path }
+pub data Capture {
+  sources: List<Mirror>,
+  inside: Edition?,
+  medium: Medium,
+  with_script: Bool,
+  out: Path,
+}
 
 pub type NoSnapshot = no_top_index | none_complete | already_written(edition: u64)
 
@@ -75,21 +81,24 @@ fn Capture.fetch_indexes(self, offer: Offer, fetched: Downloads) -> Edition {
 
 fn Capture.complete(self, offer: Offer) -> Plan {
   proved require plan.is_newer(offer.top.edition, @inside)
-  claim if succeeds { result.is_made_for(@inside, @medium) }
+  claim if succeeds { result.is_made_for(@inside, @medium, @with_script) }
 
   fetched = output.downloads_in(@out)
   target = @fetch_indexes(offer, fetched)
 
   // Fetching checks the listed sizes. A wrong one could otherwise call for billions of pieces.
-  fetched.fetch_all(plan.files_to_fetch(@inside, target, @medium, false), @sources, offer.mirror)
-  plan.make(@inside, target, @medium)
+  files = plan.files_to_fetch(@inside, target, @medium, @with_script)
+  fetched.fetch_all(files, @sources, offer.mirror)
+  plan.make(@inside, target, @medium, @with_script)
 }
 
 // Returns none if the edition can't be completed. A failure of the local disk ends the run instead,
 // since it's no reason to settle for an older edition.
 fn Capture.try_offer(self, offer: Offer) -> Plan? {
   proved require plan.is_newer(offer.top.edition, @inside)
-  claim if succeeds and result is some(snapshot) { snapshot.is_made_for(@inside, @medium) }
+  claim if succeeds and result is some(snapshot) {
+    snapshot.is_made_for(@inside, @medium, @with_script)
+  }
 
   number = offer.top.edition
   if output.has_snapshot(@out, number) { fail NoSnapshot.already_written(number) }
@@ -108,7 +117,9 @@ fn Capture.try_offer(self, offer: Offer) -> Plan? {
 
 // Returns none if no mirror offers an edition that's newer than the one inside.
 pub fn Capture.newest_complete(self) -> Plan? {
-  claim if succeeds and result is some(snapshot) { snapshot.is_made_for(@inside, @medium) }
+  claim if succeeds and result is some(snapshot) {
+    snapshot.is_made_for(@inside, @medium, @with_script)
+  }
 
   offers = @read_offers()
   if offers.is_empty() { fail NoSnapshot.no_top_index }

@@ -1,5 +1,5 @@
 // snapshot MIRROR1 MIRROR2 (--inside DIR | --first) --capacity SIZE [--sector SIZE]
-//   [--max-file SIZE] --out DIR
+//   [--max-file SIZE] [--with-script] --out DIR
 import cli
 import client
 import error
@@ -22,6 +22,7 @@ data Options {
   capacity: Text,        // the bytes that a disc holds, such as 4600M or 650MiB
   sector: Text?,         // count whole sectors of this size, such as 2KiB, and folders too
   max_file: Text?,       // the largest file that a disc may have, such as 4095MiB for FAT32
+  with_script: Bool,     // put import.sh and the import order on the first disc too
   out: cli.File,         // where to write the folder edition-N
 }
   // If --inside could simply be left out, forgetting it could take the repository backward.
@@ -34,22 +35,23 @@ Options is cli.Cli {
   capacity as "--capacity SIZE",
   sector as "--sector SIZE",
   max_file as "--max-file SIZE",
+  with_script as "--with-script",
   out as "--out DIR"
 }
 
-// Whatever is written was planned for the operator's --inside, --capacity, --sector and
-// --max-file, and goes to --out.
+// Whatever is written was planned for the operator's --inside, --capacity, --sector, --max-file
+// and --with-script, and goes to --out.
 claim before output.write(out, snapshot) {
   any cli.read<Options>(_, _, _, _, _) returned options {
     any read_inside(folder) returned inside {
       identical(folder, options.inside?.path())
         and identical(out, options.out.path())
         and parse_size(options.capacity) is some(capacity)
-        and snapshot.is_made_for(inside, Medium {
-          capacity,
-          sector: size_of(options.sector),
-          max_file: size_of(options.max_file),
-        })
+        and snapshot.is_made_for(
+          inside,
+          Medium { capacity, sector: size_of(options.sector), max_file: size_of(options.max_file) },
+          options.with_script,
+        )
     }
   }
 }
@@ -142,6 +144,7 @@ fn run(options: Options) -> Text {
       mirror_at("mirror 2", settings.parse_url(options.mirror2.setting())),
     ],
     medium: read_medium(options),
+    with_script: options.with_script,
     inside: read_inside(options.inside?.path()),
     out: options.out.path(),
   }

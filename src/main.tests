@@ -2,10 +2,12 @@
 import tasks
 import server/scenarios {
   Behavior, checkpoint, power_loss, set_peer_behavior, CommandResult, FakeResponse, PeerRequest,
-  Peers, main_host, peer_address, read_file, run_command, set_peer, start_command, wait, write_file,
+  Peers, main_host, peer_address, read_file, read_file_bytes, run_command, set_peer, start_command,
+  wait, write_file,
 }
 import ./index { Content }
 import ./samples { listing, sealed, top_text, tree_of }
+import ./script
 
 with scenarios
 
@@ -441,7 +443,90 @@ test "whatever fails, a snapshot with pieces is whole or absent" {
   })
 }
 
+// ## The script on the first disc
+
+const two_files: samples.Files = [("a", "a".repeat(1000)), ("p/b", "b".repeat(1000))]
+
+fn top_of(disc: Str) -> Text {
+  names = read_folder("{disc}/").map((path, _) => copy path.cut('/').0)
+  Set.of(names).keys().sorted().join(" ")
+}
+
+fn has_exact_copies(snapshot: Str) -> Bool {
+  ["import.sh", "import-order.txt"].all(name => {
+    read_file("{snapshot}/{name}") is some(text) and read_file("{snapshot}/disc-001/{name}") == text
+  })
+}
+
+test "the first disc has the script and the order only if that's asked for" {
+  (option, top) =
+    each(("--with-script", ".incoming-1 a import-order.txt import.sh p"), ("", ".incoming-1 a p"))
+  with_mirrors(Map(), tree_of(1, two_files), tree_of(1, two_files), () => {
+    expect run_command(command("--first --capacity 1M {option}"))
+      == CommandResult { stdout: "Wrote edition-1: 4 files on 1 disc, 0 obsolete.\n" }
+    expect top_of("out/edition-1/disc-001") == top
+    expect has_exact_copies("out/edition-1") == (option != "")
+  })
+}
+
+test "with the script and nothing to carry, nothing is written" {
+  both = tree_of(1, two_files)
+  with_mirrors(both, both, both, () => {
+    run = run_command(command("--inside inside --capacity 1M --with-script"))
+    expect run.exit_code == 0 and run.stdout.starts_with("Nothing to carry")
+    expect read_folder("out/").is_empty()
+  })
+}
+
+test "if the script can't be carried, the edition is passed over, and its files aren't fetched" {
+  size = script.text.size - 1
+  (sizes, limit) = each(("1M --max-file {size}", "--max-file"), ("{size}", "a disc holds"))
+  with_mirrors(Map(), sample(2), sample(2), () => {
+    run = run_command(command("--first --with-script --capacity {sizes}"))
+    expect run.exit_code == 1 and run.stderr.contains("edition 2: --with-script adds")
+    expect run.stderr.contains("bytes, which is more than {limit}\n")
+    expect not Peers.requested.any(path => path.starts_with("pool/"))
+  })
+}
+
+test "if the order doesn't fit beside the script, there's no snapshot" {
+  with_mirrors(Map(), sample(2), sample(2), () => {
+    run = run_command(command("--first --with-script --capacity {script.text.size + 100}"))
+    expect run.exit_code == 1 and run.stderr.contains("edition 2: --with-script adds")
+    expect read_folder("out/edition-").is_empty()
+  })
+}
+
+test "whatever fails, a snapshot with the script has exact copies or is absent" {
+  with_mirrors(Map(), sample(2), sample(2), () => {
+    arguments = command("--first --capacity 1M --with-script")
+    run = simulate(() => run_command(arguments))
+    if run.exit_code == 0 { power_loss() }
+    if read_folder("out/edition-").is_empty() {
+      expect run.exit_code != 0 and run_command(arguments).exit_code == 0
+    }
+
+    expect has_exact_copies("out/edition-2")
+    expect read_file_bytes("out/edition-2/disc-001/import.sh") == copy script.text
+    expect read_file("out/edition-2/disc-001/.incoming-2/with-script") == ""
+  })
+}
+
 // ## Arguments
+
+test "--with-script takes no value, wherever it stands" {
+  with_mirrors(two_sections(8), two_sections(9), two_sections(9), () => {
+    write_file("out", "a file\n")
+    run = run_command(
+      each(
+        command("--first --capacity 4600M --with-script"),
+        command("--inside inside --capacity 4600M --sector 2KiB --max-file 4095MiB --with-script"),
+        "--with-script {command("--first --capacity 650MiB")}",
+      )
+    )
+    expect run.exit_code == 3 and run.stdout == "" and run.stderr.contains("out")
+  })
+}
 
 test "the largest file's size is accepted with a unit, even above the capacity" {
   sizes = each("4600M --sector 2KiB --max-file 4095MiB", "650MiB --max-file 8G")
@@ -547,6 +632,7 @@ test "bad arguments are refused before any mirror is called" {
       (command("--capacity 300"), "either --inside or --first"),
       (command("--first --inside inside --capacity 300"), "either --inside or --first"),
       (command("--inside nowhere --capacity 300"), "no such file"),
+      (command("--inside nowhere --capacity 4600M --with-script"), "nowhere"),
       (command("--first --capacity 0"), "--capacity has to be a size"),
       (command("--first --capacity lots"), "--capacity has to be a size"),
       (command("--first --capacity 4600M --sector 0"), "--sector has to be a size"),

@@ -8,8 +8,7 @@ import ./incoming { is_piece, list_text, piece_path }
 import ./index { Content }
 import ./plan { Plan }
 import ./saved_indexes
-
-const import_script: [u8] = embed "import.sh"
+import ./script
 
 pub fn snapshot_name(number: u64) -> Text { "edition-{number}" }
 
@@ -94,6 +93,17 @@ fn stamp_discs(draft: Path, snapshot: Plan) {
   }
 }
 
+fn save_script_and_order(folder: Path, order: Str) {
+  io.save("{folder}/{script.order_name}", order)
+  io.save("{folder}/{script.name}", script.text)
+}
+
+fn add_copies(draft: Path, snapshot: Plan, order: Str) {
+  disc = path_in(draft, import_order.disc_name(0, snapshot.discs.size))
+  save_script_and_order(disc, order)
+  io.save(path_in(disc, script.stamp(snapshot.target.top.edition)), "", durable: false)
+}
+
 // Every file that the snapshot carries has to be in `downloads_in(out)`.
 pub fn write(out: Path, snapshot: Plan) {
   draft = draft_in(out)
@@ -105,8 +115,9 @@ pub fn write(out: Path, snapshot: Plan) {
   fill_discs(draft, snapshot, downloads_in(out))
   stamp_discs(draft, snapshot)
   saved_indexes.save("{draft}/indexes", snapshot.target)
-  io.save("{draft}/import-order.txt", import_order.text(snapshot))
-  io.save("{draft}/import.sh", import_script)
+  order = import_order.text(snapshot)
+  save_script_and_order(draft, order)
+  if snapshot.has_script() { add_copies(draft, snapshot, order) }
   io.save("{draft}/obsolete.txt", list_text(snapshot.changes.obsolete))
 
   io.sync_tree(draft)

@@ -33,10 +33,10 @@ pub fn is_newer(number: u64, inside: Edition?) -> Bool {
 }
 
 // This is the very plan that `make` gives, so all of its claims hold for these arguments.
-pub spec fn Plan.is_made_for(self, inside: Edition?, medium: Medium) -> Bool {
+pub spec fn Plan.is_made_for(self, inside: Edition?, medium: Medium, with_script: Bool) -> Bool {
   opaque
   (if inside is some(installed) { @target.top.edition > installed.top.edition })
-    and make(inside, @target, medium) returns made
+    and make(inside, @target, medium, with_script) returns made
     and identical(self, made)
 }
 
