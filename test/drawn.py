@@ -12,11 +12,9 @@ from sealed import Repository, add_files, edition, folders_above, new_folder, re
 
 # With so few names, a path often comes back with other contents, or as a folder.
 NAMES = ["a", "ab", "-b c"]
-PATHS = ["/".join(names) for depth in (1, 2, 3) for names in itertools.product(NAMES, repeat=depth)]
-WEIGHTS = [3 ** -path.count("/") for path in PATHS]
 CONTENTS = [b"", b"1", b"2", b"x" * 400, b"y" * 400]
 
-# Each is a capacity, a sector's size and a limit on each file.
+# Each is a capacity, a sector's size and a limit on each file, and may go on to ask for the script.
 ROOMY = [(520, None, None), (700, None, None), (2000, None, None), (700, 7, None), (2100, 100, None)]
 
 
@@ -24,10 +22,12 @@ def clashes(path, others):
     return any(path.startswith(f"{other}/") or other.startswith(f"{path}/") for other in others)
 
 
-def draw_edition(rng, number, installed):
-    sections = {name: {} for name in rng.sample(["main", *NAMES], rng.choice([0, 1, 1, 1, 2, 2]))}
-    kept = [(path, data) for path, data in installed.items() if path in PATHS and rng.random() < 0.5]
-    drawn = [(path, rng.choice(CONTENTS)) for path in rng.choices(PATHS, WEIGHTS, k=4)]
+def draw_edition(rng, number, installed, names):
+    paths = ["/".join(parts) for depth in (1, 2, 3) for parts in itertools.product(names, repeat=depth)]
+    weights = [3 ** -path.count("/") for path in paths]
+    sections = {name: {} for name in rng.sample(["main", *names], rng.choice([0, 1, 1, 1, 2, 2]))}
+    kept = [(path, data) for path, data in installed.items() if path in paths and rng.random() < 0.5]
+    drawn = [(path, rng.choice(CONTENTS)) for path in rng.choices(paths, weights, k=4)]
     taken = [f"{name}/index" for name in sections]
     for path, data in (kept + drawn)[:6]:
         if sections and path not in taken and not clashes(path, taken):
@@ -42,7 +42,7 @@ def check_carried(snapshot, tree, installed):
     carried = [
         ("index" if path == f"{incoming}index" else path.removeprefix(f"{incoming}held/"), data)
         for disc in snapshot.discs
-        for path, data in read_tree(disc).items()
+        for path, data in snapshot.imported_from(disc).items()
     ]
     files = [(path, data) for path, data in carried if not path.startswith(incoming)]
     split = {}
@@ -68,13 +68,13 @@ def check_switch(sealed, snapshot, tree, installed):
     assert (".incoming-strays" in said) == (len(read_tree(sealed.folder / ".incoming-strays")) > set_aside)
 
 
-def run(rng, media):
+def run(rng, media, names=NAMES):
     sealed, base, installed = Repository(), None, {}
     strays = set()  # what the abandoned imports copied in
     own_folders = set()  # empty ones that the operator made
     own_files = set()
     for number in range(7, 13):
-        tree = draw_edition(rng, number, installed)
+        tree = draw_edition(rng, number, installed, names)
         snapshot = snapshot_of(tree, base, *rng.choice(media))
         check_carried(snapshot, tree, installed)
         dropped = installed.keys() - tree.keys()
@@ -97,7 +97,7 @@ def run(rng, media):
         if discs[pause:] and not strays:  # A stray could stand in for a missed file.
             sealed.refuses(snapshot, "switch", snapshot.number)
         if rng.random() < 0.4:
-            strays |= {path for disc in discs[:pause] for path in read_tree(disc)}
+            strays |= {path for disc in discs[:pause] for path in snapshot.imported_from(disc)}
         else:
             sealed.copy(snapshot, discs[pause:])
             check_switch(sealed, snapshot, tree, installed)

@@ -32,6 +32,7 @@ def serve(folder):
 
 
 MIRRORS = [serve("one"), serve("two/")]
+COPIES = ["import.sh", "import-order.txt"]
 
 
 def listing(files):
@@ -92,7 +93,7 @@ def named_in(reason):
 class Snapshot:
     """What the program writes for the mirrors as they are now. `base` is the Snapshot inside."""
 
-    def __init__(self, base, capacity, sector=None, max_file=None):
+    def __init__(self, base, capacity, sector=None, max_file=None, with_script=False):
         out = new_folder()
         inside = ["--inside", base.folder / "indexes"] if base else ["--first"]
         command = [os.environ["PROGRAM"], *MIRRORS, *inside, "--capacity", str(capacity), "--out", out]
@@ -100,6 +101,8 @@ class Snapshot:
             command += ["--sector", str(sector)]
         if max_file:
             command += ["--max-file", str(max_file)]
+        if with_script:
+            command += ["--with-script"]
         self.summary = subprocess.check_output(command, timeout=500, text=True)
 
         [self.folder] = out.iterdir()
@@ -113,11 +116,24 @@ class Snapshot:
             assert sum(sizes) <= capacity and max(sizes) <= (max_file or capacity), disc
             assert not sector or load_of(disc, sector) <= capacity, disc
 
+        self.with_script = with_script
+        self.script = (self.discs[0] if with_script else self.folder) / "import.sh"
+        if with_script:
+            for name in COPIES:
+                assert (self.discs[0] / name).read_bytes() == (self.folder / name).read_bytes()
+                assert not any((disc / name).exists() for disc in self.discs[1:])
+        for disc in self.discs:
+            sizes = [len(data) for data in self.imported_from(disc).values()]
+            assert f"{disc.name} in ({len(sizes):,} files, {sum(sizes):,} bytes)" in self.order, disc
 
-def snapshot_of(tree, base, capacity=2000, sector=None, max_file=None):
+    def imported_from(self, disc):
+        return {path: data for path, data in read_tree(disc).items() if not (self.with_script and path in COPIES)}
+
+
+def snapshot_of(tree, base, capacity=2000, sector=None, max_file=None, with_script=False):
     publish("one", tree)
     publish("two", tree)
-    return Snapshot(base, capacity, sector, max_file)
+    return Snapshot(base, capacity, sector, max_file, with_script)
 
 
 class Repository:
@@ -159,7 +175,7 @@ class Repository:
         return {path: files[path] for path in paths}
 
     def run(self, snapshot, *arguments, **options):
-        command = [*self.shell, snapshot.folder / "import.sh", *arguments]
+        command = [*self.shell, snapshot.script, *arguments]
         return subprocess.run(
             command, cwd=self.folder, capture_output=True, text=True, timeout=500, **options
         )

@@ -2,18 +2,60 @@
 """Imports discs that have the operator's copies of import.sh and the import order."""
 import itertools
 import resource
+import shutil
 
-from sealed import Repository, drive_with, edition, named_in, new_folder, noise, snapshot_of
+from sealed import COPIES, Repository, drive_with, edition, named_in, new_folder, noise, snapshot_of
 
-COPIES = ["import.sh", "import-order.txt"]
 KEPT = {"a": b"1"}
 ADDED = {"p/import.sh": b"2", "import.sh.sig": b"2", "import-order.txt~/x": b"2"}
 
 
 def first_disc(old, new):
-    snapshot = snapshot_of(new, snapshot_of(old, None))
-    copies = {name: (snapshot.folder / name).read_bytes() for name in COPIES}
-    return snapshot, drive_with(snapshot.discs[0], copies | {".incoming-2/with-script": b""})
+    snapshot = snapshot_of(new, snapshot_of(old, None), 1_000_000, with_script=True)
+    return snapshot, snapshot.discs[0]
+
+
+def test_the_discs_alone_are_enough():
+    old = edition(1, main={"a": noise(1000, 1), "p/b": noise(1000, 2)})
+    base = snapshot_of(old, None, 1_000_000, with_script=True)
+    assert base.summary == "Wrote edition-1: 4 files on 1 disc, 0 obsolete.\n"
+    assert {path.name for path in base.discs[0].iterdir()} == {".incoming-1", "a", "p", *COPIES}
+    assert "files, 2,240 bytes)" in base.order
+    mounted = shutil.copytree(base.discs[0], new_folder() / "my [disc]")
+    base.script = mounted / "import.sh"
+    sealed = Repository()
+    sealed.finish(base, [mounted])
+    assert sealed.files() == old and sealed.folders() == {"main", "p"}
+
+    new = edition(2, main={name: noise(600_000, name) for name in "acd"})
+    snapshot = snapshot_of(new, base, 1_000_000, with_script=True)
+    assert snapshot.summary == "Wrote edition-2: 5 files on 3 discs, 1 obsolete.\n"
+    snapshot.script = shutil.copy(snapshot.script, new_folder())
+    for number in [3, 1, 2, 1]:
+        sealed.copy(snapshot, [snapshot.discs[number - 1]])
+        assert sealed.installed() == old and not sealed.files().keys() & COPIES
+    sealed.switch(snapshot)
+    assert sealed.files() == new
+
+
+def test_the_script_on_the_disc_joins_pieces():
+    tree = edition(1, main={"big.iso": noise(2_500_000)})
+    snapshot = snapshot_of(tree, None, 3_000_000, 2048, 1_000_000, with_script=True)
+    assert snapshot.summary == "Wrote edition-1: 3 files on 1 disc, 0 obsolete.\n"
+    assert "\nbig.iso is in pieces on disc-001.\n" in (snapshot.discs[0] / "import-order.txt").read_text()
+    sealed = Repository()
+    sealed.finish(snapshot, snapshot.discs)
+    assert sealed.files() == tree
+
+
+def test_an_edition_s_own_files_under_the_copies_names_come_and_go():
+    for name in COPIES:
+        sealed, base = Repository(), None
+        for number, files in enumerate([{name: b"1"}, {name: b"2"}, {}, {f"{name}/x": b"3"}, {name: b"4"}]):
+            tree = edition(number, main=KEPT | files)
+            base = snapshot_of(tree, base, 1_000_000, with_script=True)
+            sealed.finish(base, base.discs * 2)
+            assert sealed.files() == tree
 
 
 def test_what_the_repository_has_under_the_copies_names_is_left_alone():
