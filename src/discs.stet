@@ -125,6 +125,13 @@ pub spec fn files_fit(discs: [Disc], medium: Medium) -> Bool {
   }
 }
 
+// The first disc has just these copies, and no other has any.
+pub spec fn has_copies(discs: [Disc], copies: Copies?) -> Bool {
+  (copies is none or discs.size > 0) and every at, disc in discs {
+    disc.copies == if at == 0 { copies } else { none }
+  }
+}
+
 pub spec fn is_carried(discs: [Disc], parcel: Parcel) -> Bool {
   any disc in discs { disc.parcels.has(parcel) }
 }
@@ -169,7 +176,7 @@ pub fn Medium.room_beside(self, stamps: [Text]) -> Size {
 
 fn Disc.of(parcel: Parcel, stamps: [Text], medium: Medium) -> Disc {
   claim result.parcels == [parcel] and result.stamps == stamps and result.medium == medium
-  claim result.pieces.is_empty()
+  claim result.pieces.is_empty() and result.copies is none
 
   Disc {
     parcels: [parcel],
@@ -185,7 +192,7 @@ fn Disc.of(parcel: Parcel, stamps: [Text], medium: Medium) -> Disc {
 
 fn Disc.of_piece(piece: Piece, stamps: [Text], medium: Medium) -> Disc {
   claim result.pieces == [piece] and result.stamps == stamps and result.medium == medium
-  claim result.parcels.is_empty()
+  claim result.parcels.is_empty() and result.copies is none
 
   Disc {
     parcels: [],
@@ -200,6 +207,9 @@ fn Disc.of_piece(piece: Piece, stamps: [Text], medium: Medium) -> Disc {
 }
 
 fn Disc.of_copies(copies: Copies, stamps: [Text], medium: Medium) -> Disc {
+  claim result.copies == copies and result.stamps == stamps and result.medium == medium
+  claim result.parcels.is_empty() and result.pieces.is_empty()
+
   Disc {
     parcels: [],
     pieces: [],
@@ -260,9 +270,11 @@ fn Disc.has_room(self, other: Disc) -> Bool {
 
 fn Disc.merge(edit self, other: Disc) {
   proved require other.medium == @medium and other.stamps == @stamps and @has_room(other)
-  proved require @fits() and other.fits() and other.pieces.is_empty()
+  proved require @fits() and other.fits() and other.pieces.is_empty() and other.copies is none
   claim @fits() and @medium == old @medium and @stamps == old @stamps
-  claim @parcels == old @parcels + other.parcels and @pieces == old @pieces
+  claim @parcels == old @parcels + other.parcels
+    and @pieces == old @pieces
+    and @copies == old @copies
 
   @folders.add_all(other.folders)
   @bytes += other.bytes
@@ -273,8 +285,13 @@ fn Disc.merge(edit self, other: Disc) {
 // Moves the parcel that's `alone` on a disc to the first one that has room, or else adds its disc.
 fn place(edit discs: List<Disc>, take alone: Disc) {
   proved require alone.parcels.size == 1 and alone.pieces.is_empty() and alone.fits()
+  proved require alone.copies is none
   proved require every disc in discs { disc.is_like(alone) and disc.fits() }
   claim every disc in discs { disc.is_like(alone) and disc.fits() }
+  claim every copies: Copies? {
+    if has_copies(old discs, copies) { has_copies(discs, copies) }
+  }
+
   claim every other: Parcel {
     is_carried(discs, other) == (other == alone.parcels[0] or is_carried(old discs, other))
   }
@@ -308,18 +325,25 @@ pub fn pack(
   medium: Medium,
   copies: Copies? = none,
 ) -> List<Disc> {
-  claim fails == parcels.any(parcel => not Disc.of(parcel, stamps, medium).fits())
+  claim fails
+    == (parcels.any(parcel => not Disc.of(parcel, stamps, medium).fits())
+      or (copies is some(kept) and not Disc.of_copies(kept, stamps, medium).fits()))
   claim if medium.sector is none {
-    fails == parcels.any(parcel => {
-      parcel.content.size > medium.capacity
-        or (medium.max_file is some(most) and parcel.content.size > most)
-    })
+    fails
+      == (parcels.any(parcel => {
+        parcel.content.size > medium.capacity
+          or (medium.max_file is some(most) and parcel.content.size > most)
+      })
+        or (copies is some(kept)
+          and (kept.script + kept.order > medium.capacity
+            or (medium.max_file is some(most) and (kept.script > most or kept.order > most)))))
   }
 
   claim if succeeds { all_fit(result, medium.capacity) }
   claim if succeeds { loads_fit(result, medium) }
   claim if succeeds { files_fit(result, medium) }
   claim if succeeds { are_ready(result, stamps, medium) }
+  claim if succeeds { has_copies(result, copies) }
   claim if succeeds {
     every disc in result { disc.pieces.is_empty() }
   }
@@ -348,7 +372,7 @@ pub fn pack(
   }
 
   for at, parcel in largest_first {
-    invariant are_ready(discs, stamps, medium)
+    invariant are_ready(discs, stamps, medium) and has_copies(discs, copies)
     invariant every disc in discs { disc.pieces.is_empty() }
     invariant every other in largest_first[..at] { Disc.of(other, stamps, medium).fits() }
     invariant every other: Parcel { is_carried(discs, other) == largest_first[..at].has(other) }
@@ -375,7 +399,7 @@ fn Disc.room(self) -> Size {
 fn Disc.add(edit self, piece: Piece) {
   proved require @fits() and piece.size <= @room()
   claim @fits() and @medium == old @medium and @stamps == old @stamps
-  claim @parcels == old @parcels and @pieces == old @pieces + [piece]
+  claim @parcels == old @parcels and @pieces == old @pieces + [piece] and @copies == old @copies
 
   @bytes += piece.size
   @sectors += @medium.sectors_for(piece.size)
@@ -394,6 +418,10 @@ fn cut_piece(
   proved require start < file.content.size and are_ready(discs, stamps, medium)
   claim if fails { medium.room_beside(stamps) == 0 }
   claim are_ready(discs, stamps, medium)
+  claim every copies: Copies? {
+    if has_copies(old discs, copies) { has_copies(discs, copies) }
+  }
+
   claim every parcel: Parcel { is_carried(discs, parcel) == is_carried(old discs, parcel) }
   claim every path: Text { count_at(discs, path) == count_at(old discs, path) }
   claim if succeeds { start + result <= file.content.size }
@@ -422,6 +450,10 @@ fn cut(edit discs: List<Disc>, file: Entry, stamps: [Text], medium: Medium) {
   proved require are_ready(discs, stamps, medium)
   claim if fails { medium.room_beside(stamps) == 0 }
   claim are_ready(discs, stamps, medium)
+  claim every copies: Copies? {
+    if has_copies(old discs, copies) { has_copies(discs, copies) }
+  }
+
   claim every parcel: Parcel { is_carried(discs, parcel) == is_carried(old discs, parcel) }
   claim every path: Text { count_at(discs, path) == count_at(old discs, path) }
   claim if succeeds {
@@ -441,6 +473,9 @@ pub fn add_pieces(edit discs: List<Disc>, files: [Entry], stamps: [Text], medium
   proved require are_ready(discs, stamps, medium)
   claim if fails { medium.room_beside(stamps) == 0 }
   claim are_ready(discs, stamps, medium)
+  claim every copies: Copies? {
+    if has_copies(old discs, copies) { has_copies(discs, copies) }
+  }
 
   // The parcels are still carried, as often as they were.
   claim every parcel: Parcel { is_carried(discs, parcel) == is_carried(old discs, parcel) }

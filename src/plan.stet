@@ -26,7 +26,7 @@ pub type Plan {
   pub readonly discs: List<Disc>,
 }
 
-pub fn Plan.has_script(self) -> Bool { @discs.any(disc => disc.copies is not none) }
+pub fn Plan.has_script(self) -> Bool { @discs.first()?.copies is not none }
 
 pub fn is_newer(number: u64, inside: Edition?) -> Bool {
   if inside is some(installed) { number > installed.top.edition } else { true }
@@ -115,6 +115,14 @@ proof fn each_entry_once(entries: [Entry]) {
   }
 
   claim every entry: Entry { entries.count(other => other == entry) <= 1 }
+}
+
+spec fn is_in_copies_way(path: Str) -> Bool {
+  opaque
+  path == "import.sh"
+    or is_below(path, "import.sh")
+    or path == "import-order.txt"
+    or is_below(path, "import-order.txt")
 }
 
 // A whole copy of the file would be carried at `path`.
@@ -226,6 +234,20 @@ proof fn incoming_is_apart(inside: Tree, target: Edition) {
   }
 }
 
+fn paths_of_copies(with_script: Bool) -> Set<Text> {
+  claim every path: Text {
+    result.has(path) == (with_script and (path == "import.sh" or path == "import-order.txt"))
+  }
+
+  if with_script { Set.of([script.name, script.order_name]) } else { Set() }
+}
+
+proof fn copies_are_apart() {
+  claim every path: Text {
+    if path.starts_with(index.reserved_prefix) { not is_in_copies_way(path) }
+  }
+}
+
 // All that goes on the discs, before it's divided among them.
 data Cargo {
   changes: Delta,
@@ -238,8 +260,7 @@ data Cargo {
 // It's inline so that the proof of `make` sees the claims of what it calls.
 inline fn cargo_for(inside: Edition?, target: Edition, medium: Medium, with_script: Bool) -> Cargo {
   number = target.top.edition
-  taken: List<Text> = if with_script { [script.name, script.order_name] } else { [] }
-  changes = delta.between(files_of(inside), target, Set.of(taken))
+  changes = delta.between(files_of(inside), target, paths_of_copies(with_script))
   stamp_paths = stamps.paths(inside?.top, target.top, changes)
   lists = lists_for(number, changes, medium.room_beside(stamp_paths))
   split = files_to_split(number, changes, stamp_paths, medium)
@@ -269,6 +290,60 @@ pub fn files_to_fetch(
   cargo.changes.held + cargo.changes.added
 }
 
+spec fn Plan.has_room_for_copies(self) -> Bool {
+  @discs.first()?.copies is some(kept)
+    and discs.has_copies(@discs, kept)
+    and kept.script == script.text.size
+    and kept.order >= import_order.text(self).size
+}
+
+// The import order describes the discs, and its copy takes room on the first. So they're filled
+// again, with more room kept for it each time, until it fits.
+fn Plan.fill_discs(
+  edit self,
+  parcels: [Parcel],
+  stamp_paths: [Text],
+  medium: Medium,
+  with_script: Bool,
+) {
+  claim identical(self, Plan { ..old self, discs: @discs })
+  claim if succeeds {
+    all_fit(@discs, medium.capacity) and loads_fit(@discs, medium) and files_fit(@discs, medium)
+  }
+
+  claim if succeeds and not with_script { discs.has_copies(@discs, none) }
+  claim if succeeds and with_script { @has_room_for_copies() }
+  claim if succeeds {
+    every parcel: Parcel { is_carried(@discs, parcel) == parcels.has(parcel) }
+  }
+
+  claim if succeeds {
+    every path: Text {
+      count_at(@discs, path) == parcels.count(parcel => parcel.path == path)
+    }
+  }
+
+  claim if succeeds {
+    every entry: Entry, offset: Int {
+      copies_of(@discs, entry, offset)
+        == @split.count(other => other == entry and 0 <= offset < entry.content.size)
+    }
+  }
+
+  var copies = least_copies
+  loop {
+    var packed = discs.pack(parcels, stamp_paths, medium, if with_script { copies } else { none })
+    prove every entry: Entry, offset: Int { copies_of(packed, entry, offset) == 0 }
+    discs.add_pieces(edit packed, @split, stamp_paths, medium)
+    @discs = packed
+    if not with_script { return }
+
+    order_size = import_order.text(self).size
+    if order_size <= copies.order { return }
+    copies.order = order_size
+  }
+}
+
 pub fn make(inside: Edition?, target: Edition, medium: Medium, with_script: Bool = false) -> Plan {
   // **Never back.**
   proved require if inside is some(installed) { target.top.edition > installed.top.edition }
@@ -280,6 +355,18 @@ pub fn make(inside: Edition?, target: Edition, medium: Medium, with_script: Bool
   claim if succeeds { all_fit(result.discs, medium.capacity) }
   claim if succeeds { loads_fit(result.discs, medium) }
   claim if succeeds { files_fit(result.discs, medium) }
+
+  // **The copies** are on the first disc if they're asked for, and on no other. The room that they
+  // count for above is enough for the script and for this plan's own import order.
+  claim if succeeds and not with_script { discs.has_copies(result.discs, none) }
+  claim if succeeds and with_script { result.has_room_for_copies() }
+
+  // No disc then has anything else at or below their paths, for the disc step to leave behind.
+  claim if succeeds and with_script {
+    every parcel: Parcel {
+      if is_carried(result.discs, parcel) { not is_in_copies_way(parcel.path) }
+    }
+  }
 
   // **Safe to stop.** No disc installs an index, or has a file at an installed file, below one, or
   // at an installed folder.
@@ -405,25 +492,43 @@ pub fn make(inside: Edition?, target: Edition, medium: Medium, with_script: Bool
   Cargo { changes, stamp_paths, lists, split, parcels } =
     take cargo_for(inside, target, medium, with_script)
   proof incoming_is_apart(files_of(inside), target)
+  proof copies_are_apart()
+  prove if with_script {
+    every entry in changes.added { not is_in_copies_way(entry.path) }
+  }
+
   prove every entry: Entry, offset: Int {
     split.count(other => other == entry and 0 <= offset < entry.content.size)
       == Int(split.has(entry) and 0 <= offset < entry.content.size)
   }
 
-  // The import order describes the discs, and takes room on the first. So they're filled again,
-  // with more room kept for it each time, until it fits.
-  var snapshot = Plan { base: inside?.top, target, changes, split, lists, discs: [] }
-  var copies = least_copies
-  loop {
-    var packed = discs.pack(parcels, stamp_paths, medium, if with_script { copies } else { none })
-    prove every entry: Entry, offset: Int { copies_of(packed, entry, offset) == 0 }
-    discs.add_pieces(edit packed, snapshot.split, stamp_paths, medium)
-    prove every parcel: Parcel { is_carried(packed, parcel) == parcels.has(parcel) }
-    snapshot.discs = packed
-    if not with_script { return snapshot }
-
-    order_size = import_order.text(snapshot).size
-    if order_size <= copies.order { return snapshot }
-    copies.order = order_size
+  prove every entry: Entry {
+    if delta.is_needed(entry, files_of(inside), target) {
+      parcels.has(in_place(entry))
+        or parcels.has(waiting(target.top.edition, entry))
+        or split.has(entry)
+    }
   }
+
+  prove every path: Text {
+    is_listed(path, :obsolete, target.top.edition, lists)
+      == delta.is_obsolete(path, files_of(inside), target.files)
+  }
+
+  var snapshot = Plan { base: inside?.top, target, changes, split, lists, discs: [] }
+  snapshot.fill_discs(parcels, stamp_paths, medium, with_script)
+  prove every parcel: Parcel {
+    if parcels.has(parcel) { is_carried(snapshot.discs, parcel) }
+  }
+
+  prove every parcel: Parcel {
+    if is_carried(snapshot.discs, parcel) { parcels.has(parcel) }
+  }
+
+  prove every parcel in parcels { is_carried(snapshot.discs, parcel) }
+  prove every disc in snapshot.discs {
+    every parcel in disc.parcels { parcels.has(parcel) }
+  }
+
+  snapshot
 }
