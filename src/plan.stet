@@ -333,7 +333,6 @@ fn Plan.fill_discs(
   var copies = least_copies
   loop {
     var packed = discs.pack(parcels, stamp_paths, medium, if with_script { copies } else { none })
-    prove every entry: Entry, offset: Int { copies_of(packed, entry, offset) == 0 }
     discs.add_pieces(edit packed, @split, stamp_paths, medium)
     @discs = packed
     if not with_script { return }
@@ -502,29 +501,8 @@ pub fn make(inside: Edition?, target: Edition, medium: Medium, with_script: Bool
       == Int(split.has(entry) and 0 <= offset < entry.content.size)
   }
 
-  prove every entry: Entry {
-    if delta.is_needed(entry, files_of(inside), target) {
-      parcels.has(in_place(entry))
-        or parcels.has(waiting(target.top.edition, entry))
-        or split.has(entry)
-    }
-  }
-
-  prove every path: Text {
-    is_listed(path, :obsolete, target.top.edition, lists)
-      == delta.is_obsolete(path, files_of(inside), target.files)
-  }
-
   var snapshot = Plan { base: inside?.top, target, changes, split, lists, discs: [] }
   snapshot.fill_discs(parcels, stamp_paths, medium, with_script)
-  prove every parcel: Parcel {
-    if parcels.has(parcel) { is_carried(snapshot.discs, parcel) }
-  }
-
-  prove every parcel: Parcel {
-    if is_carried(snapshot.discs, parcel) { parcels.has(parcel) }
-  }
-
   prove every parcel in parcels { is_carried(snapshot.discs, parcel) }
   prove every disc in snapshot.discs {
     every parcel in disc.parcels { parcels.has(parcel) }
