@@ -6,8 +6,8 @@ Captures one coherent edition of a software repository from two mirrors, either 
 
 `stet release -o out/snapshot` builds it. Ship the whole of out/.
 
-    snapshot https://one.example/repo https://two.example/repo --first --capacity 4600M --sector 2KiB --max-file 4095MiB --out carried
-    snapshot https://one.example/repo https://two.example/repo --inside carried/edition-6/indexes --capacity 4600M --sector 2KiB --max-file 4095MiB --out carried
+    snapshot https://one.example/repo https://two.example/repo --first --capacity 4600M --sector 2KiB --max-file 4095MiB --with-script --out carried
+    snapshot https://one.example/repo https://two.example/repo --inside carried/edition-6/indexes --capacity 4600M --sector 2KiB --max-file 4095MiB --with-script --out carried
 
 `--inside` is a folder with the indexes of the last edition that was imported in full. `--capacity` is in bytes, with K, M and G for powers of 1,000, or KiB, MiB and GiB for powers of 1,024. By itself it counts only the files' bytes. With `--sector`, which has the same units, what has to fit is the disc's load:
 - each file's size, rounded up to whole sectors,
@@ -18,10 +18,12 @@ That includes the stamps, the lists and the hidden folders. The load is an estim
 
 A file that's too large for a disc is carried in pieces, which use up the room that the whole files leave. So is one that's larger than `--max-file`, which is optional, has the same units, and is meant for FAT32 drives. With it, no file on a disc is larger. Only the top index, a line of a list and an empty file can't be split, and an edition is passed over if one of those doesn't fit. `--out` needs room for each split file twice while it's cut.
 
+With `--with-script`, the top of the first disc also has import.sh and import-order.txt, so the discs are all that has to be carried. Those two copies count toward that disc's capacity, its load and `--max-file`, and take about 19 KB with a short import order. They can't be split, and an edition is passed over if they don't fit. The summary line and the import order don't count them.
+
 | In carried/edition-7/ | |
 |-|-|
 | disc-001/, disc-002/ … | Burn the contents of each, hidden folders included. |
-| import-order.txt | The steps to follow inside, which discs have each split file, and the spare room that the switch needs. Print it. |
+| import-order.txt | The steps to follow inside, which discs have each split file, and the spare room that the switch needs. Without `--with-script`, print it. |
 | import.sh | The script that takes those steps. |
 | obsolete.txt | The files to delete afterward. The discs carry a copy, within their capacity. |
 | indexes/ | The next run's `--inside`, once this snapshot has been imported. |
@@ -52,10 +54,12 @@ A section index has just a `SHA256 SIZE PATH` line for each file. Checksums are 
 
 A disc only adds files. Indexes, pieces, and files that replace others, wait in a folder such as `.incoming-7` until every disc is in, so the old edition stays whole wherever the import stops.
 
-Each snapshot comes with [import.sh](src/import.sh), which needs GNU's tools and flock. It isn't on the discs, so carry it in once, and again when it changes, and keep it outside the repository. At the top of the repository, copy in each disc from where it's mounted, and then switch to the new edition:
+Each snapshot comes with [import.sh](src/import.sh), which needs GNU's tools and flock. With `--with-script`, copy it from the first disc to your home folder, or run it from that disc. Otherwise it isn't on the discs, so carry it in once, and again when it changes. Keep it outside the repository. At the top of the repository, copy in each disc from where it's mounted, and then switch to the new edition:
 
     sh ~/import.sh disc /media/disc
     sh ~/import.sh switch 7
+
+The disc step leaves the two copies on the first disc, which it knows by the empty file `.incoming-7/with-script`. An import.sh from before that option would take them for leftovers on the drive. If the edition has its own `import.sh` or `import-order.txt`, that waits in `.incoming-7`, and the switch installs it.
 
 Both steps exit with 1, and change nothing, unless the installed top index is the one that the snapshot was made for and none of the files that they use is reached by a symbolic link. The switch also refuses if a list of what to delete is incomplete, if it finds another snapshot's files waiting, or if any file of the new edition is missing or damaged, as after a missed disc. To find out, it reads the whole edition, including the files that were inside already. It refuses too, and names each one, if it would have to change a folder that it can't write to.
 
@@ -80,25 +84,27 @@ In a repository that spans disks, a switch that's killed may leave part of a joi
 - None of its paths is empty or absolute, has a `.` or `..` part, or is both a file and a folder.
 
 **Proved of the plan** that a snapshot is written from:
-- It was made for the edition that was loaded from `--inside`, or for none with `--first`, and for the sizes that were read from `--capacity`, `--sector` and `--max-file`.
+- It was made for the edition that was loaded from `--inside`, or for none with `--first`, for the sizes that were read from `--capacity`, `--sector` and `--max-file`, and with or without the copies as `--with-script` asked.
 - Its edition is newer than the one inside.
-- The sizes of the files and pieces on a disc never add up to more than the capacity. With `--sector`, nor does the disc's load, counting its stamps and every folder above them and its whole files. No file, list or piece is larger than `--max-file`.
-- No disc has a whole file or a list at the path of an installed file, below one, or at an installed folder, or at the path of one of the new indexes.
+- The sizes of the files, pieces and copies on a disc never add up to more than the capacity. With `--sector`, nor does the disc's load, counting its stamps and every folder above them and its whole files. No file, list, piece or copy is larger than `--max-file`.
+- With `--with-script`, the first disc keeps room for the script and for this plan's import order, and no disc has a whole file or a list at or below their paths. No other disc keeps such room, and without the option none does.
+- Apart from the copies, no disc has a whole file or a list at the path of an installed file, below one, or at an installed folder, or at the path of one of the new indexes.
 - Every file of the new edition is inside already, is whole on a disc, or is split.
 - Each byte of a split file is in exactly one piece, and the pieces have nothing else. A split file isn't carried whole too, and isn't empty or the top index. Without `--sector`, it's larger than the capacity or `--max-file`.
-- Apart from the lists of what to delete, the discs have only files of the new edition that aren't inside, whole or in pieces. Each is carried once, and no two whole files or lists have the same path.
+- Apart from the copies and the lists of what to delete, the discs have only files of the new edition that aren't inside, whole or in pieces. Each is carried once, and no two whole files or lists have the same path.
 - Those lists are on the discs. The lines of one are exactly the paths that are a file in one edition and a folder in the other. The lines of the other are exactly the files that are inside and not in the new edition, apart from those at or below a path in the first.
 - The second list, of obsolete files, names no file or folder of the new edition. Any file of the new edition that's at or below a path in the first list waits in the incoming folder, or is split.
 
 The proofs stop at the plan, where "installed" and "inside" mean listed by the indexes in `--inside`. They don't say that a good edition is ever accepted.
 
-**Checked on every run:** each download's size and checksum, each joined file's checksum before its pieces are deleted, and all that import.sh checks above.
+**Checked on every run:** each download's size and checksum, each joined file's checksum before its pieces are deleted, and all that import.sh checks above. So is the import order's size: if it outgrows its room, the discs are filled again with more.
 
 **Only tested:**
 - Parsing the arguments and their units, loading the indexes' text, splitting the lists into parts that fit a disc, and finding and accepting the newest edition that can be completed.
 - Which files are split with `--sector`, and that a disc is added for pieces only when the others are full.
 - Cutting and naming the pieces, and putting them beside the stamps.
+- Writing the copies, that they're the same as those beside the discs, and that little room is wasted on them.
 - Writing the plan's folders and lists, the discs' stamps, import-order.txt and the obsolete.txt beside it, and that a written disc has no more load than the plan's. Simulated crashes, power cuts, failing disks and failing mirrors test that a snapshot is whole or absent, and that a run that's killed while it cuts a file doesn't fetch it again.
-- import.sh. The scripts in test/, which need Python, a C compiler and, as root, setpriv, run it on the built program's discs. They try drawn editions, discs in any order, missed discs, leftovers on a reused drive, damaged files and pieces, discs that were cut for another capacity, the wrong installed edition, hard and symbolic links, the operator's own files and folders, folders that the importer can't write to, a switch that can't write a byte or a joined file, an abandoned import followed by a later one, and an import that's killed or paused at each copy, rename and removal and then run again. The kills also test that a split file is whole or absent, and that the files' bytes stay within the spare room.
+- import.sh. The scripts in test/, which need Python, a C compiler and, as root, setpriv, run it on the built program's discs. They try drawn editions, the script run from the first disc, files under the copies' names, discs in any order, missed discs, leftovers on a reused drive, damaged files and pieces, discs that were cut for another capacity, the wrong installed edition, hard and symbolic links, the operator's own files and folders, folders that the importer can't write to, a switch that can't write a byte or a joined file, an abandoned import followed by a later one, and an import that's killed or paused at each copy, rename and removal and then run again. The kills also test that a split file is whole or absent, and that the files' bytes stay within the spare room.
 
 A power cut during an import isn't tested, though the switch syncs between its steps. Nor is a repository that spans several disks.
