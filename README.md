@@ -77,25 +77,31 @@ In a repository that spans disks, a switch that's killed may leave part of a joi
 
 ## What's proved, and what's tested
 
+The proofs cover reading the indexes, and the plan that says what goes on each disc. **Writing the discs and importing them are only tested.** So it's proved that the plan lets an import stop after any disc, but not that import.sh keeps the repository whole. Nor is it proved that a good edition is ever accepted.
+
+In this section:
+- A file is *inside* if the indexes in `--inside` list it.
+- The *copies* are import.sh and import-order.txt on the first disc.
+- The *lists* are the two that tell the switch what to delete.
+- The *stamps* are empty files on each disc, which tell import.sh what snapshot it's from.
+
 **Proved of reading the indexes,** whether they're a mirror's or those in `--inside`:
 - An edition's number, sections and files are exactly those in its indexes' text. No line is dropped, and no file is added.
 - Its section indexes are exactly those that its top index lists, by path, size and checksum.
 - Its top index ends with the checksum of every byte before that line, or with a plain `end`, which vouches for nothing.
 - None of its paths is empty or absolute, has a `.` or `..` part, or is both a file and a folder.
 
-**Proved of the plan** that a snapshot is written from:
-- It was made for the edition that was loaded from `--inside`, or for none with `--first`, for the sizes that were read from `--capacity`, `--sector` and `--max-file`, and with or without the copies as `--with-script` asked.
-- Its edition is newer than the one inside.
-- The sizes of the files, pieces and copies on a disc never add up to more than the capacity. With `--sector`, nor does the disc's load, counting its stamps and every folder above them and its whole files. No file, list, piece or copy is larger than `--max-file`.
-- With `--with-script`, the first disc keeps room for the script and for this plan's import order, and no disc has a whole file or a list at or below their paths. No other disc keeps such room, and without the option none does.
-- Apart from the copies, no disc has a whole file or a list at the path of an installed file, below one, or at an installed folder, or at the path of one of the new indexes.
-- Every file of the new edition is inside already, is whole on a disc, or is split.
-- Each byte of a split file is in exactly one piece, and the pieces have nothing else. A split file isn't carried whole too, and isn't empty or the top index. Without `--sector`, it's larger than the capacity or `--max-file`.
-- Apart from the copies and the lists of what to delete, the discs have only files of the new edition that aren't inside, whole or in pieces. Each is carried once, and no two whole files or lists have the same path.
-- Those lists are on the discs. The lines of one are exactly the paths that are a file in one edition and a folder in the other. The lines of the other are exactly the files that are inside and not in the new edition, apart from those at or below a path in the first.
-- The second list, of obsolete files, names no file or folder of the new edition. Any file of the new edition that's at or below a path in the first list waits in the incoming folder, or is split.
-
-The proofs stop at the plan, where "installed" and "inside" mean listed by the indexes in `--inside`. They don't say that a good edition is ever accepted.
+**Proved of the plan:**
+- **It follows the options.** It's made for the edition in `--inside`, or for none with `--first`, and for the given `--capacity`, `--sector`, `--max-file` and `--with-script`.
+- **It never goes back.** Its edition is newer than the one inside.
+- **Every disc fits.** Its bytes are within the capacity, and with `--sector` so is its load. Nothing on it is larger than `--max-file`.
+- **No disc disturbs what's inside.** No whole file or list lands on a file or folder that's inside, below such a file, or at the path of a new index.
+- **Nothing is missing.** Every file of the new edition is inside with the same contents, is whole on a disc, or is split.
+- **Nothing is extra.** Besides the copies, lists and stamps, the discs have only the edition's new and changed files. Each is carried once, either whole or in pieces. No two whole files or lists have the same path.
+- **Pieces are exact.** Each byte of a split file is in exactly one piece, and the pieces have nothing else. The top index and empty files are never split. Without `--sector`, a file is split only if it's larger than the capacity or `--max-file`.
+- **The lists are exact, and are on the discs.** One names the paths that are a file in one edition and a folder in the other. The other names the obsolete files, which the new edition has dropped, unless the first list already covers them.
+- **Deleting loses nothing that's needed.** No file or folder of the new edition is called obsolete. If a file of the new edition is at or below a path in the first list, it waits for the switch, whole or in pieces.
+- **The copies have room.** With `--with-script`, the first disc keeps enough room for them, and no whole file or list on any disc is at or below their paths. No other disc keeps such room, and without the option none does.
 
 **Checked on every run:** each download's size and checksum, each joined file's checksum before its pieces are deleted, and all that import.sh checks above. So is the import order's size: if it outgrows its room, the discs are filled again with more.
 
@@ -105,6 +111,11 @@ The proofs stop at the plan, where "installed" and "inside" mean listed by the i
 - Cutting and naming the pieces, and putting them beside the stamps.
 - Writing the copies, that they're the same as those beside the discs, and that little room is wasted on them.
 - Writing the plan's folders and lists, the discs' stamps, import-order.txt and the obsolete.txt beside it, and that a written disc has no more load than the plan's. Simulated crashes, power cuts, failing disks and failing mirrors test that a snapshot is whole or absent, and that a run that's killed while it cuts a file doesn't fetch it again.
-- import.sh. The scripts in test/, which need Python, a C compiler and, as root, setpriv, run it on the built program's discs. They try drawn editions, the script run from the first disc, files under the copies' names, discs in any order, missed discs, leftovers on a reused drive, damaged files and pieces, discs that were cut for another capacity, the wrong installed edition, hard and symbolic links, the operator's own files and folders, folders that the importer can't write to, a switch that can't write a byte or a joined file, an abandoned import followed by a later one, and an import that's killed or paused at each copy, rename and removal and then run again. The kills also test that a split file is whole or absent, and that the files' bytes stay within the spare room.
+- All of import.sh. The scripts in test/ run it on the built program's discs. They need Python, a C compiler and, as root, setpriv. They try:
+  - Random editions, files under the copies' names, and the script run from the first disc.
+  - Discs in any order, missed discs, leftovers on a reused drive, damaged files and pieces, and discs that were cut for another capacity.
+  - The wrong installed edition, hard and symbolic links, the operator's own files and folders, and an abandoned import followed by a later one.
+  - Folders that the importer can't write to, and a switch that can't write a byte or a joined file.
+  - An import that's killed or paused at each copy, rename and removal, and then run again. The kills also test that a split file is whole or absent, and that the files' bytes stay within the spare room.
 
 A power cut during an import isn't tested, though the switch syncs between its steps. Nor is a repository that spans several disks.
