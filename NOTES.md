@@ -1,7 +1,7 @@
 # Notes
 
 ## Open questions
-- **What should `--with-script` do if the two copies don't fit?** They may be too large for one disc together, or one may be larger than `--max-file`. Rule 3 is taken to come first, and a copy can't be split, so the edition is passed over like any other that's too large.
+None.
 
 ## Rules that must always hold
 1. A snapshot never mixes indexes from different editions. A top index that ends with a plain `end` is taken to be one edition's.

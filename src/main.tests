@@ -512,6 +512,36 @@ test "whatever fails, a snapshot with the script has exact copies or is absent" 
   })
 }
 
+// ## Braces in paths
+
+const braced_index = `tpl/{}/index`
+
+fn braced_section(text: Str) -> Text { listing([(`tpl/{}/x`, text), (`x{}y/z`, text)]) }
+
+fn braced_top() -> Folder {
+  Map.of_pairs([("index", sealed(top_text(4, [(braced_index, braced_section("4"))])))])
+}
+
+test "indexes with braces in their paths are accepted inside, whatever else is there" {
+  (options, own) = each(("--max-file 1K", []), ("", ["notes", ".incoming-strays/abcdef/notes"]))
+  with_mirrors(braced_top(), Map(), Map(), () => {
+    write_file("inside/{braced_index}", braced_section("4"))
+    for path in own { write_file("inside/{path}", "mine") }
+    write_file("out", "a file\n")
+    run = run_command(command("--inside inside --capacity 1M {options}".trim()))
+    expect run.exit_code == 3 and run.stdout == "" and run.stderr.contains("out")
+  })
+}
+
+test "a section index with braces in its path is named if it's missing or damaged" {
+  is_there = each(true, false)
+  with_mirrors(braced_top(), Map(), Map(), () => {
+    if is_there { write_file("inside/{braced_index}", braced_section("5")) }
+    run = run_command(command("--inside inside --capacity 1M"))
+    expect run.exit_code == 2 and run.stdout == "" and run.stderr.contains(braced_index)
+  })
+}
+
 // ## Arguments
 
 test "--with-script takes no value, wherever it stands" {
