@@ -3,14 +3,10 @@ import itertools
 import os
 import shutil
 import signal
-import subprocess
-from pathlib import Path
 
-from sealed import Repository, edition, new_folder, snapshot_of
+from sealed import Repository, edition, library, new_folder, snapshot_of
 
-KILLER = Path("kill_after.so").resolve()
-source = Path(__file__).with_name("kill_after.c")
-subprocess.run(["cc", "-shared", "-fPIC", "-o", KILLER, source, "-ldl"], check=True)
+KILLER = library("kill_after")
 
 OLD = edition(
     1,
@@ -25,7 +21,7 @@ SNAPSHOT = snapshot_of(NEW, BASE)
 
 def killing_after(changes):
     tally = new_folder() / "tally"
-    variables = {"LD_PRELOAD": str(KILLER), "KILL_AFTER": str(changes), "KILL_TALLY": str(tally)}
+    variables = {"LD_PRELOAD": KILLER, "KILL_AFTER": str(changes), "KILL_TALLY": str(tally)}
     return os.environ | variables
 
 

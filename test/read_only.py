@@ -4,16 +4,15 @@ import os
 import random
 import shutil
 
-from sealed import Repository, edition, named_in, snapshot_of
+from sealed import IS_ROOT, UNPRIVILEGED, Repository, edition, named_in, snapshot_of
 
-IS_ROOT = os.geteuid() == 0
 READ_ONLY = 0o555
 
 
 class Restricted(Repository):
     """Its folders have the given `modes` while import.sh runs, and those bind even root."""
 
-    shell = ["setpriv", "--bounding-set=-all", "--inh-caps=-all", "sh"] if IS_ROOT else ["sh"]
+    shell = UNPRIVILEGED
     modes = {}
 
     def run(self, *arguments):

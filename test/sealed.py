@@ -34,6 +34,17 @@ def serve(folder):
 MIRRORS = [serve("one"), serve("two/")]
 COPIES = ["import.sh", "import-order.txt"]
 
+# Permissions bind this shell, even for root.
+IS_ROOT = os.geteuid() == 0
+UNPRIVILEGED = ["setpriv", "--bounding-set=-all", "--inh-caps=-all", "sh"] if IS_ROOT else ["sh"]
+
+
+def library(name):
+    """Builds the C file with that name, and returns a path for LD_PRELOAD."""
+    built = Path(f"{name}.so").resolve()
+    subprocess.run(["cc", "-shared", "-fPIC", "-o", built, Path(__file__).with_name(f"{name}.c"), "-ldl"], check=True)
+    return str(built)
+
 
 def listing(files):
     lines = (f"{hashlib.sha256(data).hexdigest()} {len(data)} {path}\n" for path, data in files.items())
