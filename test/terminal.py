@@ -9,7 +9,7 @@ ENTERS = b"\n" * 100
 
 
 class AtTerminal(Repository):
-    """The operator presses Enter at any question."""
+    """The operator would press Enter at any question, and no step may read that."""
 
     shell = UNPRIVILEGED
 
@@ -17,6 +17,9 @@ class AtTerminal(Repository):
         keyboard, terminal = pty.openpty()
         os.write(keyboard, ENTERS)
         run = super().run(*arguments, stdin=terminal, env=os.environ | NOT_ROOT)
+        os.write(keyboard, b"end\n")
+        unread = b"".join(iter(lambda: os.read(terminal, 100), b"end\n"))
+        assert unread == ENTERS, f"it asked a question: {run}"
         os.close(keyboard)
         os.close(terminal)
         return run
