@@ -298,7 +298,7 @@ delete_pieces() { pieces "$1" | xargs -r rm -f; }
 join_file() {
   held=$incoming/held/$path
   trap '' XFSZ  # That signal could leave a core dump in the repository.
-  [ ! -d "$held" ] || rm -r "$held"  # It has only empty folders.
+  [ ! -d "$held" ] || rm -rf "$held"  # It has only empty folders.
   joined "$position" >"$joining" && [ "$(checksum <"$joining")" = "$sum" ] &&
     mkdir -p "${held%/*}" && mv -f "$joining" "$held" && sync -f "$incoming" || {
     rm -f "$joining"
@@ -471,7 +471,7 @@ switch() {
     join_files
     if [ -d "$incoming/held" ]; then move_in "$incoming/held"; fi
     sync -f .
-    mv "$incoming/index" index
+    mv -f "$incoming/index" index
   elif [ -d "$incoming" ] && has_lists index; then
     check_folders
   fi
@@ -487,4 +487,4 @@ case "$#:${1-}:${2-}" in
   2:disc:?*) disc "$2" ;;
   2:switch:?*) switch "$2" ;;
   *) usage ;;
-esac
+esac </dev/null  # Without a terminal, no tool asks a question.
