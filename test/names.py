@@ -1,7 +1,14 @@
 #!/usr/bin/env python3
 """Imports editions whose paths are allowed, but mean something to a shell or to one of its tools."""
-from sealed import edition, noise, snapshot_of
+import string
+
+from sealed import Repository, edition, folders_above, noise, snapshot_of
 from terminal import AtTerminal
+
+SIGNS = [sign for sign in " " + string.punctuation if sign not in "./\\"]
+WORDS = ["{}", "x{}y", "{} +", "--", "-f", "-a", "--help", "-delete", "[a]", "$x", "$(x)", "%s", "%b", "a  b ", "..."]
+# Shells use some of these bytes as their own marks.
+NAMES = [*SIGNS, *WORDS, "".join(SIGNS), "".join(map(chr, range(0xC0, 0xD0))), "あ"]
 
 
 def test_folders_with_braces_where_every_file_is_read_only():
@@ -15,6 +22,28 @@ def test_folders_with_braces_where_every_file_is_read_only():
         (sealed.folder / path).chmod(0o444)
     sealed.finish(snapshot, snapshot.discs)
     assert sealed.files() == new
+
+
+def test_any_name_in_any_role():
+    """Each name is a folder and a file that's added, changed, split, in the way and obsolete."""
+
+    def each(path, data):
+        return {path.replace("N", name): data for name in NAMES}
+
+    large = noise(10_001)
+    trees = [
+        edition(1, main=each("N/N/N", b"1") | each("N/gone/N", b"1")),
+        edition(2, main=each("N/N/N", b"2") | each("N/new/N", large), **each("N", {})),
+        edition(3, main=each("N", b"3")),
+        edition(4, main=each("N", large)),
+        edition(5, main=each("N/N", b"5")),
+        edition(6),
+    ]
+    sealed, base = Repository(), None
+    for tree in trees:
+        base = snapshot_of(tree, base, 1_000_000, max_file=10_000)
+        sealed.finish(base, base.discs * 2)
+        assert (sealed.files(), sealed.folders()) == (tree, folders_above(tree))
 
 
 for name, test in list(globals().items()):
