@@ -17,6 +17,7 @@ None.
 11. With `--with-script`, the discs alone are enough to import the snapshot, and the first disc's `import.sh` and `import-order.txt` are exactly those beside it.
 12. Without `--with-script`, no disc has those copies, the import order doesn't mention them, and files with their names are carried and imported like any others.
 13. Neither step of the import ever asks a question.
+14. A switch that exits with 0 has installed the whole edition, whatever its allowed paths are called.
 
 ## Other rules
 The owner has decided these:

@@ -330,7 +330,8 @@ move_in() {
   folders=$(find "$1" -type d -printf './%P\n')
   printf '%s\n' "$folders" | xargs -d '\n' mkdir -p
   printf '%s\n' "$folders" | while IFS= read -r folder; do
-    find "$1/$folder" -maxdepth 1 -type f -exec mv -ft "$folder" {} +
+    # find would take a {} in any of the command's words for its own.
+    folder=$folder find "$1/$folder" -maxdepth 1 -type f -exec sh -c 'mv -ft "$folder" "$@"' sh {} +
   done
 }
 
