@@ -18,6 +18,7 @@ None.
 12. Without `--with-script`, no disc has those copies, the import order doesn't mention them, and files with their names are carried and imported like any others.
 13. Neither step of the import ever asks a question.
 14. A switch that exits with 0 has installed the whole edition, whatever its allowed paths are called.
+15. A check that can't be finished never counts as passed. The step exits with 1, and changes nothing.
 
 ## Other rules
 The owner has decided these:
@@ -37,8 +38,9 @@ The rest:
 - A path can't have an empty, `.` or `..` part, a backslash or an ASCII control character, or begin with `.incoming-`.
 - An edition is passed over if an index is malformed, or if a path is listed with two contents, or as both a file and a folder.
 - A step of the import refuses, and names the link, if a file that it would check, add or delete as obsolete is a symbolic link or is below one. Other links are left alone. So a copy that was seeded with links has to have them replaced.
+- The disc step refuses if it can't list a folder on the drive, or can't enter one here that the disc has too.
 - A drive with a second `.incoming-` name at its top, such as an earlier disc's, is refused as not being a snapshot's disc.
-- If an installed section index is missing or isn't the listed one, as after a switch that was cut short, or an installed file is behind a symbolic link, any file inside could be the edition's. The disc step then also refuses to set any file aside, or to replace one with other contents, outside `.incoming-N`.
+- If an installed section index is missing or isn't the listed one, as after a switch that was cut short, or an installed file is behind a symbolic link or in a folder that can't be entered, any file inside could be the edition's. The disc step then also refuses to set any file aside, or to replace one with other contents, outside `.incoming-N`.
 - An import replaces a file, and never writes into it. So its hard links keep the old contents, and the new file has the owner and permissions of any other that the import adds.
 - Where a file becomes a folder or the reverse, the old one is listed as in the way and not as obsolete. The switch begins by deleting the installed edition's files there, and any empty folders. The rest, links included, goes into a new folder in `.incoming-strays`, and each file is named on standard output. So does a file whose section index is missing or damaged.
 - Files that an abandoned import added aren't known outside, so no later snapshot lists them as obsolete. They and its `.incoming-N` stay until they're deleted by hand. If one is a file where a later edition has a folder, or the reverse, import.sh moves it into `.incoming-strays` and says so.

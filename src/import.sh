@@ -3,12 +3,16 @@
 #
 #   import.sh disc FOLDER      copies in the disc that's mounted at FOLDER
 #   import.sh switch EDITION   installs that edition, once all its discs are in
-set -eu
+#
+# A step first checks and plans, through `ask`, and only then changes anything.
+set -euf
 export LC_ALL=C
+trap '[ $? = 0 ] || exit 1' EXIT
 
 tab=$(printf '\t')
 newline='
 '
+IFS=$newline  # An unquoted list is split into its lines.
 
 # A line for each split file that the switch has to join: its position, checksum and path, with tabs
 # between them.
@@ -19,6 +23,7 @@ has_copies=-false
 
 usage() {
   echo "usage: import.sh (disc FOLDER | switch EDITION)" >&2
+  trap - EXIT
   exit 2
 }
 
@@ -33,22 +38,100 @@ take_turn() {
   flock --nonblock 9 || { echo "Waiting for another import.sh to end."; flock 9; }
 }
 
-# Refuses, for the reason $2, if there are any paths in $1.
+lines() { [ -z "$1" ] || printf '%s\n' "$1"; }
+
+# sh overlooks a failure inside a pipe or an argument, so `ask` goes by standard error. The shell
+# reports its own failures there, and this makes sure that the tools do.
+for tool in cat cut find id sed sha256sum sort tr uniq xargs; do
+  eval "$tool() { command $tool \"\$@\" || { echo 'import.sh: $tool failed.' >&2; false; }; }"
+done
+
+# Sets the variable $1 to what the command after it prints. Refuses if any part of that fails.
+ask() {
+  answer=$(
+    set +e
+    shift
+    exec 3>&1
+    trouble=$("$@" 2>&1 >&3) && [ -z "$trouble" ] || { lines "$trouble" >&2; false; }
+  ) || refuse "A check couldn't be finished."
+  eval "$1=\$answer"
+}
+
+yes_if() { if "$@"; then echo yes; fi; }
+
+# Succeeds if the given command does. Refuses if it can't tell.
+holds() { ask verdict yes_if "$@"; [ -n "$verdict" ]; }
+
+# Refuses, for the reason $1, if the command after it prints any paths.
 refuse_any() {
-  [ -n "$1" ] || return 0
-  printf '%s\n' "$1" >&2
-  refuse "$2"
+  reason=$1
+  shift
+  ask culprits "$@"
+  lines "$culprits" >&2
+  [ -z "$culprits" ] || refuse "$reason"
 }
 
 # These print the input's lines that the given command prints too, and those that it doesn't.
 among() { { sort -u; "$@" | sort -u; } | sort | uniq -d; }
 except() { { sort -u; "$@" | sed p; } | sort | uniq -u; }
 
-# Turns names that end in NUL into lines. A line break in one becomes a byte that no index can list.
-one_per_line() { tr '\n\0' '\1\n'; }
+# Turns names that end in NUL into lines, in the form that printf's %b reads. That leaves any path
+# that an index can list as it is.
+one_per_line() { sed -z 's/\\/\\\\/g; s/\n/\\n/g' | tr '\0' '\n'; }
 
-# Runs find from each path in the input, with the expression $1.
-find_from() { sed 's|^|./|' | xargs -rd '\n' sh -c "find \"\$@\" $1" sh; }
+# Turns those lines back into names that end in NUL.
+as_names() { set -- $(cat); [ $# = 0 ] || printf './%b\0' "$@"; }
+
+# Sets $path to the name that the line $1 stands for.
+decode() { case $1 in *\\*) path=$(printf %b. "$1"); path=${path%.} ;; *) path=$1 ;; esac; }
+
+# Prints the paths in the input that pass the given test.
+those() {
+  for line in $(cat); do
+    decode "$line"
+    if "$@" "./$path"; then printf '%s\n' "$line"; fi
+  done
+}
+
+is_link() { [ -L "$1" ]; }
+exists() { [ -e "$1" ] || [ -L "$1" ]; }
+is_file() { [ -f "$1" ] && [ ! -L "$1" ]; }
+can_read() { [ -f "$1" ] && [ -r "$1" ]; }
+is_folder() { [ -d "$1" ]; }
+needs_folder() { [ ! -d "$1" ]; }
+is_other_than_folder() { [ -e "$1" ] && [ ! -d "$1" ]; }
+is_open() { [ -d "$1" ] && [ -w "$1" ] && [ -x "$1" ]; }
+can_list() { [ -d "$1" ] && [ -r "$1" ] && [ -x "$1" ]; }
+
+# No test can see what's in such a folder.
+is_shut() { [ -d "$1" ] && [ ! -x "$1" ]; }
+
+# Runs find from each path in the input that's there, with the expression $1.
+find_from() { those exists | as_names | xargs -r0 sh -c "find \"\$@\" $1" sh; }
+
+# The same, but stays out of the folders that it can't list. barred_folders names those.
+walk() { find_from "\( $1 \) , -type d ! \( -readable -executable \) -prune"; }
+
+# Runs the function $1 on the paths in the list $3, which start at the folder $2, many at a time.
+# With a fourth argument, each batch is from one folder. It uses no pipe, so any failure ends the step.
+in_batches() {
+  action=$1 from=$2 list=$3 by_folder=${4-}
+  set --
+  for line in $list; do
+    decode "$line"
+    next=$from/$path
+    if [ $# = 100 ] || { [ $# != 0 ] && [ -n "$by_folder" ] && [ "${next%/*}" != "${1%/*}" ]; }; then
+      "$action" "$@"
+      set --
+    fi
+    set -- "$@" "$next"
+  done
+  [ $# = 0 ] || "$action" "$@"
+}
+
+make_folders() { mkdir -p "$@"; }
+delete_files() { rm -f "$@"; }
+delete_if_empty() { rmdir --ignore-fail-on-non-empty "$@"; }
 
 # Runs find, with the expression after $1, on all that's to be imported from the folder $1.
 find_in() {
@@ -63,14 +146,23 @@ listed() { find "$incoming" -maxdepth 1 -name "$1-*.txt" | sort -V | xargs -r ca
 
 checksum() { sha256sum | cut -c -64; }
 
+# Prints the checksum and path of each file in the input.
+checksums() { as_names | xargs -r0 sha256sum -z | one_per_line; }
+
+# Prints the files in the input that have the checksums in the index lines $1.
+as_listed() { checksums | among listed_checksums "$1" | cut -c 69-; }
+
+listed_checksums() { lines "$1" | sed 's|^\([^ ]*\) [^ ]* |\L\1\E  ./|'; }
+
 # Succeeds if the folder $1 has just one stamp named $2, and that has the input's checksum.
-is_stamped() { [ "$(printf %s "$1/$2".*)" = "$1/$2.$(checksum)" ]; }
+is_stamped() { [ "$(set +f; printf %s "$1/$2".*)" = "$1/$2.$(checksum)" ]; }
+
+has_base() { if [ -f index ]; then cat index; fi | is_stamped "$1" base; }
 
 # $1 is a snapshot's incoming folder, here or on a disc.
 check_base() {
   [ ! -d index ] || refuse "index is a folder. Is this the top of the repository?"
-  if [ -f index ]; then cat index; fi | is_stamped "$1" base ||
-    refuse "This snapshot wasn't made for the edition that's installed."
+  holds has_base "$1" || refuse "This snapshot wasn't made for the edition that's installed."
 }
 
 # Succeeds if the top index $1 and the lists are whole, and are all from one snapshot.
@@ -84,19 +176,16 @@ with_folders() { sed -n ':up; p; s|/[^/]*$||; t up'; }
 # Prints each folder above the paths in the input once, and after those that are in it.
 folders_above() { sed -n 's|/[^/]*$||p' | uniq | with_folders | sort -ru; }
 
-# Prints the symbolic links that are at or above the paths in the input.
-links() {
-  with_folders | sort -u | sed 's|^|./|' | xargs -rd '\n' stat -c '%F %n' 2>/dev/null |
-    sed -n 's/^symbolic link //p'
-}
+# Prints the symbolic links that are at or above the paths that the given command prints.
+links() { "$@" | with_folders | sort -u | those is_link | sed 's|^|./|'; }
 
 # The import could change what a link leads to, by another name, after that had been checked.
 check_no_links() {
-  refuse_any "$(links)" "The paths above are symbolic links. Put the files or folders themselves there."
+  refuse_any "The paths above are symbolic links. Put the files or folders themselves there." links "$@"
 }
 
-# Prints the lines of the index $1 that list a file.
-lines_in() { sed '1s/^\xef\xbb\xbf//; s/\r$//' "$1" | grep ' .* ' || true; }
+# Prints the lines of the index $1 that list a file, each with a line break.
+lines_in() { sed '1s/^\xef\xbb\xbf//; s/\r$//; / .* /!d; $a\' "$1"; }
 
 paths_in() { lines_in "$1" | cut -d ' ' -f 3-; }
 
@@ -104,18 +193,13 @@ installed_sections() { [ ! -f index ] || paths_in index; }
 
 # Leaves out any that's missing or damaged, or was replaced by a switch that was cut short.
 intact_sections() {
-  [ -f index ] || return 0
-  lines_in index | while IFS= read -r line; do
-    path=${line#* * }
-    printf '%s  ./%s\n' "${line%% *}" "$path" | sha256sum --check --status 2>/dev/null || continue
-    printf '%s\n' "$path"
-  done
+  [ ! -f index ] || installed_sections | those can_read | as_listed "$(lines_in index)"
 }
 
 installed_files() {
   echo index
   installed_sections
-  intact_sections | while IFS= read -r section; do paths_in "./$section"; done
+  for section in $(intact_sections); do paths_in "./$section"; done
 }
 
 # Prints, in order, the pieces of the file at position $1 among new_lines, or of every file for '*'.
@@ -140,19 +224,20 @@ each_unjoined() {
 # Sets $copy to the whole copy of the file $1 that the switch would use.
 find_copy() { if [ -f "$incoming/held/$1" ]; then copy=./$incoming/held/$1; else copy=./$1; fi; }
 
-# Prints $unjoined's lines for the index lines in the input. A file isn't joined again if a switch
+# Prints $unjoined's lines for the index lines in $listing. A file isn't joined again if a switch
 # that was cut short has done that, since some of its pieces may be gone.
 find_unjoined() {
   set -- $(split_positions)
+  [ $# != 0 ] || return 0
   position=0
-  while IFS= read -r line; do
+  for line in $listing; do
     position=$((position + 1))
     [ "$position" = "${1-}" ] || continue
     shift
     sum=$(echo "${line%% *}" | tr A-F a-f)
     path=${line#* * }
     find_copy "$path"
-    if [ -f "$copy" ] && [ -r "$copy" ] && [ "$(checksum <"$copy")" = "$sum" ]; then continue; fi
+    if can_read "$copy" && [ "$(checksum <"$copy")" = "$sum" ]; then continue; fi
     printf '%s\t%s\t%s\n' "$position" "$sum" "$path"
   done
 }
@@ -167,7 +252,7 @@ new_lines() {
   top_lines | while IFS= read -r line; do
     section=${line#* * }
     if is_unjoined "$section"; then
-      joined "$(each_unjoined position_of "$section" | head -n 1)" | lines_in -
+      joined "$(each_unjoined position_of "$section" | sed -n 1p)" | lines_in -
     else
       find_copy "$section"
       lines_in "$copy"
@@ -175,11 +260,11 @@ new_lines() {
   done
 }
 
-new_paths() { new_lines | cut -d ' ' -f 3-; }
+new_paths() { lines "$listing" | cut -d ' ' -f 3-; }
 
-# For each whole file that the input lists, prints its checksum and the copy that the switch would use.
+# For each whole file in $listing, prints its checksum and the copy that the switch would use.
 entries() {
-  while IFS= read -r line; do
+  for line in $listing; do
     path=${line#* * }
     if is_unjoined "$path"; then continue; fi
     find_copy "$path"
@@ -206,29 +291,34 @@ refuse_damaged() {
   refuse "The files above are missing or damaged. $advice"
 }
 
-# Checks the files whose lines the function $1 prints, and sets $unjoined for them.
-check_entries() {
-  "$1" | cut -d ' ' -f 3- | check_no_links
-  if [ -n "$(split_positions)" ]; then unjoined=$("$1" | find_unjoined); fi
-  sums=$("$1" | entries)
-  is_sound=true
-  [ -z "$sums" ] || printf '%s\n' "$sums" | sha256sum --check --strict --quiet >&2 || is_sound=false
-  unjoinable=$(each_unjoined report_unjoinable)
-  if $is_sound && [ -z "$unjoinable" ]; then return; fi
-
-  [ -z "$unjoinable" ] || printf '%s\n' "$unjoinable" >&2
-  refuse_damaged
+report_damaged() {
+  sums=$(entries)
+  [ -z "$sums" ] || report=$(lines "$sums" | command sha256sum --check --strict --quiet 2>&1) ||
+    printf '%s\n' "${report:-import.sh: sha256sum failed.}"
+  each_unjoined report_unjoinable
 }
+
+# Checks the files whose lines the function $1 prints, and sets $listing and $unjoined for them.
+check_entries() {
+  ask listing "$1"
+  check_no_links new_paths
+  ask unjoined find_unjoined
+  ask damaged report_damaged
+  lines "$damaged" >&2
+  [ -z "$damaged" ] || refuse_damaged
+}
+
+# Prints what waits in held and passes the given test of find's.
+in_held() { [ ! -d "$incoming/held" ] || find "$incoming/held" "$@" -printf '%P\0' | one_per_line; }
 
 # Includes those that are still in pieces.
-waiting_files() {
-  [ ! -d "$incoming/held" ] || find "$incoming/held" ! -type d -printf '%P\n'
-  [ -z "$unjoined" ] || printf '%s\n' "$unjoined" | cut -f 3-
-}
+waiting_files() { { in_held -type f; lines "$unjoined" | cut -f 3-; } | sort -u; }
 
 # Prints the waiting files that the new edition doesn't list, as another snapshot's disc may have
 # left without its stamps.
-unlisted() { waiting_files | except new_paths; }
+unlisted() { in_held ! -type d | except new_paths; }
+
+in_incoming() { echo index; find "$incoming" -print0 | one_per_line; }
 
 refuse_mixed() {
   refuse "$incoming is incomplete or mixed. Copy any missed disc, or delete it and copy them all."
@@ -236,228 +326,265 @@ refuse_mixed() {
 
 check_edition() {
   [ -f "$incoming/index" ] || refuse "$incoming/index is missing. Was every disc copied?"
-  { echo index; find "$incoming"; } | check_no_links
-  has_lists "$incoming/index" || refuse_mixed
+  check_no_links in_incoming
+  holds has_lists "$incoming/index" || refuse_mixed
   check_base "$incoming"
-  listed obsolete | check_no_links
+  check_no_links listed obsolete
   # The section indexes have to be sound before they're read.
   check_entries top_lines
   check_entries new_lines
-  [ -z "$(unlisted)" ] || refuse_mixed
+  ask culprits unlisted
+  [ -z "$culprits" ] || refuse_mixed
 }
 
-# Succeeds if $1 is a file here and a folder in the folder $2, or the reverse.
-clashes() {
-  if [ -d "$2/$1" ]; then [ -e "$1" ] && [ ! -d "$1" ]; else [ -f "$2/$1" ] && [ -d "$1" ]; fi
-}
-
-# An abandoned import may have left a file where $1 has a folder, or the reverse. It's set aside and
-# not deleted, in case it's someone's own.
-set_strays_aside() {
-  find_in "$1" -printf './%P\0' | one_per_line | while IFS= read -r path; do
-    clashes "$path" "$1" || continue
+# An abandoned import may have left something at the paths in the list $1. It's set aside and not
+# deleted, in case it's someone's own.
+set_aside() {
+  for line in $1; do
+    decode "$line"
+    [ -e "./$path" ] || continue
     mkdir -p .incoming-strays
-    mv -v "$path" "$(mktemp -d .incoming-strays/XXXXXX)"
+    place=$(mktemp -d .incoming-strays/XXXXXX)
+    mv -v "./$path" "$place"
   done
 }
 
-# The same as clashes, for the files that are still in pieces.
-will_clash() {
-  case $unjoined$newline in
-    *"$tab$1$newline"*) [ -d "$1" ] ;;
-    *"$tab$1/"*) [ -e "$1" ] && [ ! -d "$1" ] ;;
-    *) false ;;
-  esac
-}
-
-# Prints the paths in the input that clash with the waiting files.
+# Prints what's a file here and a folder among the waiting files, or the reverse. What no longer
+# clashes was put there by a switch that was cut short.
 clashing() {
-  while IFS= read -r path; do
-    if clashes "$path" "$incoming/held" || will_clash "$path"; then printf '%s\n' "$path"; fi
-  done
+  lines "$waiting" | those is_folder
+  lines "$waiting" | folders_above | those is_other_than_folder
 }
 
-# What no longer clashes was put there by a switch that was cut short.
-in_the_way() { listed in-the-way | clashing; }
+find_in_the_way() { clashing | among listed in-the-way; }
 
-files_in_the_way() { in_the_way | find_from '! -type d -print0' | one_per_line | cut -c 3-; }
+find_strays() { clashing | except lines "$in_the_way"; }
 
-# Deletes only the installed edition's files and empty folders. Anything else is left as a stray.
-clear_the_way() {
-  [ -n "$(in_the_way)" ] || return 0
-  files_in_the_way | among installed_files | except installed_sections | xargs -rd '\n' rm -f --
-  # The section indexes go last, since a second run would need them to find the rest.
-  files_in_the_way | among installed_sections | xargs -rd '\n' rm -f --
-  in_the_way | find_from '-type d -empty -delete'
-  files_in_the_way | sed "s|.*|Moving & into .incoming-strays, since no installed index lists it.|"
+# Prints what's in the way, and all that's below it, if it passes find's test $1.
+in_the_way_with() { lines "$in_the_way" | walk "$1 -print0" | one_per_line | cut -c 3-; }
+
+# The section indexes come last, since a second run would need them to find the rest.
+sections_last() {
+  lines "$1" | except installed_sections
+  lines "$1" | among installed_sections
 }
 
-delete_pieces() { pieces "$1" | xargs -r rm -f; }
+find_old_files() { sections_last "$(in_the_way_with '! -type d' | among lines "$installed")"; }
 
-# Leaves a split file waiting like a whole one. Its pieces only go once that's safely on the disk.
+find_old_folders() { in_the_way_with '-type d' | sort -r; }
+
+find_own_files() { in_the_way_with '! -type d' | except lines "$installed"; }
+
+# Prints a line with a split file's checksum, its path and then its pieces, with tabs between them.
+join_line() { printf '%s\t%s\t%s\n' "$sum" "$path" "$(pieces "$position" | tr '\n' '\t')"; }
+
+needed_pieces() { lines "$joins" | cut -f 3- | tr '\t' '\n'; }
+
+find_spare_pieces() { pieces '*' | except needed_pieces; }
+
+missing_folders() { lines "$1" | folders_above | those needs_folder; }
+
+# Sets the lists that join_files and move_in work from.
+plan_moves() {
+  ask joins each_unjoined join_line
+  ask spare_pieces find_spare_pieces
+  ask waiting waiting_files
+  ask in_the_way find_in_the_way
+  ask strays find_strays
+  ask new_folders missing_folders "$waiting"
+  if [ -n "$in_the_way" ]; then
+    ask installed installed_files
+    ask old_files find_old_files
+    ask old_folders find_old_folders
+    ask own_files find_own_files
+  fi
+}
+
+# Takes the fields of a join_line, and leaves that file waiting like a whole one. Its pieces only go
+# once that's safely on the disk.
 join_file() {
-  held=$incoming/held/$path
-  trap '' XFSZ  # That signal could leave a core dump in the repository.
+  sum=$1 split=$2 held=$incoming/held/$2
+  shift 2
   [ ! -d "$held" ] || rm -rf "$held"  # It has only empty folders.
-  joined "$position" >"$joining" && [ "$(checksum <"$joining")" = "$sum" ] &&
+  in_batches cat . "$*" >"$joining" && [ "$(checksum <"$joining")" = "$sum" ] &&
     mkdir -p "${held%/*}" && mv -f "$joining" "$held" && sync -f "$incoming" || {
     rm -f "$joining"
-    printf 'import.sh: %s\n' "Can't write ./$path, so nothing was changed outside $incoming." \
+    printf 'import.sh: %s\n' "Can't write ./$split, so nothing was changed outside $incoming." \
       "Make room for it, and run the switch again." >&2
     exit 1
   }
-  delete_pieces "$position"
+  in_batches delete_files . "$*"
 }
 
 # Only one file at a time takes room twice, so what an earlier run left has to go first.
 join_files() {
+  trap '' XFSZ  # That signal could leave a core dump in the repository.
   joining=$incoming/joining
   rm -rf "$joining"
-  for position in $(split_positions); do
-    case $newline$unjoined in *"$newline$position$tab"*) ;; *) delete_pieces "$position" ;; esac
+  in_batches delete_files . "$spare_pieces"
+  for join in $joins; do
+    IFS=$newline$tab
+    join_file $join
+    IFS=$newline
   done
-  each_unjoined join_file
-  unjoined=
 }
 
-# Installs the files that wait in $1. Moving them needs no more room, and doesn't write into an old
-# file, which may have other names.
+# Installs waiting files that are all for one folder. Moving them needs no more room, and doesn't
+# write into an old file, which may have other names.
+install_files() {
+  folder=.${1#"$incoming/held"}
+  mv -ft "${folder%/*}" "$@"
+}
+
+# Of what's in the way, it deletes only the installed edition's files and empty folders.
 move_in() {
-  # An empty folder may be another snapshot's, and mustn't push a file aside.
-  find "$1" -mindepth 1 -type d -empty -delete
-  clear_the_way
-  set_strays_aside "$1"
-  folders=$(find "$1" -type d -printf './%P\n')
-  printf '%s\n' "$folders" | xargs -d '\n' mkdir -p
-  printf '%s\n' "$folders" | while IFS= read -r folder; do
-    # find would take a {} in any of the command's words for its own.
-    folder=$folder find "$1/$folder" -maxdepth 1 -type f -exec sh -c 'mv -ft "$folder" "$@"' sh {} +
+  in_batches delete_files . "$old_files"
+  in_batches delete_if_empty . "$old_folders"
+  for line in $own_files; do
+    printf 'Moving %s into .incoming-strays, since no installed index lists it.\n' "$line"
   done
+  set_aside "$in_the_way$newline$strays"
+  in_batches make_folders . "$new_folders"
+  in_batches install_files "$incoming/held" "$waiting" by-folder
 }
 
-obsolete_folders() { listed obsolete | folders_above; }
+obsolete_folders() { lines "$obsolete" | folders_above; }
 
-# Deletes the obsolete files, and then the folders that they leave empty, from the deepest up.
-delete_obsolete() {
-  listed obsolete | xargs -rd '\n' rm -f --
-  obsolete_folders | while IFS= read -r folder; do
-    if [ -d "$folder" ]; then printf '%s\n' "$folder"; fi
-  done | xargs -rd '\n' rmdir --ignore-fail-on-non-empty --
+find_emptied() { obsolete_folders | those is_folder; }
+
+# Sets the lists of the obsolete files, and of the folders that they may leave empty, from the
+# deepest up.
+plan_tidying() {
+  ask obsolete listed obsolete
+  ask emptied find_emptied
 }
 
 # Prints the waiting files, and all that's in the folders above the obsolete ones.
 neighbors() {
-  obsolete_folders | find_from '-mindepth 1 -maxdepth 1 -print0' | one_per_line | cut -c 3-
-  waiting_files
+  lines "$emptied" | those can_list | find_from '-mindepth 1 -maxdepth 1 -print0' | one_per_line | cut -c 3-
+  lines "$waiting"
 }
 
-lasting_folders() { neighbors | except listed obsolete | except obsolete_folders | folders_above; }
+lasting_folders() { neighbors | except lines "$obsolete" | except obsolete_folders | folders_above; }
 
-# Prints what delete_obsolete will delete, if it's there.
-obsolete_paths() { listed obsolete; obsolete_folders | except lasting_folders; }
-
-# Prints what set_strays_aside will move, apart from what clear_the_way leaves for it.
-strays() {
-  { waiting_files | find_from '-maxdepth 0 -type d' | cut -c 3-; waiting_files | folders_above; } |
-    clashing | except listed in-the-way
-}
+# Prints what the tidying will delete, if it's there.
+obsolete_paths() { lines "$obsolete"; lines "$emptied" | except lasting_folders; }
 
 # Prints the paths that are removed with all that's below them.
-cleared() { echo "$incoming"; in_the_way; }
+cleared() { echo "$incoming"; lines "$in_the_way"; }
 
 # Prints the other folders that the switch has to write to.
 changed_folders() {
-  { echo index; waiting_files; } | sed 's|^|./|; s|/[^/]*$||' | sort -u | while IFS= read -r folder; do
+  for folder in $({ echo index; lines "$waiting"; } | sed 's|^|./|; s|/[^/]*$||' | sort -u); do
     until [ -d "$folder" ]; do folder=${folder%/*}; done
     printf '%s\n' "$folder"
   done
   obsolete_paths | find_from "-maxdepth 0 -printf '%h\n'"
   # Moving a folder changes its entry for its parent.
-  strays | find_from '-maxdepth 0 -type d'
+  lines "$strays" | those is_folder | sed 's|^|./|'
 }
 
 # Prints the folders where the switch has to replace or remove something of another user's.
 shared_folders() {
   not_ours="! -uid $(id -u) -printf '%h\n'"
-  { echo index; waiting_files; obsolete_paths; strays; } | find_from "-maxdepth 0 $not_ours"
-  cleared | find_from "$not_ours"
+  { echo index; lines "$waiting"; obsolete_paths; lines "$strays"; } | find_from "-maxdepth 0 $not_ours"
+  cleared | walk "$not_ours"
 }
 
-is_open() { [ -d "$1" ] && [ -w "$1" ] && [ -x "$1" ]; }
-
 # Only its owner or root may open it with this flag, or remove others' files if it's sticky.
-is_ours() { dd if="$1" iflag=noatime count=0; }
+is_ours() { dd if="$1" iflag=noatime count=0 2>/dev/null; }
 
 # Prints the folders that the switch would have to change, and can't.
 barred_folders() {
   changed=$(changed_folders | sort -u)
-  printf '%s\n' "$changed" | while IFS= read -r folder; do
-    is_open "$folder" || printf '%s\n' "$folder"
-  done
-  obsolete_folders | find_from '-maxdepth 0 -type d ! -executable'
-  cleared | find_from '-type d \( ! -readable -o ! -empty ! \( -writable -executable \) \)'
+  for folder in $changed; do is_open "$folder" || printf '%s\n' "$folder"; done
+  lines "$emptied" | those is_shut | sed 's|^|./|'
+  cleared | walk '-type d \( ! -readable -o ! -empty ! \( -writable -executable \) \) -print'
 
-  sticky=$({ printf '%s\n' "$changed"; cleared | find_from '-type d'; } | while IFS= read -r folder; do
+  sticky=$(for folder in $changed $(cleared | walk '-type d -print'); do
     if [ -k "$folder" ] && ! is_ours "$folder"; then printf '%s\n' "$folder"; fi
   done)
-  [ -z "$sticky" ] || printf '%s\n' "$sticky" | among shared_folders
+  [ -z "$sticky" ] || lines "$sticky" | among shared_folders
 
-  if { [ -e .incoming-strays ] || [ -L .incoming-strays ]; } && ! is_open .incoming-strays; then
-    [ -z "$(strays; files_in_the_way | except installed_files)" ] || echo ./.incoming-strays
+  if [ -n "$strays$own_files" ] && exists .incoming-strays && ! is_open .incoming-strays; then
+    echo ./.incoming-strays
   fi
 }
 
-# Some of the paths that it looks for needn't be there, so find's failures are ignored.
-check_folders() {
-  refuse_any "$(set +e; barred_folders 2>/dev/null | sort -u)" \
-    "The switch has to change the folders above, and can't."
+# Prints each path that the given command prints once.
+sorted() { "$@" | sort -u; }
+
+check_folders() { refuse_any "The switch has to change the folders above, and can't." sorted barred_folders; }
+
+# Prints all that's to be imported from the disc, with a slash after each folder.
+on_disc() { find_in "$mounted" \( -type d -printf '%P/\0' -o -printf '%P\0' \) | one_per_line; }
+
+# Prints the disc's paths without those slashes.
+disc_paths() { lines "$carried" | sed 's|/$||'; }
+
+# In the form with slashes, anything at an installed file's path, and anything but a folder above one.
+taken_paths() { lines "$installed" | sed 's|$|/|' | with_folders; }
+
+# Succeeds if $1 is a file here and a folder on the disc, or the reverse.
+clashes() {
+  if [ -d "$mounted/$1" ]; then is_other_than_folder "$1"; else [ -f "$mounted/$1" ] && [ -d "$1" ]; fi
 }
 
-# Prints all that's to be imported from the disc $1, with a slash after each folder.
-on_disc() { find_in "$1" \( -type d -printf '%P/\0' -o -printf '%P\0' \) | one_per_line; }
+find_clashes() { disc_paths | those clashes; }
 
-# In that form, anything at an installed file's path, and anything but a folder above one.
-taken_paths() { installed_files | sed 's|$|/|' | with_folders; }
-
-# Prints what's here and would be lost by copying in the disc $1, apart from the import's own files.
-displaced_by() {
-  on_disc "$1" | grep -v '^\.incoming-' | while IFS= read -r entry; do
-    path=./${entry%/}
-    case $entry in
-      */) [ ! -d "$path" ] || continue ;;
-      *) if is_file "$path" && is_file "$1/$path" && cmp -s -- "$path" "$1/$path"; then continue; fi ;;
-    esac
-    if [ -e "$path" ]; then printf '%s\n' "$entry"; fi
-  done
+# Succeeds if what's here at $1 would be lost by copying in the disc.
+is_displaced() {
+  case $1 in
+    ./.incoming-*) false ;;
+    */) is_other_than_folder "${1%/}" ;;
+    *) [ -e "$1" ] && ! { is_file "$1" && is_file "$mounted/$1" && cmp -s -- "$1" "$mounted/$1"; } ;;
+  esac
 }
 
-is_file() { [ -f "$1" ] && [ ! -L "$1" ]; }
+hides_a_file() { is_link "$1" || is_shut "$1"; }
 
-# Prints the paths on the disc $1 that would harm the installed edition. A snapshot has none, but
-# they may have been left on its drive.
-harmful_on() {
-  on_disc "$1" | among taken_paths
-  # Without a section index, or through a link, the edition could need any file that's here.
-  if [ -n "$(installed_sections | except intact_sections; installed_files | links)" ]; then
-    displaced_by "$1"
-  fi
+# Without a section index, or through a link, the edition could need any file that's here.
+doubts() {
+  installed_sections | except intact_sections
+  lines "$installed" | with_folders | sort -u | those hides_a_file
 }
+
+# Prints the paths on the disc that would harm the installed edition. A snapshot has none, but they
+# may have been left on its drive.
+harmful() {
+  {
+    lines "$carried" | among taken_paths
+    [ -z "$(doubts)" ] || lines "$carried" | those is_displaced
+  } | sed 's|/$||; s|^|./|' | sort -u
+}
+
+shut_folders() { lines "$carried" | sed -n 's|/$||p' | those is_shut | sed 's|^|./|'; }
+
+find_tops() { disc_paths | sed '/\//d'; }
+
+copy_over() { cp -R --no-preserve=mode --remove-destination -t . -- "$@"; }
 
 disc() {
   take_turn
-  incoming=$(printf %s "$1"/.incoming-*)
+  mounted=$1
+  incoming=$(set +f; printf %s "$1"/.incoming-*)
   [ -d "$incoming" ] || refuse "$1 isn't a snapshot's disc."
   check_base "$incoming"
   # Without this stamp, files with the copies' names may be the edition's own.
   if [ -f "$incoming/with-script" ]; then has_copies=-true; fi
-  find_in "$1" -printf '%P\n' | check_no_links
-  refuse_any "$(harmful_on "$1" | sed 's|/$||; s|^|./|' | sort -u)" \
-    "The paths above could damage the installed edition. Were they left on the drive?"
-  set_strays_aside "$1"
-  find_in "$1" -prune -exec cp -R --no-preserve=mode --remove-destination -t . -- {} +
+  ask carried on_disc
+  ask installed installed_files
+  check_no_links disc_paths
+  refuse_any "The paths above could damage the installed edition. Were they left on the drive?" harmful
+  refuse_any "The folders above can't be entered." shut_folders
+  ask strays find_clashes
+  ask tops find_tops
+
+  set_aside "$strays"
+  in_batches copy_over "$mounted" "$tops"
 }
 
-is_installed() { [ -f index ] && head -n 1 index | grep -qx "[^0-9]*0*$1[^0-9]*"; }
+is_installed() { [ -f index ] && [ -n "$(sed -n "/^[^0-9]*0*$1[^0-9]*\$/p; q" index)" ]; }
 
 # Each step can be taken twice, so a switch that was cut short is finished by running it again.
 # The syncs keep a power cut from losing one step and keeping a later one.
@@ -465,22 +592,28 @@ switch() {
   case $1 in *[!0-9]*) usage ;; esac
   take_turn
   incoming=.incoming-$1
-  if ! is_installed "$1"; then
+  waiting= in_the_way= strays= old_files= old_folders= own_files= obsolete= emptied=
+  if ! holds is_installed "$1"; then
     check_edition
+    plan_moves
+    plan_tidying
     check_folders
     sync -f .
     join_files
-    if [ -d "$incoming/held" ]; then move_in "$incoming/held"; fi
+    move_in
     sync -f .
     mv -f "$incoming/index" index
-  elif [ -d "$incoming" ] && has_lists index; then
+  elif [ ! -d "$incoming" ]; then
+    return 0
+  # If the lists aren't whole, an earlier run had used them and begun to delete them.
+  elif holds has_lists index; then
+    plan_tidying
     check_folders
   fi
 
-  [ -d "$incoming" ] || return 0
   sync .
-  # If the lists aren't whole now, an earlier run had used them and begun to delete them.
-  if has_lists index; then delete_obsolete; fi
+  in_batches delete_files . "$obsolete"
+  in_batches delete_if_empty . "$emptied"
   rm -rf "$incoming"
 }
 
