@@ -1,6 +1,12 @@
 #!/usr/bin/env python3
 """Imports that would put something where the operator has an unlisted file."""
-from sealed import Repository, edition, noise, snapshot_of
+import itertools
+import os
+import random
+from pathlib import Path
+
+from interrupted import copy_of, is_killed
+from sealed import UNPRIVILEGED, Repository, add_files, drive_with, edition, noise, snapshot_of
 
 OLD = edition(1, main={"a": b"1"})
 BASE = snapshot_of(OLD, None)
@@ -17,6 +23,88 @@ def test_own_files_under_the_names_of_new_ones():
     assert sealed.set_aside() == {"notes": b"mine", "big": b"mine"}
     assert len(sealed.files()) == len(new) + 2
     assert "notes" in runs[0].stdout and runs[1].stdout == "" and "big" in runs[2].stdout
+
+
+# A file arrives in each way that there is: added, held, in pieces, as an index and as a leftover.
+NEW = edition(2, main={"a": b"2", "p/é": b"2", "p/big": noise(50_001), "import.sh": b"2"}, docs={"-x": b"2"})
+SNAPSHOT = snapshot_of(NEW, BASE, 1_000_000, max_file=50_000, with_script=True)
+LEFTOVERS = dict.fromkeys(["left", "p/two\nlines\n", "p/two\\nlines\\c"], b"leftover")
+DRIVE = drive_with(SNAPSHOT.discs[0], LEFTOVERS)
+ARRIVING = {path: data for path, data in (NEW | LEFTOVERS).items() if path not in OLD}
+STEPS = [("disc", DRIVE), ("disc", DRIVE), ("switch", "2")]
+
+
+def strays(sealed):
+    return sorted((Path(path).name, data) for path, data in sealed.files().items() if "-strays/" in path)
+
+
+def test_exactly_the_files_with_other_contents_are_set_aside_and_named():
+    rng = random.Random(0)
+    kinds = [lambda data: b"mine", lambda data: data, lambda data: data[:-1] + b"?", lambda data: b""]
+    alike = [{path: kind(data) for path, data in ARRIVING.items()} for kind in kinds]
+    drawn = [{path: rng.choice(kinds)(ARRIVING[path]) for path in rng.sample(sorted(ARRIVING), 4)} for _ in range(10)]
+    for own in alike + drawn:
+        sealed = Repository(OLD | own)
+        runs = [sealed.run(SNAPSHOT, *step) for step in STEPS]
+        assert all((run.returncode, run.stderr) == (0, "") for run in runs), runs
+        assert (NEW | LEFTOVERS).items() <= sealed.files().items()
+        others = {path: data for path, data in own.items() if data != ARRIVING[path]}
+        assert strays(sealed) == sorted((Path(path).name, data) for path, data in others.items()), own.keys()
+        said = "".join(run.stdout for run in runs)
+        assert all((path in said) == (path in others) for path in own.keys() & NEW.keys()), said
+
+
+def test_no_contents_are_lost_wherever_a_step_is_killed():
+    own = {"p/é": b"mine", "import.sh": b"mine too", "-x": NEW["-x"], "left": LEFTOVERS["left"]}
+    ready = Repository(OLD | own)
+    (ready.folder / "left").chmod(0o600)
+    for step in STEPS[1:]:
+        for changes in itertools.count():
+            sealed = copy_of(ready)
+            was_killed = is_killed(sealed, changes, *step)
+            for path, data in own.items():
+                assert sealed.files().get(path) == data or (Path(path).name, data) in strays(sealed), (path, changes)
+            if not was_killed:
+                break
+        ready = sealed
+    assert ready.installed() == NEW
+
+
+def test_a_file_with_the_same_contents_ends_up_like_any_that_is_added():
+    sealed = Repository(OLD | ARRIVING)
+    for path in ["-x", "import.sh"]:
+        (sealed.folder / path).chmod(0o600)
+    sealed.finish(SNAPSHOT, [DRIVE])
+    assert len({(sealed.folder / path).stat().st_mode for path in ["-x", "import.sh", "a"]}) == 1
+
+
+def test_a_file_that_cannot_be_compared_stops_the_step_that_would_replace_it():
+    for path, step in [("-x", STEPS[0]), ("import.sh", STEPS[2])]:
+        sealed = Repository(OLD)
+        sealed.shell = UNPRIVILEGED
+        sealed.copy(SNAPSHOT, [DRIVE])
+        add_files(sealed.folder, {path: b"?"})
+        (sealed.folder / path).chmod(0)
+        run = sealed.run(SNAPSHOT, *step)
+        (sealed.folder / path).chmod(0o644)
+        assert run.returncode == 1 and path in run.stderr and "Nothing was changed" in run.stderr, run
+        assert sealed.files()[path] == b"?" and not strays(sealed)
+
+
+def test_pipes_are_set_aside_too():
+    sealed = Repository(OLD)
+    for path in ["-x", "import.sh"]:
+        os.mkfifo(sealed.folder / path)
+    sealed.finish(SNAPSHOT, [DRIVE])
+    assert sealed.installed() == NEW
+    assert [path.is_fifo() for path in sealed.folder.glob(".incoming-strays/*/*")] == [True, True]
+
+
+def test_an_empty_file_where_the_first_top_index_goes():
+    sealed = Repository({"index": b""})
+    assert sealed.run(BASE, "disc", *BASE.discs).returncode == 0
+    sealed.switch(BASE)
+    assert (sealed.installed(), sealed.set_aside()) == (OLD, {"index": b""})
 
 
 for name, test in list(globals().items()):
