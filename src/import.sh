@@ -18,6 +18,9 @@ IFS=$newline  # An unquoted list is split into its lines.
 # between them.
 unjoined=
 
+# The file in .incoming-N that's written before it's renamed into place.
+scratch_name=joining
+
 # find's test for whether the disc has the operator's copies of this script and the import order.
 has_copies=-false
 
@@ -337,8 +340,14 @@ check_edition() {
   [ -z "$culprits" ] || refuse_mixed
 }
 
-# An abandoned import may have left something at the paths in the list $1. It's set aside and not
-# deleted, in case it's someone's own.
+announce_strays() {
+  for line in $1; do
+    printf 'Moving %s into .incoming-strays, since no installed index lists it.\n' "$line"
+  done
+}
+
+# An earlier import may have left what's at the paths in the list $1. It's set aside and not deleted,
+# in case it's someone's own.
 set_aside() {
   for line in $1; do
     decode "$line"
@@ -358,12 +367,23 @@ clashing() {
 
 find_in_the_way() { clashing | among listed in-the-way; }
 
-find_strays() { clashing | except lines "$in_the_way"; }
+# Prints the unlisted files that are at the waiting files' paths.
+unlisted_here() { lines "$waiting" | except lines "$installed" | those is_other_than_folder; }
+
+unlisted_twins() { unlisted_here | those is_file | as_listed "$listing"; }
+
+find_strays() {
+  clashing | except lines "$in_the_way"
+  unlisted_here | except unlisted_twins
+  # An empty file passes for no top index.
+  if [ -e index ] && [ ! -s index ]; then echo index; fi
+}
 
 # Prints what's in the way, and all that's below it, if it passes find's test $1.
 in_the_way_with() { lines "$in_the_way" | walk "$1 -print0" | one_per_line | cut -c 3-; }
 
-# The section indexes come last, since a second run would need them to find the rest.
+# The installed section indexes come last, since a second run needs them to tell that edition's files
+# from strays.
 sections_last() {
   lines "$1" | except installed_sections
   lines "$1" | among installed_sections
@@ -389,11 +409,12 @@ plan_moves() {
   ask joins each_unjoined join_line
   ask spare_pieces find_spare_pieces
   ask waiting waiting_files
+  ask moves sections_last "$waiting"
+  ask installed installed_files
   ask in_the_way find_in_the_way
   ask strays find_strays
   ask new_folders missing_folders "$waiting"
   if [ -n "$in_the_way" ]; then
-    ask installed installed_files
     ask old_files find_old_files
     ask old_folders find_old_folders
     ask own_files find_own_files
@@ -419,7 +440,7 @@ join_file() {
 # Only one file at a time takes room twice, so what an earlier run left has to go first.
 join_files() {
   trap '' XFSZ  # That signal could leave a core dump in the repository.
-  joining=$incoming/joining
+  joining=$incoming/$scratch_name
   rm -rf "$joining"
   in_batches delete_files . "$spare_pieces"
   for join in $joins; do
@@ -440,12 +461,10 @@ install_files() {
 move_in() {
   in_batches delete_files . "$old_files"
   in_batches delete_if_empty . "$old_folders"
-  for line in $own_files; do
-    printf 'Moving %s into .incoming-strays, since no installed index lists it.\n' "$line"
-  done
+  announce_strays "$own_files$newline$strays"
   set_aside "$in_the_way$newline$strays"
   in_batches make_folders . "$new_folders"
-  in_batches install_files "$incoming/held" "$waiting" by-folder
+  in_batches install_files "$incoming/held" "$moves" by-folder
 }
 
 obsolete_folders() { lines "$obsolete" | folders_above; }
@@ -525,21 +544,38 @@ disc_paths() { lines "$carried" | sed 's|/$||'; }
 # In the form with slashes, anything at an installed file's path, and anything but a folder above one.
 taken_paths() { lines "$installed" | sed 's|$|/|' | with_folders; }
 
-# Succeeds if $1 is a file here and a folder on the disc, or the reverse.
-clashes() {
-  if [ -d "$mounted/$1" ]; then is_other_than_folder "$1"; else [ -f "$mounted/$1" ] && [ -d "$1" ]; fi
+outside_incoming() { sed '/^\.incoming-/d'; }
+
+is_file_on_both() { is_file "$1" && is_file "$mounted/$1"; }
+
+checksums_on_disc() { (CDPATH= cd -P -- "$mounted" && lines "$1" | checksums); }
+
+# Prints the files that are here already, with the contents that they have on the disc.
+find_twins() {
+  both=$(lines "$carried" | outside_incoming | those is_file_on_both)
+  [ -z "$both" ] || lines "$both" | checksums | among checksums_on_disc "$both" | cut -c 69-
 }
 
-find_clashes() { disc_paths | those clashes; }
-
-# Succeeds if what's here at $1 would be lost by copying in the disc.
-is_displaced() {
+# Succeeds if there's something here that the disc's $1 can't be merged with.
+is_occupied() {
   case $1 in
-    ./.incoming-*) false ;;
     */) is_other_than_folder "${1%/}" ;;
-    *) [ -e "$1" ] && ! { is_file "$1" && is_file "$mounted/$1" && cmp -s -- "$1" "$mounted/$1"; } ;;
+    ./.incoming-*) [ -d "$1" ] ;;
+    *) [ -e "$1" ] ;;
   esac
 }
+
+find_displaced() { lines "$carried" | those is_occupied | except lines "$twins" | sed 's|/$||'; }
+
+# Prints the twins that have the group, owner and mode of a new file, and no other name. find is given
+# each one's folder first, for the group.
+like_new() {
+  lines "$twins" | sed 's|^|./|; h; s|[^/]*$||; p; g' |
+    find_from "-maxdepth 0 -type f -printf ' %G %U %m %n %p\0' -o -perm -2000 -printf %G -o -printf $(id -g)" |
+    one_per_line | sed -n "s|^\([0-9]*\) \1 $(id -u) $(printf %o $((0666 & ~$(umask)))) 1 \./\./||p"
+}
+
+find_unlike_new() { [ -z "$twins" ] || lines "$twins" | except like_new; }
 
 hides_a_file() { is_link "$1" || is_shut "$1"; }
 
@@ -554,15 +590,30 @@ doubts() {
 harmful() {
   {
     lines "$carried" | among taken_paths
-    [ -z "$(doubts)" ] || lines "$carried" | those is_displaced
+    [ -z "$(doubts)" ] || lines "$strays" | outside_incoming
   } | sed 's|/$||; s|^|./|' | sort -u
 }
 
 shut_folders() { lines "$carried" | sed -n 's|/$||p' | those is_shut | sed 's|^|./|'; }
 
-find_tops() { disc_paths | sed '/\//d'; }
+find_tops() { disc_paths | outside_incoming | sed '/\//d'; }
 
-copy_over() { cp -R --no-preserve=mode --remove-destination -t . -- "$@"; }
+# Copies in only what isn't here. A cp that has the long option may fail with the short one.
+add() {
+  if cp --update=none --version >/dev/null 2>&1; then only_new=--update=none; else only_new=-n; fi
+  cp -R --no-preserve=mode "$only_new" -t . -- "$@"
+}
+
+# Replaces each twin in the list $1 by a rename, so that its contents are never gone.
+renew() {
+  scratch=${incoming##*/}/$scratch_name
+  for line in $1; do
+    decode "$line"
+    rm -rf "$scratch"
+    cp --no-preserve=mode -- "$mounted/$path" "$scratch"
+    mv -f "$scratch" "./$path"
+  done
+}
 
 disc() {
   take_turn
@@ -573,15 +624,20 @@ disc() {
   # Without this stamp, files with the copies' names may be the edition's own.
   if [ -f "$incoming/with-script" ]; then has_copies=-true; fi
   ask carried on_disc
-  ask installed installed_files
   check_no_links disc_paths
+  ask installed installed_files
+  ask twins find_twins
+  ask strays find_displaced
   refuse_any "The paths above could damage the installed edition. Were they left on the drive?" harmful
   refuse_any "The folders above can't be entered." shut_folders
-  ask strays find_clashes
+  ask unlike_new find_unlike_new
   ask tops find_tops
 
+  announce_strays "$strays"
   set_aside "$strays"
-  in_batches copy_over "$mounted" "$tops"
+  cp -R --no-preserve=mode --remove-destination -t . -- "$incoming"
+  in_batches add "$mounted" "$tops"
+  renew "$unlike_new"
 }
 
 is_installed() { [ -f index ] && [ -n "$(sed -n "/^[^0-9]*0*$1[^0-9]*\$/p; q" index)" ]; }

@@ -1,6 +1,7 @@
 #!/usr/bin/env python3
 """Kills import.sh at each change that it makes to the disk, and then runs it again."""
 import itertools
+import shutil
 
 from interrupted import DISC, NEW, OLD, SNAPSHOT, check_finished, is_killed
 from sealed import Repository
@@ -10,7 +11,11 @@ for changes in itertools.count():
     if not is_killed(sealed, changes, "disc", DISC):
         break
     assert sealed.installed() == OLD
+    is_half_copied = sealed.files().get("new/x") == b""
     sealed.finish(SNAPSHOT, [DISC])
+    if is_half_copied:  # That could be the operator's.
+        assert sealed.set_aside() == {"x": b""}
+        shutil.rmtree(sealed.folder / ".incoming-strays")
     check_finished(sealed)
 assert changes > 5
 

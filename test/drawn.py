@@ -55,16 +55,16 @@ def check_carried(snapshot, tree, installed):
 
 
 def check_switch(sealed, snapshot, tree, installed):
-    """The switch loses no file that neither edition lists, and sets none of theirs aside."""
+    """The switch loses no file that is neither edition's, and sets none of theirs aside."""
 
-    def unlisted(*editions):
-        paths = sealed.files().keys() - {path for listed in editions for path in listed}
+    def unlisted(listed):
+        paths = {path for path, data in sealed.files().items() if path not in listed and tree.get(path) != data}
         incoming = f".incoming-{snapshot.number}/"
         return {(sealed.folder / path).stat().st_ino for path in paths if not path.startswith(incoming)}
 
-    before, set_aside = unlisted(installed, tree), len(read_tree(sealed.folder / ".incoming-strays"))
+    before, set_aside = unlisted(installed), len(read_tree(sealed.folder / ".incoming-strays"))
     said = sealed.switch(snapshot).stdout
-    assert unlisted(tree) == before
+    assert unlisted({}) == before
     assert (".incoming-strays" in said) == (len(read_tree(sealed.folder / ".incoming-strays")) > set_aside)
 
 

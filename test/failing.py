@@ -9,10 +9,11 @@ FAILER = library("fail_one")
 WRITERS = {"cp", "mkdir", "mktemp", "mv", "rm", "rmdir", "sync"}
 
 OLD = edition(1, main=dict.fromkeys(["kept", "changed", "a", "b/c", "gone/x"], b"1"))
-NEW = edition(2, main={"kept": b"1", "big": noise(1500)} | dict.fromkeys(["changed", "a/d", "b", "new/x"], b"2"))
+ADDED = dict.fromkeys(["a/d", "b", "new/x", "notes", "same"], b"2")
+NEW = edition(2, main=ADDED | {"kept": b"1", "changed": b"2", "big": noise(1500)})
 SNAPSHOT = snapshot_of(NEW, snapshot_of(OLD, None), 1_000_000, max_file=1000)
 [DISC] = SNAPSHOT.discs
-OWN = dict.fromkeys(["b/mine", "new", "big/mine"], b"mine")
+OWN = dict.fromkeys(["b/mine", "new", "big", "notes"], b"mine") | {"same": b"2"}
 
 
 def copied_in():

@@ -39,6 +39,9 @@ def test_a_file_that_is_missing_cut_short_or_damaged():
                 (sealed.folder / path).write_bytes(damaged)
             sealed.refuses(snapshot, "switch", "10")
             sealed.finish(snapshot, [disc])
+            if path == "added" and damaged is not None:  # That could be the operator's.
+                assert sealed.set_aside() == {path: damaged}
+                shutil.rmtree(sealed.folder / ".incoming-strays")
             assert sealed.files() == NEW
 
 

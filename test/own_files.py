@@ -78,6 +78,15 @@ def test_a_file_with_the_same_contents_ends_up_like_any_that_is_added():
     assert len({(sealed.folder / path).stat().st_mode for path in ["-x", "import.sh", "a"]}) == 1
 
 
+def test_a_second_copy_leaves_the_added_files_alone():
+    sealed = Repository(OLD)
+    stats = []
+    for _ in range(2):
+        sealed.copy(SNAPSHOT, [DRIVE])
+        stats.append([(sealed.folder / path).stat().st_ctime_ns for path in ["-x", "p/é", *LEFTOVERS]])
+    assert stats[0] == stats[1]
+
+
 def test_a_file_that_cannot_be_compared_stops_the_step_that_would_replace_it():
     for path, step in [("-x", STEPS[0]), ("import.sh", STEPS[2])]:
         sealed = Repository(OLD)

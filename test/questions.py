@@ -21,19 +21,20 @@ def test_no_step_asks_anything_whatever_is_read_only():
     snapshot = snapshot_of(new, snapshot_of(old, None), 1_000_000, max_file=1000)
     [disc] = snapshot.discs
     empty = ["folder/empty", ".incoming-2/held/big/empty"]
+    scratch = {".incoming-2/joining": b"cut short"}
 
     def ready():
         sealed = AtTerminal(old | {"folder/mine": b"mine"})
         sealed.copy(snapshot, [disc])
-        add_files(sealed.folder, {".incoming-2/joining": b"cut short"})
         for name in empty:
             (sealed.folder / name).mkdir(parents=True)
         return sealed
 
-    names = [*ready().files(), *empty]
+    names = [*ready().files(), *empty, *scratch]
     for read_only in [names, *([name] for name in names)]:
         sealed = ready()
         for arguments in [("disc", disc), ("switch", "2")]:
+            add_files(sealed.folder, scratch)  # Either step may use this up.
             for name in read_only:
                 (sealed.folder / name).chmod(0o555)
             run = sealed.run(snapshot, *arguments)
