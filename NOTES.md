@@ -1,7 +1,8 @@
 # Notes
 
 ## Open questions
-None.
+- **Does any repository sit on a file system that gives new files their folder's group without the setgid bit,** as one mounted with `grpid` does? For rule 17, a new file's group is taken to be its folder's if that's setgid, and otherwise the importer's. On such a file system the folders have to be made setgid.
+- **Should the disc step skip a `lost+found` that it can't read?** An ext4 drive has one. What's in it can't be checked, so by rule 15 the step refuses, until that folder is removed or made readable.
 
 ## Rules that must always hold
 1. A snapshot never mixes indexes from different editions. A top index that ends with a plain `end` is taken to be one edition's.
@@ -20,6 +21,7 @@ None.
 14. A switch that exits with 0 has installed the whole edition, whatever its allowed paths are called.
 15. A check that can't be finished never counts as passed. The step exits with 1, and changes nothing.
 16. An import never loses the contents of an unlisted file outside `.incoming-N`, wherever it stops.
+17. Every file that an import installs has the group of a new file in its folder, or the operator is warned.
 
 ## Other rules
 The owner has decided these:
@@ -43,6 +45,7 @@ The rest:
 - A drive with a second `.incoming-` name at its top, such as an earlier disc's, is refused as not being a snapshot's disc.
 - If an installed section index is missing or isn't the listed one, as after a switch that was cut short, or an installed file is behind a symbolic link or in a folder that can't be entered, any file inside could be the edition's. The disc step then also refuses to set any file aside, or to replace one with other contents, outside `.incoming-N`.
 - An import replaces a file, and never writes into it. So its hard links keep the old contents, and the new file has the owner and permissions of any other that the import adds.
+- If the importer may not give a file its folder's group, the step names that folder on standard error, installs the file all the same, and exits with 0.
 - Where a file becomes a folder or the reverse, the old one is listed as in the way and not as obsolete. The switch begins by deleting the installed edition's files there, and any empty folders. The rest, links included, goes into a new folder in `.incoming-strays`, and each file is named on standard output. So does a file whose section index is missing or damaged.
 - Files that an abandoned import added aren't known outside, so no later snapshot lists them as obsolete. They and its `.incoming-N` stay until they're deleted by hand. If a later import needs the path of one, it's treated like the operator's own.
 - An unlisted file is set aside by the step that would replace it, which is the switch if the new file waits or is split. A leftover on the drive displaces one just as the edition's file does. If the step can't read the file to compare it, it refuses.

@@ -18,6 +18,9 @@ IFS=$newline  # An unquoted list is split into its lines.
 # between them.
 unjoined=
 
+# The last folder whose files couldn't be given their group.
+warned_of=
+
 # The file in .incoming-N that's written before it's renamed into place.
 scratch_name=joining
 
@@ -450,11 +453,29 @@ join_files() {
   done
 }
 
+new_group_in() { if [ -g "$1" ]; then find "$1" -maxdepth 0 -printf %G; else echo "$own_group"; fi; }
+
+# A rename keeps a file's group. So this gives the files after $1 that of a new file in the folder $1,
+# or warns.
+give_group() {
+  folder=$1
+  shift
+  if [ -g "$folder" ]; then group=--reference=$folder; else group=+$own_group; fi
+  if chgrp -f "$group" "$@" || [ "$folder" = "$warned_of" ]; then return; fi
+
+  # That fails for another importer's files, even if they have the group already.
+  if others=$(find "$@" ! -gid "$(new_group_in "$folder")") && [ -z "$others" ]; then return; fi
+  printf "import.sh: Warning: can't give the imported files in %s the group of a new file there.\n" "$folder" >&2
+  warned_of=$folder
+}
+
 # Installs waiting files that are all for one folder. Moving them needs no more room, and doesn't
 # write into an old file, which may have other names.
 install_files() {
   folder=.${1#"$incoming/held"}
-  mv -ft "${folder%/*}" "$@"
+  folder=${folder%/*}
+  give_group "$folder" "$@"
+  mv -ft "$folder" "$@"
 }
 
 # Of what's in the way, it deletes only the installed edition's files and empty folders.
@@ -571,7 +592,7 @@ find_displaced() { lines "$carried" | those is_occupied | except lines "$twins" 
 # each one's folder first, for the group.
 like_new() {
   lines "$twins" | sed 's|^|./|; h; s|[^/]*$||; p; g' |
-    find_from "-maxdepth 0 -type f -printf ' %G %U %m %n %p\0' -o -perm -2000 -printf %G -o -printf $(id -g)" |
+    find_from "-maxdepth 0 -type f -printf ' %G %U %m %n %p\0' -o -perm -2000 -printf %G -o -printf $own_group" |
     one_per_line | sed -n "s|^\([0-9]*\) \1 $(id -u) $(printf %o $((0666 & ~$(umask)))) 1 \./\./||p"
 }
 
@@ -594,7 +615,11 @@ harmful() {
   } | sed 's|/$||; s|^|./|' | sort -u
 }
 
-shut_folders() { lines "$carried" | sed -n 's|/$||p' | those is_shut | sed 's|^|./|'; }
+disc_folders() { lines "$carried" | sed -n 's|/$||p'; }
+
+shut_folders() { disc_folders | those is_shut | sed 's|^|./|'; }
+
+missing_disc_folders() { disc_folders | those needs_folder; }
 
 find_tops() { disc_paths | outside_incoming | sed '/\//d'; }
 
@@ -611,7 +636,9 @@ renew() {
     decode "$line"
     rm -rf "$scratch"
     cp --no-preserve=mode -- "$mounted/$path" "$scratch"
-    mv -f "$scratch" "./$path"
+    twin=./$path
+    give_group "${twin%/*}" "$scratch"
+    mv -f "$scratch" "$twin"
   done
 }
 
@@ -630,11 +657,14 @@ disc() {
   ask strays find_displaced
   refuse_any "The paths above could damage the installed edition. Were they left on the drive?" harmful
   refuse_any "The folders above can't be entered." shut_folders
+  ask own_group id -g
+  ask new_folders missing_disc_folders
   ask unlike_new find_unlike_new
   ask tops find_tops
 
   announce_strays "$strays"
   set_aside "$strays"
+  in_batches make_folders . "$new_folders"  # cp may clear the setgid bit of one that it makes.
   cp -R --no-preserve=mode --remove-destination -t . -- "$incoming"
   in_batches add "$mounted" "$tops"
   renew "$unlike_new"
@@ -651,6 +681,7 @@ switch() {
   waiting= in_the_way= strays= old_files= old_folders= own_files= obsolete= emptied=
   if ! holds is_installed "$1"; then
     check_edition
+    ask own_group id -g
     plan_moves
     plan_tidying
     check_folders
@@ -658,6 +689,7 @@ switch() {
     join_files
     move_in
     sync -f .
+    give_group . "$incoming/index"
     mv -f "$incoming/index" index
   elif [ ! -d "$incoming" ]; then
     return 0
