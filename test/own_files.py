@@ -70,6 +70,20 @@ def test_no_contents_are_lost_wherever_a_step_is_killed():
     assert ready.installed() == NEW
 
 
+def test_a_switch_that_was_killed_still_knows_the_old_edition_s_files():
+    old, new = (edition(number, main={"a": b"%d" % number, "z/x": b"%d" % number}) for number in [1, 2])
+    snapshot = snapshot_of(new, snapshot_of(old, None))
+    ready = Repository(old)
+    ready.copy(snapshot, snapshot.discs)
+    for changes in itertools.count():
+        sealed = copy_of(ready)
+        if not is_killed(sealed, changes, "switch", "2"):
+            break
+        sealed.switch(snapshot)
+        assert sealed.files() == new
+    assert changes > 5
+
+
 def test_a_file_with_the_same_contents_ends_up_like_any_that_is_added():
     sealed = Repository(OLD | ARRIVING)
     for path in ["-x", "import.sh"]:

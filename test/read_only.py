@@ -4,7 +4,7 @@ import os
 import random
 import shutil
 
-from sealed import IS_ROOT, UNPRIVILEGED, Repository, edition, named_in, snapshot_of
+from sealed import IS_ROOT, UNPRIVILEGED, Repository, drive_with, edition, named_in, snapshot_of
 
 READ_ONLY = 0o555
 
@@ -166,6 +166,22 @@ def test_a_pipe_where_a_folder_has_to_be_made():
     os.mkfifo(sealed.folder / "up/new")
     sealed.switch(SNAPSHOT)
     assert outcome(sealed) == FINISHED
+
+
+def test_a_disc_step_that_cannot_see_into_a_folder():
+    [disc] = SNAPSHOT.discs
+    for modes, name in [
+        ({"own": 0o666}, "own"),
+        ({"still": 0o666}, "own/x"),  # still/k could be a link to it.
+    ]:
+        sealed = Restricted(OLD | {"own/x": b"own"})
+        sealed.modes = modes
+        assert named_in(sealed.refuses(SNAPSHOT, "disc", drive_with(disc, {"own/x": b"leftover"}))) == {name}
+
+    drive = drive_with(disc, {"up/k": b"leftover"})
+    sealed = Restricted(OLD)
+    sealed.modes = {drive / "up": 0o333}
+    assert "couldn't be finished" in sealed.refuses(SNAPSHOT, "disc", drive)
 
 
 def test_a_switch_that_has_only_tidying_left():
