@@ -49,9 +49,10 @@ The rest:
 - Where a file becomes a folder or the reverse, the old one is listed as in the way and not as obsolete. The switch begins by deleting the installed edition's files there, and any empty folders. The rest, links included, goes into a new folder in `.incoming-strays`, and each file is named on standard output. So does a file whose section index is missing or damaged.
 - Files that an abandoned import added aren't known outside, so no later snapshot lists them as obsolete. They and its `.incoming-N` stay until they're deleted by hand. If a later import needs the path of one, it's treated like the operator's own.
 - An unlisted file is set aside by the step that would replace it, which is the switch if the new file waits or is split. A leftover on the drive displaces one just as the edition's file does. If the step can't read the file to compare it, it refuses.
-- An unlisted file that has a new file's contents is replaced by a rename. The disc step leaves it alone if it has a new file's owner, group and mode, and no other name.
+- An unlisted file that has a whole new file's contents is replaced by a rename. The disc step leaves it alone if it has a new file's owner, group and mode, and no other name.
 - A switch that's cut short after it has deleted a section index that was in the way can no longer tell that section's files from the operator's. The next run sets aside those that it replaces.
 - The folders that the switch has to change include the parent of one that it deletes, a stray folder that it moves, `.incoming-strays` if something goes there, and every folder that isn't empty in `.incoming-N` or in one that becomes a file. It can't change another user's sticky folder where it has to replace or remove another user's file.
+- Until a switch has finished tidying up, a file at an obsolete path is taken to be the old edition's.
 - The switch deletes a folder that its obsolete files leave empty, and no other empty folder.
 - Every disc has two stamps in its `.incoming-N`, which are empty files with a checksum in their names. One identifies the top index that has to be installed, and the other the new top index and the lists.
 - The disc with the copies has a third stamp, `.incoming-N/with-script`, which the import order counts like the other two. On a disc without it, `import.sh` and `import-order.txt` are ordinary files.

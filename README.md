@@ -18,7 +18,7 @@ That includes the stamps, the lists and the hidden folders. The load is an estim
 
 A file that's too large for a disc is carried in pieces, which use up the room that the whole files leave. So is one that's larger than `--max-file`, which is optional, has the same units, and is meant for FAT32 drives. With it, no file on a disc is larger. Only the top index, a line of a list and an empty file can't be split, and an edition is passed over if one of those doesn't fit. `--out` needs room for each split file twice while it's cut.
 
-With `--with-script`, the top of the first disc also has import.sh and import-order.txt, so the discs are all that has to be carried. Those two copies count toward that disc's capacity, its load and `--max-file`, and take about 19 KB with a short import order. They can't be split, and an edition is passed over if they don't fit. The summary line and the import order don't count them.
+With `--with-script`, the top of the first disc also has import.sh and import-order.txt, so the discs are all that has to be carried. Those two copies count toward that disc's capacity, its load and `--max-file`, and take about 26 KB with a short import order. They can't be split, and an edition is passed over if they don't fit. The summary line and the import order don't count them.
 
 | In carried/edition-7/ | |
 |-|-|
@@ -54,7 +54,7 @@ A section index has just a `SHA256 SIZE PATH` line for each file. Checksums are 
 
 A disc only adds files. Indexes, pieces, and files that replace others, wait in a folder such as `.incoming-7` until every disc is in, so the old edition stays whole wherever the import stops.
 
-Each snapshot comes with [import.sh](src/import.sh), which needs GNU's tools and flock. With `--with-script`, copy it from the first disc to your home folder, or run it from that disc. Otherwise it isn't on the discs, so carry it in once, and again when it changes. Keep it outside the repository. At the top of the repository, copy in each disc from where it's mounted, and then switch to the new edition:
+Each snapshot comes with [import.sh](src/import.sh), which needs GNU's tools (coreutils 8.30 or later) and flock. With `--with-script`, copy it from the first disc to your home folder, or run it from that disc. Otherwise it isn't on the discs, so carry it in once, and again when it changes. Keep it outside the repository. At the top of the repository, copy in each disc from where it's mounted, and then switch to the new edition:
 
     sh ~/import.sh disc /media/disc
     sh ~/import.sh switch 7
@@ -63,13 +63,17 @@ The disc step leaves the two copies on the first disc, which it knows by the emp
 
 Both steps exit with 1, and change nothing, unless the installed top index is the one that the snapshot was made for and none of the files that they use is reached by a symbolic link. The switch also refuses if a list of what to delete is incomplete, if it finds another snapshot's files waiting, or if any file of the new edition is missing or damaged, as after a missed disc. To find out, it reads the whole edition, including the files that were inside already. It refuses too, and names each one, if it would have to change a folder that it can't write to.
 
+A step that can't finish one of its checks exits with 1 and changes nothing too, as when it can't read a folder on the drive or has no room for temporary files. A large repository needs those, and `TMPDIR` says where they go. Neither step ever asks a question.
+
 Once it has checked everything, the switch joins the split files in `.incoming-7`, one at a time, so it needs as much spare room as the largest has bytes. If it can't write one, it names it and exits with 1, having changed nothing outside that folder. Make room, and run it again. If a piece is missing or damaged, it refuses and names the file. For a damaged piece it also names the disc to copy in again. If discs that were cut for different capacities have been mixed, it may ask you to delete `.incoming-7` and copy one set again.
 
 A piece is named `piece.POSITION.START.DISC.SHA256`. POSITION is where its file is first listed, counting from 1 through the top index's entries and then each section's. START is its offset in that file, and the checksum is its own.
 
 The disc step copies whatever else is on the drive too. But it refuses, and names each path, if that would replace or set aside a file or an index of the installed edition, or if the drive has anything named `index` at its top.
 
-Where a folder becomes a file, any file in it that the installed edition doesn't list goes into `.incoming-strays`, and the switch says so.
+A file that the installed edition doesn't list is never overwritten with other contents. The step that needs its path moves it into `.incoming-strays`, and names it. So it does where a folder has to go there, or where the file is in a folder that becomes a file. The import can't tell whose a file is, so what an abandoned or cut-short import left may go there too. Look through that folder, and delete what you don't need.
+
+Each file that's installed gets the group of a new file in its folder: the folder's if that's setgid, and otherwise the importer's. If the importer isn't allowed to give it that group, the step finishes, but warns and names the folder. Access control lists aren't handled, so a replaced or joined file doesn't get its folder's default list. On a file system that passes a folder's group on without the setgid bit, as with `grpid`, set that bit all the same.
 
 A step waits for any other that's still running in the repository. If either is cut short, run it again. Do that at once for the switch, which isn't atomic: until it has moved the top index, the repository may have parts of both editions. Once that edition is installed, the switch only finishes tidying up.
 
@@ -111,11 +115,13 @@ In this section:
 - Cutting and naming the pieces, and putting them beside the stamps.
 - Writing the copies, that they're the same as those beside the discs, and that little room is wasted on them.
 - Writing the plan's folders and lists, the discs' stamps, import-order.txt and the obsolete.txt beside it, and that a written disc has no more load than the plan's. Simulated crashes, power cuts, failing disks and failing mirrors test that a snapshot is whole or absent, and that a run that's killed while it cuts a file doesn't fetch it again.
-- All of import.sh. The scripts in test/ run it on the built program's discs. They need Python, a C compiler and, as root, setpriv. They try:
+- All of import.sh. The scripts in test/ run it on the built program's discs. They need Python, a C compiler and, as root, setpriv. The one for groups only runs as root. They try:
   - Random editions, files under the copies' names, and the script run from the first disc.
   - Discs in any order, missed discs, leftovers on a reused drive, damaged files and pieces, and discs that were cut for another capacity.
   - The wrong installed edition, hard and symbolic links, the operator's own files and folders, and an abandoned import followed by a later one.
   - Folders that the importer can't write to, and a switch that can't write a byte or a joined file.
-  - An import that's killed or paused at each copy, rename and removal, and then run again. The kills also test that a split file is whole or absent, and that the files' bytes stay within the spare room.
+  - Paths with every sign in them, read-only files at a terminal, and setgid folders whose groups the importer is or isn't in.
+  - No room for temporary files, and the steps' programs and forks failing one at a time. test/ tries a sample of those, and slow/failing_everywhere.py tries them all.
+  - An import that's killed or paused at each copy, rename and removal, and then run again. The kills also test that a split file is whole or absent, that the files' bytes stay within the spare room, and that no unlisted file's contents are lost.
 
 A power cut during an import isn't tested, though the switch syncs between its steps. Nor is a repository that spans several disks.
