@@ -44,6 +44,8 @@ take_turn() {
   flock --nonblock 9 || { echo "Waiting for another import.sh to end."; flock 9; }
 }
 
+# ## Checks that have to finish
+
 lines() { [ -z "$1" ] || printf '%s\n' "$1"; }
 
 # sh overlooks a failure inside a pipe or an argument, so `ask` goes by standard error. The shell
@@ -76,6 +78,8 @@ refuse_any() {
   lines "$culprits" >&2
   [ -z "$culprits" ] || refuse "$reason"
 }
+
+# ## Lists of paths
 
 # These print the input's lines that the given command prints too, and those that it doesn't.
 among() { { sort -u; "$@" | sort -u; } | sort | uniq -d; }
@@ -147,6 +151,8 @@ find_in() {
     "$has_copies" \( -path '*/./import.sh' -o -path '*/./import-order.txt' \) -prune -o "$@"
 }
 
+# ## Stamps and indexes
+
 # Prints the list of paths named $1, which may have come in several parts.
 listed() { find "$incoming" -maxdepth 1 -name "$1-*.txt" | sort -V | xargs -r cat; }
 
@@ -207,6 +213,8 @@ installed_files() {
   installed_sections
   for section in $(intact_sections); do paths_in "./$section"; done
 }
+
+# ## The switch: checking the edition
 
 # Prints, in order, the pieces of the file at position $1 among new_lines, or of every file for '*'.
 # Each is named piece.POSITION.START.DISC.CHECKSUM.
@@ -343,6 +351,8 @@ check_edition() {
   [ -z "$culprits" ] || refuse_mixed
 }
 
+# ## Strays and groups, for both steps
+
 announce_strays() {
   for line in $1; do
     printf 'Moving %s into .incoming-strays, since no installed index lists it.\n' "$line"
@@ -361,6 +371,24 @@ set_aside() {
   done
 }
 
+new_group_in() { if [ -g "$1" ]; then find "$1" -maxdepth 0 -printf %G; else echo "$own_group"; fi; }
+
+# A rename keeps a file's group. So this gives the files after $1 that of a new file in the folder $1,
+# or warns.
+give_group() {
+  folder=$1
+  shift
+  if [ -g "$folder" ]; then group=--reference=$folder; else group=+$own_group; fi
+  if chgrp -f "$group" "$@" || [ "$folder" = "$warned_of" ]; then return; fi
+
+  # That fails for another importer's files, even if they have the group already.
+  if others=$(find "$@" ! -gid "$(new_group_in "$folder")") && [ -z "$others" ]; then return; fi
+  printf "import.sh: Warning: can't give the imported files in %s the group of a new file there.\n" "$folder" >&2
+  warned_of=$folder
+}
+
+# ## The switch: joining and moving
+
 # Prints what's a file here and a folder among the waiting files, or the reverse. What no longer
 # clashes was put there by a switch that was cut short.
 clashing() {
@@ -373,6 +401,7 @@ find_in_the_way() { clashing | among listed in-the-way; }
 # Prints the unlisted files that are at the waiting files' paths.
 unlisted_here() { lines "$waiting" | except lines "$installed" | those is_other_than_folder; }
 
+# Those that have the waiting file's contents.
 unlisted_twins() { unlisted_here | those is_file | as_listed "$listing"; }
 
 find_strays() {
@@ -405,7 +434,7 @@ needed_pieces() { lines "$joins" | cut -f 3- | tr '\t' '\n'; }
 
 find_spare_pieces() { pieces '*' | except needed_pieces; }
 
-missing_folders() { lines "$1" | folders_above | those needs_folder; }
+missing_folders() { lines "$waiting" | folders_above | those needs_folder; }
 
 # Sets the lists that join_files and move_in work from.
 plan_moves() {
@@ -416,7 +445,7 @@ plan_moves() {
   ask installed installed_files
   ask in_the_way find_in_the_way
   ask strays find_strays
-  ask new_folders missing_folders "$waiting"
+  ask new_folders missing_folders
   if [ -n "$in_the_way" ]; then
     ask old_files find_old_files
     ask old_folders find_old_folders
@@ -447,26 +476,10 @@ join_files() {
   rm -rf "$joining"
   in_batches delete_files . "$spare_pieces"
   for join in $joins; do
-    IFS=$newline$tab
+    IFS=$newline$tab  # The first is what "$*" puts between the pieces.
     join_file $join
     IFS=$newline
   done
-}
-
-new_group_in() { if [ -g "$1" ]; then find "$1" -maxdepth 0 -printf %G; else echo "$own_group"; fi; }
-
-# A rename keeps a file's group. So this gives the files after $1 that of a new file in the folder $1,
-# or warns.
-give_group() {
-  folder=$1
-  shift
-  if [ -g "$folder" ]; then group=--reference=$folder; else group=+$own_group; fi
-  if chgrp -f "$group" "$@" || [ "$folder" = "$warned_of" ]; then return; fi
-
-  # That fails for another importer's files, even if they have the group already.
-  if others=$(find "$@" ! -gid "$(new_group_in "$folder")") && [ -z "$others" ]; then return; fi
-  printf "import.sh: Warning: can't give the imported files in %s the group of a new file there.\n" "$folder" >&2
-  warned_of=$folder
 }
 
 # Installs waiting files that are all for one folder. Moving them needs no more room, and doesn't
@@ -487,6 +500,8 @@ move_in() {
   in_batches make_folders . "$new_folders"
   in_batches install_files "$incoming/held" "$moves" by-folder
 }
+
+# ## The switch: tidying, and the folders that it needs
 
 obsolete_folders() { lines "$obsolete" | folders_above; }
 
@@ -556,6 +571,8 @@ sorted() { "$@" | sort -u; }
 
 check_folders() { refuse_any "The switch has to change the folders above, and can't." sorted barred_folders; }
 
+# ## The disc step
+
 # Prints all that's to be imported from the disc, with a slash after each folder.
 on_disc() { find_in "$mounted" \( -type d -printf '%P/\0' -o -printf '%P\0' \) | one_per_line; }
 
@@ -571,7 +588,7 @@ is_file_on_both() { is_file "$1" && is_file "$mounted/$1"; }
 
 checksums_on_disc() { (CDPATH= cd -P -- "$mounted" && lines "$1" | checksums); }
 
-# Prints the files that are here already, with the contents that they have on the disc.
+# A twin is a file that's here already, with the contents of the one that's arriving.
 find_twins() {
   both=$(lines "$carried" | outside_incoming | those is_file_on_both)
   [ -z "$both" ] || lines "$both" | checksums | among checksums_on_disc "$both" | cut -c 69-
@@ -670,6 +687,8 @@ disc() {
   renew "$unlike_new"
 }
 
+# ## The switch
+
 is_installed() { [ -f index ] && [ -n "$(sed -n "/^[^0-9]*0*$1[^0-9]*\$/p; q" index)" ]; }
 
 # Each step can be taken twice, so a switch that was cut short is finished by running it again.
@@ -678,6 +697,7 @@ switch() {
   case $1 in *[!0-9]*) usage ;; esac
   take_turn
   incoming=.incoming-$1
+  # A switch that has only tidying left doesn't plan all of these.
   waiting= in_the_way= strays= old_files= old_folders= own_files= obsolete= emptied=
   if ! holds is_installed "$1"; then
     check_edition
