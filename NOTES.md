@@ -1,9 +1,5 @@
 # Notes
 
-## Open questions
-- **Does any repository sit on a file system that gives new files their folder's group without the setgid bit,** as one mounted with `grpid` does? For rule 17, a new file's group is taken to be its folder's if that's setgid, and otherwise the importer's. On such a file system the folders have to be made setgid.
-- **Should the disc step skip a `lost+found` that it can't read?** An ext4 drive has one. What's in it can't be checked, so by rule 15 the step refuses, until that folder is removed or made readable.
-
 ## Rules that must always hold
 1. A snapshot never mixes indexes from different editions. A top index that ends with a plain `end` is taken to be one edition's.
 2. A snapshot never goes back before the edition already imported.

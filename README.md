@@ -73,11 +73,16 @@ The disc step copies whatever else is on the drive too. But it refuses, and name
 
 A file that the installed edition doesn't list is never overwritten with other contents. The step that needs its path moves it into `.incoming-strays`, and names it. So it does where a folder has to go there, or where the file is in a folder that becomes a file. The import can't tell whose a file is, so what an abandoned or cut-short import left may go there too. Look through that folder, and delete what you don't need.
 
-Each file that's installed gets the group of a new file in its folder: the folder's if that's setgid, and otherwise the importer's. If the importer isn't allowed to give it that group, the step finishes, but warns and names the folder. Access control lists aren't handled, so a replaced or joined file doesn't get its folder's default list. On a file system that passes a folder's group on without the setgid bit, as with `grpid`, set that bit all the same.
+Each file that's installed gets the group of a new file in its folder: the folder's if that's setgid, and otherwise the importer's. If the importer isn't allowed to give it that group, the step finishes, but warns and names the folder. Access control lists aren't handled, so a replaced or joined file doesn't get its folder's default list.
 
 A step waits for any other that's still running in the repository. If either is cut short, run it again. Do that at once for the switch, which isn't atomic: until it has moved the top index, the repository may have parts of both editions. Once that edition is installed, the switch only finishes tidying up.
 
 In a repository that spans disks, a switch that's killed may leave part of a joined file at its path until it's run again.
+
+## Limits
+
+- The disc step refuses a drive with a folder that it can't read, such as ext4's `lost+found`. Remove that folder, or make it readable.
+- On a file system that passes a folder's group on without the setgid bit, as with `grpid`, make the folders setgid all the same. Otherwise replaced and joined files get the importer's group, with no warning.
 
 ## What's proved, and what's tested
 
