@@ -77,6 +77,15 @@ fn wrote(number: Int, stderr: Str = "") -> CommandResult {
   CommandResult { stdout: "Wrote edition-{number}: 4 files on 2 discs, 1 obsolete.\n", stderr }
 }
 
+// A run only turns to --out once it has accepted its arguments and the indexes in --inside. So with
+// a file at `out`, exit 3 shows that they were accepted, whatever the mirrors have. Wrong ones
+// give 2.
+fn expect_accepted(arguments: Str) {
+  write_file("out", "a file\n")
+  run = run_command(arguments)
+  expect run.exit_code == 3 and run.stdout == "" and run.stderr.contains("out")
+}
+
 // ## The sealed network
 
 fn below(folder: Folder, prefix: Str) -> Folder {
@@ -305,9 +314,7 @@ test "a torn top index isn't taken for what's inside" {
 
 test "a top index with the right checksum is accepted inside" {
   with_mirrors(two_sections(8), two_sections(9), two_sections(9), () => {
-    write_file("out", "a file\n")
-    run = run_command(command("--inside inside --capacity 4600M"))
-    expect run.exit_code == 3 and run.stdout == "" and run.stderr.contains("out")
+    expect_accepted(command("--inside inside --capacity 4600M"))
   })
 }
 
@@ -527,9 +534,7 @@ test "indexes with braces in their paths are accepted inside, whatever else is t
   with_mirrors(braced_top(), Map(), Map(), () => {
     write_file("inside/{braced_index}", braced_section("4"))
     for path in own { write_file("inside/{path}", "mine") }
-    write_file("out", "a file\n")
-    run = run_command(command("--inside inside --capacity 1M {options}".trim()))
-    expect run.exit_code == 3 and run.stdout == "" and run.stderr.contains("out")
+    expect_accepted(command("--inside inside --capacity 1M {options}".trim()))
   })
 }
 
@@ -546,32 +551,55 @@ test "a section index with braces in its path is named if it's missing or damage
 
 test "--with-script takes no value, wherever it stands" {
   with_mirrors(two_sections(8), two_sections(9), two_sections(9), () => {
-    write_file("out", "a file\n")
-    run = run_command(
+    expect_accepted(
       each(
         command("--first --capacity 4600M --with-script"),
         command("--inside inside --capacity 4600M --sector 2KiB --max-file 4095MiB --with-script"),
         "--with-script {command("--first --capacity 650MiB")}",
       )
     )
-    expect run.exit_code == 3 and run.stdout == "" and run.stderr.contains("out")
   })
 }
 
 test "the largest file's size is accepted with a unit, even above the capacity" {
   sizes = each("4600M --sector 2KiB --max-file 4095MiB", "650MiB --max-file 8G")
   with_mirrors(Map(), sample(1), sample(1), () => {
-    write_file("out", "a file\n")
-    run = run_command(command("--first --capacity {sizes}"))
-    expect run.exit_code == 3 and run.stdout == "" and run.stderr.contains("out")
+    expect_accepted(command("--first --capacity {sizes}"))
   })
 }
 
 test "a sector's size is accepted with a unit" {
   with_mirrors(Map(), sample(1), sample(1), () => {
-    write_file("out", "a file\n")
-    run = run_command(command("--first --capacity 4600M --sector 2KiB"))
-    expect run.exit_code == 3 and run.stdout == "" and run.stderr.contains("out")
+    expect_accepted(command("--first --capacity 4600M --sector 2KiB"))
+  })
+}
+
+test "an index inside may have CR LF, capital hex digits and no last line break" {
+  inside: Folder = Map.of_pairs([
+    (
+      "index",
+      "edition 5\r\ne1e9c63f7df284b3ae8d3e03142dea70ce4b564e3b50a86102c51408ad0adfa3 82 main/index\r\nend",
+    ),
+    (
+      "main/index",
+      "6B86B273FF34FCE19D6B804EFF5A3F5747ADA4EAA22F1D49C01E52DDB7875B4B 1 pool/é b.tar\r\n",
+    ),
+  ])
+  with_mirrors(
+    inside,
+    Map(),
+    Map(),
+    () => expect_accepted(command("--inside inside --capacity 4.7G")),
+  )
+}
+
+test "a path that's listed inside as both a file and a folder is named" {
+  inside =
+    tree_of(5, [("pool/a", "1"), ("pool/a/b", "2")]).filter((path, _) => path.ends_with("index"))
+  with_mirrors(inside, Map(), Map(), () => {
+    run = run_command(command("--inside inside --capacity 1M"))
+    expect run.exit_code == 2 and run.stdout == ""
+    expect run.stderr.contains("pool/a is listed as both a file and a folder")
   })
 }
 
@@ -670,9 +698,10 @@ test "bad arguments are refused before any mirror is called" {
       (command("--first --capacity 4600M --max-file 0"), "--max-file has to be a size"),
       (command("--first --capacity 4600M --max-file large"), "--max-file has to be a size"),
       ("ftp://a.example http://b.example --first --capacity 1M --out out", "mirror 1 has to be"),
+      ("https://a.example ftp://b.example --first --capacity 1M --out out", "mirror 2 has to be"),
     ] {
       run = run_command(arguments)
-      expect run.exit_code == 2 and run.stderr.contains(message)
+      expect run.exit_code == 2 and run.stdout == "" and run.stderr.contains(message)
     }
 
     expect Peers.requested.is_empty()
