@@ -86,6 +86,18 @@ fn expect_accepted(arguments: Str) {
   expect run.exit_code == 3 and run.stdout == "" and run.stderr.contains("out")
 }
 
+// Runs the command while anything may fail. If it reports success, a power cut mustn't undo that.
+// If it leaves no snapshot, it has to have failed, and a second run has to end with `expected`.
+// Either way there's then a snapshot, and the caller checks that it's whole.
+fn write_despite_faults(arguments: Str, expected: CommandResult) {
+  run = simulate(() => run_command(arguments))
+  if run.exit_code == 0 { power_loss() }
+  if read_folder("out/edition-").is_empty() {
+    expect run.exit_code != 0
+    expect run_command(arguments) == expected
+  }
+}
+
 // ## The sealed network
 
 fn below(folder: Folder, prefix: Str) -> Folder {
@@ -398,11 +410,14 @@ fn digits(count: Int) -> Text {
 
 const with_large_file: samples.Files = [("pool/large", digits(301))]
 
+fn wrote_large_file() -> CommandResult {
+  CommandResult { stdout: "Wrote edition-2: 3 files on 2 discs, 3 obsolete.\n" }
+}
+
 test "a file that no disc holds is carried in pieces, and counts once" {
   large = tree_of(2, with_large_file)
   with_mirrors(sample(1), large, large, () => {
-    expect run_command(command())
-      == CommandResult { stdout: "Wrote edition-2: 3 files on 2 discs, 3 obsolete.\n" }
+    expect run_command(command()) == wrote_large_file()
     expect imported(sample(1), 2) == large
     expect read_folder("out/.work/").is_empty()
   })
@@ -440,12 +455,7 @@ test "wherever a run is killed while it cuts a file, the next one doesn't fetch 
 test "whatever fails, a snapshot with pieces is whole or absent" {
   large = tree_of(2, with_large_file)
   with_mirrors(sample(1), large, large, () => {
-    run = simulate(() => run_command(command()))
-    if run.exit_code == 0 { power_loss() }
-    if read_folder("out/edition-").is_empty() {
-      expect run.exit_code != 0 and run_command(command()).exit_code == 0
-    }
-
+    write_despite_faults(command(), wrote_large_file())
     expect imported(sample(1), 2) == large
   })
 }
@@ -506,13 +516,8 @@ test "if the order doesn't fit beside the script, there's no snapshot" {
 
 test "whatever fails, a snapshot with the script has exact copies or is absent" {
   with_mirrors(Map(), sample(2), sample(2), () => {
-    arguments = command("--first --capacity 1M --with-script")
-    run = simulate(() => run_command(arguments))
-    if run.exit_code == 0 { power_loss() }
-    if read_folder("out/edition-").is_empty() {
-      expect run.exit_code != 0 and run_command(arguments).exit_code == 0
-    }
-
+    summary = CommandResult { stdout: "Wrote edition-2: 5 files on 1 disc, 0 obsolete.\n" }
+    write_despite_faults(command("--first --capacity 1M --with-script"), summary)
     expect has_exact_copies("out/edition-2")
     expect read_file_bytes("out/edition-2/disc-001/import.sh") == copy script.text
     expect read_file("out/edition-2/disc-001/.incoming-2/with-script") == ""
@@ -757,13 +762,7 @@ test "wherever a run is killed once it has everything, the next one fetches no f
 
 test "whatever fails, the snapshot is whole or absent, and another run finishes it" {
   with_mirrors(sample(1), sample(2), sample(2), () => {
-    run = simulate(() => run_command(command()))
-    if run.exit_code == 0 { power_loss() }
-    if read_folder("out/edition-").is_empty() {
-      expect run.exit_code != 0
-      expect run_command(command()) == wrote(2)
-    }
-
+    write_despite_faults(command(), wrote(2))
     expect imported(sample(1), 2) == sample(2)
     expect read_folder("out/edition-2/indexes/")
       == sample(2).filter((path, _) => path.ends_with("index"))
