@@ -69,7 +69,10 @@ fn with_mirrors(inside: Folder, one: Folder, two: Folder, scene: fn()) {
   })
 }
 
-fn command(options: Str = "--inside inside --capacity 300") -> Text {
+// It's so small that a sample's update takes two discs.
+const usual_capacity = 300
+
+fn command(options: Str = "--inside inside --capacity {usual_capacity}") -> Text {
   "{peer_address("one")} {peer_address("two")} --out out {options}"
 }
 
@@ -128,30 +131,54 @@ fn joined(incoming: Folder, target: Folder) -> Folder {
   files
 }
 
-// Imports a snapshot as import.sh does, checks the rules after each disc, and returns the result.
-fn imported(inside: Folder, number: Int) -> Folder {
-  snapshot = read_folder("out/edition-{number}/")
-  var repository = copy inside
+// What a disc brings in, apart from its stamps. The operator's copies stay on a disc whose stamp
+// says that it has them.
+fn cargo_of(disc: Folder, number: Int) -> Folder {
+  has_copies = disc.has(".incoming-{number}/with-script")
+  var cargo: Folder = Map()
+  for path, text in disc {
+    if ["base.", "switch.", "with-script"].any(
+      stamp => path.starts_with(".incoming-{number}/{stamp}")
+    ) {
+      expect text == ""
+    } else if not (has_copies and (path == "import.sh" or path == "import-order.txt")) {
+      cargo[path] = text
+    }
+  }
+
+  cargo
+}
+
+// Each disc has to fit `capacity`, and may neither replace a file nor install an index.
+fn after_discs(take repository: Folder, snapshot: Folder, number: Int, capacity: Int) -> Folder {
   steps = snapshot["import-order.txt"].lines().filter(line => line.contains("Copy the contents"))
   for name in steps.join(" ").words().filter(word => word.starts_with("disc-")) {
     disc = below(snapshot, "{name}/")
-    expect disc.values().sum(text => text.size) <= 300
-    for path, text in disc {
-      if ["base", "switch"].any(stamp => path.starts_with(".incoming-{number}/{stamp}.")) {
-        expect text == ""  // Every disc has the stamps.
-        continue
-      }
-
+    expect disc.values().sum(text => text.size) <= capacity
+    for path, text in cargo_of(disc, number) {
       expect not repository.has(path) and path != "index" and path != "main/index"
       repository[path] = text
     }
   }
 
+  repository
+}
+
+// The repository after a model of an import in which nothing goes wrong. It shows that the discs
+// have what's needed, and has none of import.sh's checks. The scripts in test/ run the real one.
+fn imported(inside: Folder, number: Int, capacity: Int = usual_capacity) -> Folder {
+  snapshot = read_folder("out/edition-{number}/")
+  var repository = after_discs(inside, snapshot, number, capacity)
   incoming = below(repository, ".incoming-{number}/")
   var held = below(incoming, "held/")
   for path, text in joined(incoming, below(snapshot, "indexes/")) {
     expect not held.has(path) and repository.get(path) == inside.get(path)
     held[path] = text
+  }
+
+  in_the_way = below(incoming, "in-the-way-").values().join("")
+  for cleared in in_the_way.lines() {
+    repository.retain((path, _) => path != cleared and not path.starts_with("{cleared}/"))
   }
 
   for path, text in held {
@@ -185,6 +212,15 @@ test "a section that's inside needn't be on any mirror" {
   with_mirrors(tree_of(1, files), only_top, only_top, () => {
     expect run_command(command()).stdout == "Wrote edition-2: 1 file on 1 disc, 0 obsolete.\n"
     expect imported(tree_of(1, files), 2) == tree_of(2, files)
+  })
+}
+
+test "a file may become a folder, and a folder a file" {
+  before = tree_of(1, [("a", "1"), ("b/c", "1")])
+  after = tree_of(2, [("a/d", "2"), ("b", "2")])
+  with_mirrors(before, after, after, () => {
+    expect run_command(command()).exit_code == 0
+    expect imported(before, 2) == after
   })
 }
 
@@ -483,6 +519,7 @@ test "the first disc has the script and the order only if that's asked for" {
       == CommandResult { stdout: "Wrote edition-1: 4 files on 1 disc, 0 obsolete.\n" }
     expect top_of("out/edition-1/disc-001") == top
     expect has_exact_copies("out/edition-1") == (option != "")
+    expect imported(Map(), 1, capacity: 1_000_000) == tree_of(1, two_files)
   })
 }
 
@@ -521,6 +558,7 @@ test "whatever fails, a snapshot with the script has exact copies or is absent" 
     expect has_exact_copies("out/edition-2")
     expect read_file_bytes("out/edition-2/disc-001/import.sh") == copy script.text
     expect read_file("out/edition-2/disc-001/.incoming-2/with-script") == ""
+    expect imported(Map(), 2, capacity: 1_000_000) == sample(2)
   })
 }
 
