@@ -41,7 +41,6 @@ pub type Disc {
         + sectors_kept(@copies, sector)
   }
   claim if @medium.sector is some(sector) { @bytes <= @sectors * sector }
-  claim not (@parcels.is_empty() and @pieces.is_empty() and @copies is none)
   claim every folder: Text {
     @folders.has(folder)
       == ((any parcel in @parcels { is_below(parcel.path, folder) })
@@ -125,6 +124,12 @@ pub spec fn files_fit(discs: [Disc], medium: Medium) -> Bool {
   }
 }
 
+pub spec fn none_is_blank(discs: [Disc]) -> Bool {
+  every disc in discs {
+    not (disc.parcels.is_empty() and disc.pieces.is_empty() and disc.copies is none)
+  }
+}
+
 // The first disc has just these copies, and no other has any.
 pub spec fn has_copies(discs: [Disc], copies: Copies?) -> Bool {
   (copies is none or discs.size > 0) and every at, disc in discs {
@@ -167,42 +172,22 @@ fn folders_of(paths: [Text]) -> Set<Text> {
   folders
 }
 
-// The most bytes that a file can have, if it's beside the stamps and has a disc to itself.
-pub fn Medium.room_beside(self, stamps: [Text]) -> Size {
-  sector = @sector else return @limited(@capacity)
-  sectors = @capacity / sector - stamps.size - 2 * folders_of(stamps).size - 1
-  @limited(max(sectors, 0) * sector)
-}
+fn Parcel.folders(self) -> Set<Text> { Set.of(folders_above(@path)) }
 
-fn Disc.of(parcel: Parcel, stamps: [Text], medium: Medium) -> Disc {
-  claim result.parcels == [parcel] and result.stamps == stamps and result.medium == medium
-  claim result.pieces.is_empty() and result.copies is none
-
-  Disc {
-    parcels: [parcel],
-    pieces: [],
-    copies: none,
-    stamps,
-    bytes: parcel.content.size,
-    folders: folders_of(stamps).union(Set.of(folders_above(parcel.path))),
-    medium,
-    sectors: medium.sectors_for(parcel.content.size),
-  }
-}
-
-fn Disc.of_piece(piece: Piece, stamps: [Text], medium: Medium) -> Disc {
-  claim result.pieces == [piece] and result.stamps == stamps and result.medium == medium
-  claim result.parcels.is_empty() and result.copies is none
+// A disc that has only the stamps.
+fn Disc.blank(stamps: [Text], medium: Medium) -> Disc {
+  claim result.stamps == stamps and result.medium == medium
+  claim result.parcels.is_empty() and result.pieces.is_empty() and result.copies is none
 
   Disc {
     parcels: [],
-    pieces: [piece],
+    pieces: [],
     copies: none,
     stamps,
-    bytes: piece.size,
+    bytes: 0,
     folders: folders_of(stamps),
     medium,
-    sectors: medium.sectors_for(piece.size),
+    sectors: 0,
   }
 }
 
@@ -211,13 +196,9 @@ fn Disc.of_copies(copies: Copies, stamps: [Text], medium: Medium) -> Disc {
   claim result.parcels.is_empty() and result.pieces.is_empty()
 
   Disc {
-    parcels: [],
-    pieces: [],
+    ..Disc.blank(stamps, medium),
     copies,
-    stamps,
     bytes: copies.script + copies.order,
-    folders: folders_of(stamps),
-    medium,
     sectors: medium.sectors_for(copies.script)
       + medium.sectors_for(copies.order)
       + medium.sectors_for(0),
@@ -246,11 +227,43 @@ fn Disc.fits(self) -> Bool {
     and @pieces.all(piece => @medium.allows(piece.size))
 }
 
+// The most bytes that one more file can have, if it's beside the stamps.
+fn Disc.room(self) -> Size {
+  bytes = if @medium.sector is some(sector) {
+    (@free_sectors(sector) - 1) * sector
+  } else {
+    @medium.capacity - @bytes
+  }
+
+  @medium.limited(max(bytes, 0))
+}
+
+// The same, if it has a disc to itself.
+pub fn Medium.room_beside(self, stamps: [Text]) -> Size { Disc.blank(stamps, self).room() }
+
+// Whether one more file fits, if it has that size and is below those folders.
+fn Disc.has_room(self, size: Size, folders: Set<Text>) -> Bool {
+  if @bytes + size > @medium.capacity or not @medium.allows(size) { return false }
+  sector = @medium.sector else return true
+  spare = @free_sectors(sector) - @medium.sectors_for(size)
+
+  // Most discs are full, and needn't have their folders looked up.
+  spare >= 0 and spare >= 2 * folders.difference(@folders).size
+}
+
 // Whether the parcel fits a disc that has only the stamps besides.
 pub fn Medium.holds(self, parcel: Parcel, stamps: [Text]) -> Bool {
   claim if @sector is none { result == (parcel.content.size <= @limited(@capacity)) }
+  claim if @sector is some(sector) {
+    result
+      == (@allows(parcel.content.size)
+        and (
+          parcel.content.size.ceil_div(sector) + 1 + stamps.size
+            + 2 * folders_of(stamps).union(parcel.folders()).size
+        ) * sector <= @capacity)
+  }
 
-  Disc.of(parcel, stamps, self).fits()
+  Disc.blank(stamps, self).has_room(parcel.content.size, parcel.folders())
 }
 
 // Whether the copies fit a disc that has only the stamps besides.
@@ -258,62 +271,56 @@ pub fn Medium.holds_copies(self, copies: Copies, stamps: [Text]) -> Bool {
   Disc.of_copies(copies, stamps, self).fits()
 }
 
-// Whether all of `other`'s parcels can be added.
-fn Disc.has_room(self, other: Disc) -> Bool {
-  if @bytes + other.bytes > @medium.capacity { return false }
-  sector = @medium.sector else return true
-  spare = @free_sectors(sector) - other.sectors
-
-  // Most discs are full, and needn't have their folders looked up.
-  spare >= 0 and spare >= 2 * other.folders.difference(@folders).size
-}
-
-fn Disc.merge(edit self, other: Disc) {
-  proved require other.medium == @medium and other.stamps == @stamps and @has_room(other)
-  proved require @fits() and other.fits() and other.pieces.is_empty() and other.copies is none
+fn Disc.add_parcel(edit self, parcel: Parcel, folders: Set<Text>) {
+  proved require every folder: Text { folders.has(folder) == is_below(parcel.path, folder) }
+  proved require @fits() and @has_room(parcel.content.size, folders)
   claim @fits() and @medium == old @medium and @stamps == old @stamps
-  claim @parcels == old @parcels + other.parcels
-    and @pieces == old @pieces
-    and @copies == old @copies
+  claim @parcels == old @parcels + [parcel] and @pieces == old @pieces and @copies == old @copies
 
-  @folders.add_all(other.folders)
-  @bytes += other.bytes
-  @sectors += other.sectors
-  @parcels.extend(other.parcels)
+  @folders.add_all(folders)
+  @bytes += parcel.content.size
+  @sectors += @medium.sectors_for(parcel.content.size)
+  @parcels.push(parcel)
 }
 
-// Moves the parcel that's `alone` on a disc to the first one that has room, or else adds its disc.
-fn place(edit discs: List<Disc>, take alone: Disc) {
-  proved require alone.parcels.size == 1 and alone.pieces.is_empty() and alone.fits()
-  proved require alone.copies is none
-  proved require every disc in discs { disc.is_like(alone) and disc.fits() }
-  claim every disc in discs { disc.is_like(alone) and disc.fits() }
+// Puts the parcel on the first disc that has room, or else on a new one.
+fn place(edit discs: List<Disc>, parcel: Parcel, stamps: [Text], medium: Medium) {
+  proved require are_ready(discs, stamps, medium)
+  proved require every disc in discs { disc.pieces.is_empty() }
+  claim fails == not medium.holds(parcel, stamps)
+  claim are_ready(discs, stamps, medium)
+  claim every disc in discs { disc.pieces.is_empty() }
   claim every copies: Copies? {
     if has_copies(old discs, copies) { has_copies(discs, copies) }
   }
 
-  claim every other: Parcel {
-    is_carried(discs, other) == (other == alone.parcels[0] or is_carried(old discs, other))
+  claim if succeeds {
+    every other: Parcel {
+      is_carried(discs, other) == (other == parcel or is_carried(old discs, other))
+    }
   }
 
-  claim every path: Text {
-    count_at(discs, path) == count_at(old discs, path) + Int(alone.parcels[0].path == path)
+  claim if succeeds {
+    every path: Text {
+      count_at(discs, path) == count_at(old discs, path) + Int(parcel.path == path)
+    }
   }
 
-  if discs.find_where(disc => disc.has_room(alone)) is some(at) {
-    discs[at].merge(alone)
+  if not medium.holds(parcel, stamps) { fail TooLarge { parcel, medium } }
+
+  folders = parcel.folders()
+  if discs.find_where(disc => disc.has_room(parcel.content.size, folders)) is some(at) {
+    discs[at].add_parcel(parcel, folders)
   } else {
-    discs.push(alone)
+    var disc = Disc.blank(stamps, medium)
+    disc.add_parcel(parcel, folders)
+    discs.push(disc)
   }
 }
 
-spec fn Disc.is_like(self, other: Disc) -> Bool {
-  @medium == other.medium and @stamps == other.stamps and @pieces == other.pieces
-}
-
-// They're all of one kind, and none is too full.
+// They're all of one kind, and none is blank or too full.
 pub spec fn are_ready(discs: [Disc], stamps: [Text], medium: Medium) -> Bool {
-  every disc in discs {
+  none_is_blank(discs) and every disc in discs {
     disc.medium == medium and disc.stamps == stamps and disc.fits()
   }
 }
@@ -326,7 +333,7 @@ pub fn pack(
   copies: Copies? = none,
 ) -> List<Disc> {
   claim fails
-    == (parcels.any(parcel => not Disc.of(parcel, stamps, medium).fits())
+    == (parcels.any(parcel => not medium.holds(parcel, stamps))
       or (copies is some(kept) and not Disc.of_copies(kept, stamps, medium).fits()))
   claim if medium.sector is none {
     fails
@@ -374,29 +381,19 @@ pub fn pack(
   for at, parcel in largest_first {
     invariant are_ready(discs, stamps, medium) and has_copies(discs, copies)
     invariant every disc in discs { disc.pieces.is_empty() }
-    invariant every other in largest_first[..at] { Disc.of(other, stamps, medium).fits() }
+    invariant every other in largest_first[..at] { medium.holds(other, stamps) }
     invariant every other: Parcel { is_carried(discs, other) == largest_first[..at].has(other) }
     invariant every path: Text {
       count_at(discs, path) == largest_first[..at].count(other => other.path == path)
     }
 
-    alone = Disc.of(parcel, stamps, medium)
-    if not alone.fits() { fail TooLarge { parcel, medium } }
-    place(edit discs, alone)
+    place(edit discs, parcel, stamps, medium)
   }
 
   discs
 }
 
-// The most bytes that one more piece can have.
-fn Disc.room(self) -> Size {
-  proved require @fits()
-
-  sector = @medium.sector else return @medium.limited(@medium.capacity - @bytes)
-  @medium.limited(max(@free_sectors(sector) - 1, 0) * sector)
-}
-
-fn Disc.add(edit self, piece: Piece) {
+fn Disc.add_piece(edit self, piece: Piece) {
   proved require @fits() and piece.size <= @room()
   claim @fits() and @medium == old @medium and @stamps == old @stamps
   claim @parcels == old @parcels and @pieces == old @pieces + [piece] and @copies == old @copies
@@ -436,13 +433,15 @@ fn cut_piece(
   rest = file.content.size - start
   if discs.find_where(disc => disc.room() > 0) is some(at) {
     size = min(rest, discs[at].room())
-    discs[at].add(Piece { file, start, size })
+    discs[at].add_piece(Piece { file, start, size })
     return size
   }
 
-  size = PositiveSize.of(min(rest, medium.room_beside(stamps)))
+  var disc = Disc.blank(stamps, medium)
+  size = PositiveSize.of(min(rest, disc.room()))
     else fail TooLarge { parcel: Parcel { path: file.path, content: file.content }, medium }
-  discs.push(Disc.of_piece(Piece { file, start, size }, stamps, medium))
+  disc.add_piece(Piece { file, start, size })
+  discs.push(disc)
   size
 }
 

@@ -311,6 +311,7 @@ fn Plan.fill_discs(
     all_fit(@discs, medium.capacity) and loads_fit(@discs, medium) and files_fit(@discs, medium)
   }
 
+  claim if succeeds { discs.none_is_blank(@discs) }
   claim if succeeds and not with_script { discs.has_copies(@discs, none) }
   claim if succeeds and with_script { @has_room_for_copies() }
   claim if succeeds {
@@ -354,6 +355,9 @@ pub fn make(inside: Edition?, target: Edition, medium: Medium, with_script: Bool
   claim if succeeds { all_fit(result.discs, medium.capacity) }
   claim if succeeds { loads_fit(result.discs, medium) }
   claim if succeeds { files_fit(result.discs, medium) }
+
+  // **No disc is blank,** with only its stamps.
+  claim if succeeds { discs.none_is_blank(result.discs) }
 
   // **The copies** are on the first disc if they're asked for, and on no other. The room that they
   // count for above is enough for the script and for this plan's own import order.
