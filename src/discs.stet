@@ -12,8 +12,8 @@ pub type PositiveSize = Size where it > 0
 pub data Piece { file: Entry, start: Size, size: PositiveSize }
 
 // The bytes that the first disc keeps for the operator's copies of import.sh and the import order.
-// They're at its top, and come with one more empty file beside the stamps.
-pub data Copies { script: Size, order: Size }
+// They're at its top, and that disc has `stamp` as well as the stamps of every other.
+pub data Copies { script: Size, order: Size, stamp: Text }
 
 // The kind of disc that's used. Without a sector's size, only the files' bytes count.
 pub data Medium { capacity: Size, sector: PositiveSize? = none, max_file: PositiveSize? = none }
@@ -41,6 +41,7 @@ pub type Disc {
         + sectors_kept(@copies, sector)
   }
   claim if @medium.sector is some(sector) { @bytes <= @sectors * sector }
+  claim if @copies is some(kept) { @stamps.has(kept.stamp) }
   claim every folder: Text {
     @folders.has(folder)
       == ((any parcel in @parcels { is_below(parcel.path, folder) })
@@ -87,7 +88,7 @@ spec fn bytes_kept(copies: Copies?) -> Int {
 
 spec fn sectors_kept(copies: Copies?, sector: PositiveSize) -> Int {
   kept = copies else return 0
-  kept.script.ceil_div(sector) + kept.order.ceil_div(sector) + 3
+  (kept.script.ceil_div(sector) + 1) + (kept.order.ceil_div(sector) + 1)
 }
 
 pub spec fn all_fit(discs: [Disc], capacity: Int) -> Bool {
@@ -192,16 +193,16 @@ fn Disc.blank(stamps: [Text], medium: Medium) -> Disc {
 }
 
 fn Disc.of_copies(copies: Copies, stamps: [Text], medium: Medium) -> Disc {
-  claim result.copies == copies and result.stamps == stamps and result.medium == medium
+  claim result.copies == copies
+    and result.stamps == stamps + [copies.stamp]
+    and result.medium == medium
   claim result.parcels.is_empty() and result.pieces.is_empty()
 
   Disc {
-    ..Disc.blank(stamps, medium),
+    ..Disc.blank(stamps + [copies.stamp], medium),
     copies,
     bytes: copies.script + copies.order,
-    sectors: medium.sectors_for(copies.script)
-      + medium.sectors_for(copies.order)
-      + medium.sectors_for(0),
+    sectors: medium.sectors_for(copies.script) + medium.sectors_for(copies.order),
   }
 }
 
@@ -318,10 +319,12 @@ fn place(edit discs: List<Disc>, parcel: Parcel, stamps: [Text], medium: Medium)
   }
 }
 
-// They're all of one kind, and none is blank or too full.
+// They're all of one kind and have the right stamps, and none is blank or too full.
 pub spec fn are_ready(discs: [Disc], stamps: [Text], medium: Medium) -> Bool {
   none_is_blank(discs) and every disc in discs {
-    disc.medium == medium and disc.stamps == stamps and disc.fits()
+    disc.medium == medium
+      and disc.fits()
+      and disc.stamps == if disc.copies is some(kept) { stamps + [kept.stamp] } else { stamps }
   }
 }
 

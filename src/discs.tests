@@ -172,13 +172,14 @@ test "pieces make up their files, and a disc is added only when the rest are ful
 
 // ## The operator's copies
 
-const two_copies = Copies { script: 5, order: 2 }
+const two_copies = Copies { script: 5, order: 2, stamp: "0/with-script" }
 
 fn bytes_beside_copies(whole: [Size], split: [Size]) -> Text {
   medium = Medium { capacity: 10 }
   var discs = pack(parcels_of(whole), [], medium, two_copies)
   add_pieces(edit discs, entries_of(split), [], medium)
   expect discs[0].copies == two_copies and discs[1..].all(disc => disc.copies is none)
+  expect discs[0].stamps == [two_copies.stamp] and discs[1..].all(disc => disc.stamps.is_empty())
   "{discs.map(disc => disc.bytes_to_import())}"
 }
 
@@ -204,7 +205,7 @@ test "the copies are refused just when they break a limit" {
       "5 bytes, which is more than --max-file",
     ),
   )
-  copies = each(two_copies, Copies { script: 2, order: 5 })
+  copies = each(two_copies, Copies { ..two_copies, script: 2, order: 5 })
   expect pack([], ["0/base"], enough, copies).size == 1
   expect pack([], ["0/base"], too_little, copies) fails NoRoomForCopies { .. }
   expect "{NoRoomForCopies { copies, medium: too_little }}".ends_with(reason)

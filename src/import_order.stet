@@ -22,9 +22,7 @@ fn disc_steps(snapshot: Plan) -> List<Text> {
     },
   ]
   for at, disc in snapshot.discs {
-    // The copies aren't copied in, but their stamp is.
-    stamps = disc.stamps.size + Int(disc.copies is not none)
-    files = (disc.parcels.size + disc.pieces.size + stamps).with_noun("file", "files")
+    files = (disc.parcels.size + disc.pieces.size + disc.stamps.size).with_noun("file", "files")
     amount = "{files}, {disc.bytes_to_import().with_commas()} bytes"
     steps.push("Copy the contents of {disc_name(at, snapshot.discs.size)} in ({amount}).")
   }

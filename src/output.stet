@@ -98,12 +98,6 @@ fn save_script_and_order(folder: Path, order: Str) {
   io.save("{folder}/{script.name}", script.text)
 }
 
-fn add_copies(draft: Path, snapshot: Plan, order: Str) {
-  disc = path_in(draft, import_order.disc_name(0, snapshot.discs.size))
-  save_script_and_order(disc, order)
-  io.save(path_in(disc, script.stamp(snapshot.target.top.edition)), "", durable: false)
-}
-
 // Every file that the snapshot carries has to be in `downloads_in(out)`.
 pub fn write(out: Path, snapshot: Plan) {
   draft = draft_in(out)
@@ -117,7 +111,10 @@ pub fn write(out: Path, snapshot: Plan) {
   saved_indexes.save("{draft}/indexes", snapshot.target)
   order = import_order.text(snapshot)
   save_script_and_order(draft, order)
-  if snapshot.has_script() { add_copies(draft, snapshot, order) }
+  if snapshot.has_script() {
+    save_script_and_order(path_in(draft, import_order.disc_name(0, snapshot.discs.size)), order)
+  }
+
   io.save("{draft}/obsolete.txt", list_text(snapshot.changes.obsolete))
 
   io.sync_tree(draft)

@@ -261,14 +261,17 @@ data Cargo {
 inline fn cargo_for(inside: Edition?, target: Edition, medium: Medium, with_script: Bool) -> Cargo {
   number = target.top.edition
   changes = delta.between(files_of(inside), target, paths_of_copies(with_script))
-  stamp_paths = stamps.paths(inside?.top, target.top, changes)
+  stamp_paths = stamps.for_every_disc(inside?.top, target.top, changes)
   lists = lists_for(number, changes, medium.room_beside(stamp_paths))
   split = files_to_split(number, changes, stamp_paths, medium)
   parcels = parcels_for(number, changes, split, lists)
   Cargo { changes, stamp_paths, lists, split, parcels }
 }
 
-const least_copies = Copies { script: script.text.size, order: 0 }
+// The import order's size isn't known until the discs are filled.
+fn least_copies(number: u64) -> Copies {
+  Copies { script: script.text.size, order: 0, stamp: stamps.for_copies(number) }
+}
 
 // The files that `make` would carry. It fails if something's too large and can't be split.
 pub fn files_to_fetch(
@@ -278,8 +281,9 @@ pub fn files_to_fetch(
   with_script: Bool,
 ) -> List<Entry> {
   cargo = cargo_for(inside, target, medium, with_script)
-  if with_script and not medium.holds_copies(least_copies, cargo.stamp_paths) {
-    fail discs.NoRoomForCopies { copies: least_copies, medium }
+  copies = least_copies(target.top.edition)
+  if with_script and not medium.holds_copies(copies, cargo.stamp_paths) {
+    fail discs.NoRoomForCopies { copies, medium }
   }
 
   if cargo.parcels.first_where(parcel => not medium.holds(parcel, cargo.stamp_paths))
@@ -293,6 +297,7 @@ pub fn files_to_fetch(
 spec fn Plan.has_room_for_copies(self) -> Bool {
   @discs.first()?.copies is some(kept)
     and discs.has_copies(@discs, kept)
+    and kept.stamp == stamps.for_copies(@target.top.edition)
     and kept.script == script.text.size
     and kept.order >= import_order.text(self).size
 }
@@ -331,7 +336,7 @@ fn Plan.fill_discs(
     }
   }
 
-  var copies = least_copies
+  var copies = least_copies(@target.top.edition)
   loop {
     var packed = discs.pack(parcels, stamp_paths, medium, if with_script { copies } else { none })
     discs.add_pieces(edit packed, @split, stamp_paths, medium)
