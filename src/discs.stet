@@ -406,6 +406,23 @@ fn Disc.add_piece(edit self, piece: Piece) {
   @pieces.push(piece)
 }
 
+// The parcels are still carried, as often as they were, and any copies are where they were.
+pub spec fn keeps_parcels_and_copies(before: [Disc], after: [Disc]) -> Bool {
+  (every parcel: Parcel { is_carried(after, parcel) == is_carried(before, parcel) })
+    and (every path: Text { count_at(after, path) == count_at(before, path) })
+    and every copies: Copies? {
+      if has_copies(before, copies) { has_copies(after, copies) }
+    }
+}
+
+// Each byte of `file` from `start` up to `end` is in one more piece, and no other byte is.
+spec fn gains_bytes(before: [Disc], after: [Disc], file: Entry, start: Int, end: Int) -> Bool {
+  every other: Entry, offset: Int {
+    copies_of(after, other, offset)
+      == copies_of(before, other, offset) + Int(other == file and start <= offset < end)
+  }
+}
+
 // Puts as much of `file` from `start` as it can on the first disc that has any room, or else on a
 // new one. Returns the size of that piece.
 fn cut_piece(
@@ -417,21 +434,9 @@ fn cut_piece(
 ) -> PositiveSize {
   proved require start < file.content.size and are_ready(discs, stamps, medium)
   claim if fails { medium.room_beside(stamps) == 0 }
-  claim are_ready(discs, stamps, medium)
-  claim every copies: Copies? {
-    if has_copies(old discs, copies) { has_copies(discs, copies) }
-  }
-
-  claim every parcel: Parcel { is_carried(discs, parcel) == is_carried(old discs, parcel) }
-  claim every path: Text { count_at(discs, path) == count_at(old discs, path) }
+  claim are_ready(discs, stamps, medium) and keeps_parcels_and_copies(old discs, discs)
   claim if succeeds { start + result <= file.content.size }
-  claim if succeeds {
-    every other: Entry, offset: Int {
-      copies_of(discs, other, offset)
-        == copies_of(old discs, other, offset)
-          + Int(other == file and start <= offset < start + result)
-    }
-  }
+  claim if succeeds { gains_bytes(old discs, discs, file, start, start + result) }
 
   rest = file.content.size - start
   if discs.find_where(disc => disc.room() > 0) is some(at) {
@@ -451,20 +456,8 @@ fn cut_piece(
 fn cut(edit discs: List<Disc>, file: Entry, stamps: [Text], medium: Medium) {
   proved require are_ready(discs, stamps, medium)
   claim if fails { medium.room_beside(stamps) == 0 }
-  claim are_ready(discs, stamps, medium)
-  claim every copies: Copies? {
-    if has_copies(old discs, copies) { has_copies(discs, copies) }
-  }
-
-  claim every parcel: Parcel { is_carried(discs, parcel) == is_carried(old discs, parcel) }
-  claim every path: Text { count_at(discs, path) == count_at(old discs, path) }
-  claim if succeeds {
-    every other: Entry, offset: Int {
-      copies_of(discs, other, offset)
-        == copies_of(old discs, other, offset)
-          + Int(other == file and 0 <= offset < file.content.size)
-    }
-  }
+  claim are_ready(discs, stamps, medium) and keeps_parcels_and_copies(old discs, discs)
+  claim if succeeds { gains_bytes(old discs, discs, file, 0, file.content.size) }
 
   var start: Size = 0
   while start < file.content.size { start += cut_piece(edit discs, file, start, stamps, medium) }
@@ -474,14 +467,7 @@ fn cut(edit discs: List<Disc>, file: Entry, stamps: [Text], medium: Medium) {
 pub fn add_pieces(edit discs: List<Disc>, files: [Entry], stamps: [Text], medium: Medium) {
   proved require are_ready(discs, stamps, medium)
   claim if fails { medium.room_beside(stamps) == 0 }
-  claim are_ready(discs, stamps, medium)
-  claim every copies: Copies? {
-    if has_copies(old discs, copies) { has_copies(discs, copies) }
-  }
-
-  // The parcels are still carried, as often as they were.
-  claim every parcel: Parcel { is_carried(discs, parcel) == is_carried(old discs, parcel) }
-  claim every path: Text { count_at(discs, path) == count_at(old discs, path) }
+  claim are_ready(discs, stamps, medium) and keeps_parcels_and_copies(old discs, discs)
 
   // Each byte of each file goes into one piece, and nothing else goes into any.
   claim if succeeds {
