@@ -147,7 +147,7 @@ pub spec fn count_at(discs: [Disc], path: Str) -> Int {
 }
 
 // How many pieces have the byte at `offset` in `file`.
-pub spec fn copies_of(discs: [Disc], file: Entry, offset: Int) -> Int {
+pub spec fn pieces_with_byte(discs: [Disc], file: Entry, offset: Int) -> Int {
   discs.sum(disc => disc.pieces.count(piece => piece.has_byte(file, offset)))
 }
 
@@ -418,8 +418,8 @@ pub spec fn keeps_parcels_and_copies(before: [Disc], after: [Disc]) -> Bool {
 // Each byte of `file` from `start` up to `end` is in one more piece, and no other byte is.
 spec fn gains_bytes(before: [Disc], after: [Disc], file: Entry, start: Int, end: Int) -> Bool {
   every other: Entry, offset: Int {
-    copies_of(after, other, offset)
-      == copies_of(before, other, offset) + Int(other == file and start <= offset < end)
+    pieces_with_byte(after, other, offset)
+      == pieces_with_byte(before, other, offset) + Int(other == file and start <= offset < end)
   }
 }
 
@@ -472,8 +472,8 @@ pub fn add_pieces(edit discs: List<Disc>, files: [Entry], stamps: [Text], medium
   // Each byte of each file goes into one piece, and nothing else goes into any.
   claim if succeeds {
     every file: Entry, offset: Int {
-      copies_of(discs, file, offset)
-        == copies_of(old discs, file, offset)
+      pieces_with_byte(discs, file, offset)
+        == pieces_with_byte(old discs, file, offset)
           + files.count(other => other == file and 0 <= offset < file.content.size)
     }
   }

@@ -43,7 +43,7 @@ pub fn remove_work(out: Path) {
 }
 
 // The downloads are left whole, so a run that's stopped here needn't fetch them again.
-fn cut_pieces(draft: Path, snapshot: Plan, fetched: Downloads) {
+fn write_pieces(draft: Path, snapshot: Plan, fetched: Downloads) {
   if snapshot.split.is_empty() { return }
 
   number = snapshot.target.top.edition
@@ -64,7 +64,7 @@ fn cut_pieces(draft: Path, snapshot: Plan, fetched: Downloads) {
 }
 
 // A download is moved and not copied, unless another parcel has the same contents.
-fn fill_discs(draft: Path, snapshot: Plan, fetched: Downloads) {
+fn write_parcels(draft: Path, snapshot: Plan, fetched: Downloads) {
   lists = Map.of(snapshot.lists, file => (file.path, file.text))
   var placed = Map<Content, Text>()
   for at, disc in snapshot.discs {
@@ -83,7 +83,7 @@ fn fill_discs(draft: Path, snapshot: Plan, fetched: Downloads) {
   }
 }
 
-fn stamp_discs(draft: Path, snapshot: Plan) {
+fn write_stamps(draft: Path, snapshot: Plan) {
   for at, disc in snapshot.discs {
     for stamp in disc.stamps {
       path = "{import_order.disc_name(at, snapshot.discs.size)}/{stamp}"
@@ -105,9 +105,9 @@ pub fn write(out: Path, snapshot: Plan) {
   io.make_folders(draft)
 
   // The pieces go first, since a whole file with the same contents would take their download away.
-  cut_pieces(draft, snapshot, downloads_in(out))
-  fill_discs(draft, snapshot, downloads_in(out))
-  stamp_discs(draft, snapshot)
+  write_pieces(draft, snapshot, downloads_in(out))
+  write_parcels(draft, snapshot, downloads_in(out))
+  write_stamps(draft, snapshot)
   saved_indexes.save("{draft}/indexes", snapshot.target)
   order = import_order.text(snapshot)
   save_script_and_order(draft, order)

@@ -1,12 +1,14 @@
 // Decides what goes on each disc.
 //
-// A disc is imported by copying it over the repository, and it only ever adds files. Indexes and
+// A disc is imported by copying it over the repository, and never changes a file of the installed
+// edition. (If a file that no index lists is in the way, the import sets that aside.) Indexes and
 // replacements land in an incoming folder, as do the pieces of files that are too large, and take
 // their places in one switch after the last disc. So the import can stop after any disc, even if
 // the replacements alone fill several.
 import ./delta { Delta }
 import ./discs {
-  Copies, Disc, Medium, Parcel, all_fit, copies_of, count_at, files_fit, is_carried, loads_fit,
+  Copies, Disc, Medium, Parcel, all_fit, count_at, files_fit, is_carried, loads_fit,
+  pieces_with_byte,
 }
 import ./edition { Edition, Tree, is_below }
 import ./import_order
@@ -41,7 +43,7 @@ pub spec fn Plan.is_made_for(self, inside: Edition?, medium: Medium, with_script
 }
 
 // A file that the switch reads as a part of that list has `path` as one of its lines.
-pub spec fn is_listed(path: Str, list: Deletion, number: u64, lists: [ListFile]) -> Bool {
+pub spec fn is_in_list(path: Str, list: Deletion, number: u64, lists: [ListFile]) -> Bool {
   any file in lists {
     file.is_part_of(number, list) and lines_of(file.text).has(path)
   }
@@ -56,11 +58,11 @@ spec fn are_all_parts(lists: [ListFile], number: u64) -> Bool {
 fn lists_for(number: u64, changes: Delta, part_size: Size) -> List<ListFile> {
   proved require every path in changes.in_the_way { not path.has('\n') }
   claim every path: Text {
-    is_listed(path, :obsolete, number, result) == any other in changes.obsolete { other == path }
+    is_in_list(path, :obsolete, number, result) == any other in changes.obsolete { other == path }
   }
 
   claim every path: Text {
-    is_listed(path, :in_the_way, number, result) == changes.in_the_way.has(path)
+    is_in_list(path, :in_the_way, number, result) == changes.in_the_way.has(path)
   }
 
   claim names_differ(result) and are_all_parts(result, number)
@@ -331,7 +333,7 @@ fn Plan.fill_discs(
 
   claim if succeeds {
     every entry: Entry, offset: Int {
-      copies_of(@discs, entry, offset)
+      pieces_with_byte(@discs, entry, offset)
         == @split.count(other => other == entry and 0 <= offset < entry.content.size)
     }
   }
@@ -401,7 +403,7 @@ pub fn make(inside: Edition?, target: Edition, medium: Medium, with_script: Bool
   // **Each byte once.** One piece has each byte of a split file, and no piece has anything else.
   claim if succeeds {
     every entry: Entry, offset: Int {
-      copies_of(result.discs, entry, offset)
+      pieces_with_byte(result.discs, entry, offset)
         == Int(result.split.has(entry) and 0 <= offset < entry.content.size)
     }
   }
@@ -471,14 +473,14 @@ pub fn make(inside: Edition?, target: Edition, medium: Medium, with_script: Bool
 
   claim if succeeds {
     every path: Text {
-      is_listed(path, :obsolete, target.top.edition, result.lists)
+      is_in_list(path, :obsolete, target.top.edition, result.lists)
         == delta.is_obsolete(path, files_of(inside), target.files)
     }
   }
 
   claim if succeeds {
     every path: Text {
-      is_listed(path, :in_the_way, target.top.edition, result.lists)
+      is_in_list(path, :in_the_way, target.top.edition, result.lists)
         == delta.is_in_the_way(path, files_of(inside), target.files)
     }
   }
@@ -488,7 +490,7 @@ pub fn make(inside: Edition?, target: Edition, medium: Medium, with_script: Bool
   claim if succeeds {
     every entry: Entry, deleted: Text, list: Deletion {
       if target.files.get(entry.path) == entry.content
-          and is_listed(deleted, list, target.top.edition, result.lists)
+          and is_in_list(deleted, list, target.top.edition, result.lists)
           and (entry.path == deleted or is_below(entry.path, deleted)) {
         list is :in_the_way
           and (is_carried(result.discs, waiting(target.top.edition, entry))
