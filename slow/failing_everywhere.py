@@ -7,7 +7,7 @@ import sys
 from pathlib import Path
 
 sys.path.insert(0, str(Path(__file__).resolve().parent / "../test"))
-from failing import try_discs, try_switches
+from support.failing import try_discs, try_switches
 
 for kind in ["program", "fork"]:
     try_discs(kind)

@@ -3,8 +3,8 @@
 import itertools
 import shutil
 
-from interrupted import DISC, NEW, OLD, SNAPSHOT, check_finished, is_killed
-from sealed import Repository
+from support.interrupted import DISC, NEW, OLD, SNAPSHOT, check_finished, is_killed
+from support.sealed import Repository
 
 for changes in itertools.count():
     sealed = Repository(OLD)

@@ -3,8 +3,8 @@
 import itertools
 import shutil
 
-from interrupted import BASE, DISC, NEW, OLD, SNAPSHOT, check_finished, is_killed
-from sealed import Repository, edition, snapshot_of
+from support.interrupted import BASE, DISC, NEW, OLD, SNAPSHOT, check_finished, is_killed
+from support.sealed import Repository, edition, snapshot_of
 
 # A second run still tells the operator's files from the edition's, though the first may have deleted
 # the section index that lists them.

@@ -4,7 +4,8 @@ import itertools
 import re
 import shutil
 
-from sealed import Repository, edition, noise, snapshot_of
+from support.runner import run_tests
+from support.sealed import Repository, edition, noise, snapshot_of
 
 OLD = edition(6, main={"keep": b"1", "big.iso": noise(900, 6)})
 BASE = snapshot_of(OLD, None)
@@ -110,6 +111,4 @@ def test_leftovers_that_look_like_the_switch_s_own():
     assert sealed.files() == NEW
 
 
-for name, test in list(globals().items()):
-    if name.startswith("test_"):
-        test()
+run_tests(globals())

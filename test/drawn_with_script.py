@@ -1,14 +1,13 @@
 #!/usr/bin/env python3
-"""Imports drawn.py's runs of editions with the script on a first disc that it nearly fills.
+"""Imports runs of drawn editions with the script on a first disc that it nearly fills.
 
-The editions have files and folders under the copies' names. SEEDS sets the number of runs.
+The editions have files and folders under the copies' names.
 """
-import os
-import random
 from pathlib import Path
 
-from drawn import run
-from sealed import COPIES
+from support.drawn import import_drawn_editions
+from support.runner import each_seed
+from support.sealed import COPIES
 
 SCRIPT = (Path(__file__).parent / "../src/import.sh").stat().st_size
 MEDIA = [
@@ -19,6 +18,5 @@ MEDIA = [
     (700, None, None, False),
 ]
 
-for seed in range(int(os.environ.get("SEEDS", 15))):
-    print(f"seed {seed}", flush=True)
-    run(random.Random(seed), MEDIA, ["a", *COPIES])
+for rng in each_seed(15):
+    import_drawn_editions(rng, MEDIA, ["a", *COPIES])

@@ -7,7 +7,8 @@ import stat
 import sys
 from pathlib import Path
 
-from sealed import IS_ROOT, UNPRIVILEGED, Repository, edition, folders_above, noise, snapshot_of
+from support.runner import run_tests
+from support.sealed import IS_ROOT, UNPRIVILEGED, Repository, edition, folders_above, noise, snapshot_of
 
 if not IS_ROOT:
     Path(os.environ["SKIP_FILE"]).write_text("Only root can choose the importer's groups.")
@@ -103,6 +104,4 @@ def test_no_warning_for_another_importer_s_files_that_have_the_right_group():
     assert {sealed.access(path) for path in NEW} == {(READERS, 0o640)}
 
 
-for name, test in list(globals().items()):
-    if name.startswith("test_"):
-        test()
+run_tests(globals())

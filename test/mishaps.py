@@ -5,7 +5,8 @@ import os
 import resource
 import shutil
 
-from sealed import Repository, drive_with, edition, listing, named_in, new_folder, read_tree, snapshot_of
+from support.runner import run_tests
+from support.sealed import Repository, drive_with, edition, listing, named_in, new_folder, read_tree, snapshot_of
 
 OLD = edition(9, main={"kept": b"1", "changed": b"1", "kept-not": b"1", "a": b"1", "b/c": b"1"})
 NEW = edition(10, main={"kept": b"1", "changed": b"22", "added": b"22", "a/d": b"22", "b": b"22"})
@@ -290,6 +291,4 @@ def test_top_indexes_that_end_with_checksums():
         assert sealed.files() == tree
 
 
-for name, test in list(globals().items()):
-    if name.startswith("test_"):
-        test()
+run_tests(globals())

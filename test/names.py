@@ -2,8 +2,9 @@
 """Imports editions whose paths are allowed, but mean something to a shell or to one of its tools."""
 import string
 
-from sealed import Repository, edition, folders_above, noise, snapshot_of
-from terminal import AtTerminal
+from support.runner import run_tests
+from support.sealed import Repository, edition, folders_above, noise, snapshot_of
+from support.terminal import AtTerminal
 
 SIGNS = [sign for sign in " " + string.punctuation if sign not in "./\\"]
 WORDS = ["{}", "x{}y", "{} +", "--", "-f", "-a", "--help", "-delete", "[a]", "$x", "$(x)", "%s", "%b", "a  b ", "..."]
@@ -46,6 +47,4 @@ def test_any_name_in_any_role():
         assert (sealed.files(), sealed.folders()) == (tree, folders_above(tree))
 
 
-for name, test in list(globals().items()):
-    if name.startswith("test_"):
-        test()
+run_tests(globals())

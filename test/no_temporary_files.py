@@ -4,7 +4,7 @@ import os
 import subprocess
 from types import SimpleNamespace
 
-from sealed import Repository, Snapshot, drive_with, edition, new_folder, publish
+from support.sealed import Repository, Snapshot, drive_with, edition, new_folder, publish
 
 
 def package(number):

@@ -5,8 +5,8 @@ import os
 import signal
 import subprocess
 
-from interrupted import DISC, OLD, SNAPSHOT, check_finished, killing_after
-from sealed import Repository
+from support.interrupted import DISC, OLD, SNAPSHOT, check_finished, killing_after
+from support.sealed import Repository
 
 
 def overlap(sealed, changes, first, second):

@@ -5,8 +5,9 @@ import os
 import random
 from pathlib import Path
 
-from interrupted import copy_of, is_killed
-from sealed import UNPRIVILEGED, Repository, add_files, drive_with, edition, noise, snapshot_of
+from support.interrupted import copy_of, is_killed
+from support.runner import run_tests
+from support.sealed import UNPRIVILEGED, Repository, add_files, drive_with, edition, noise, snapshot_of
 
 OLD = edition(1, main={"a": b"1"})
 BASE = snapshot_of(OLD, None)
@@ -130,6 +131,4 @@ def test_an_empty_file_where_the_first_top_index_goes():
     assert (sealed.installed(), sealed.set_aside()) == (OLD, {"index": b""})
 
 
-for name, test in list(globals().items()):
-    if name.startswith("test_"):
-        test()
+run_tests(globals())

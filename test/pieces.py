@@ -3,7 +3,8 @@
 import itertools
 import resource
 
-from sealed import Repository, edition, listing, noise, read_tree, snapshot_of
+from support.runner import run_tests
+from support.sealed import Repository, edition, listing, noise, read_tree, snapshot_of
 
 OLD = edition(6, main={"keep": b"1", "big.iso": noise(900_000, 6)})
 NEW = edition(7, main={"keep": b"1", "big.iso": noise(2_500_000, 7), "p/a": noise(1000)})
@@ -120,6 +121,4 @@ def test_split_files_are_found_however_the_indexes_list_them():
     assert imported(snapshot) == tree
 
 
-for name, test in list(globals().items()):
-    if name.startswith("test_"):
-        test()
+run_tests(globals())

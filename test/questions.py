@@ -1,7 +1,8 @@
 #!/usr/bin/env python3
 """Imports at a terminal, where some tools ask before they replace or delete what's read-only."""
-from sealed import add_files, edition, noise, snapshot_of
-from terminal import AtTerminal
+from support.runner import run_tests
+from support.sealed import add_files, edition, noise, snapshot_of
+from support.terminal import AtTerminal
 
 
 def test_a_top_index_that_is_read_only():
@@ -42,6 +43,4 @@ def test_no_step_asks_anything_whatever_is_read_only():
         assert (sealed.installed(), sealed.set_aside()) == (new, {"folder/mine": b"mine"})
 
 
-for name, test in list(globals().items()):
-    if name.startswith("test_"):
-        test()
+run_tests(globals())

@@ -4,7 +4,8 @@ import os
 import random
 import shutil
 
-from sealed import IS_ROOT, UNPRIVILEGED, Repository, drive_with, edition, named_in, snapshot_of
+from support.runner import run_tests
+from support.sealed import IS_ROOT, UNPRIVILEGED, Repository, drive_with, edition, named_in, snapshot_of
 
 READ_ONLY = 0o555
 
@@ -198,6 +199,4 @@ def test_a_switch_that_has_only_tidying_left():
     assert outcome(sealed) == FINISHED
 
 
-for name, test in list(globals().items()):
-    if name.startswith("test_"):
-        test()
+run_tests(globals())

@@ -1,13 +1,10 @@
 #!/usr/bin/env python3
-"""Copies in discs from drives that also have drawn leftovers. The installed edition stays whole.
-
-SEEDS sets the number of drives.
-"""
+"""Copies in discs from drives that also have drawn leftovers. The installed edition stays whole."""
 import os
-import random
 from pathlib import Path
 
-from sealed import Repository, drive_with, edition, folders_above, named_in, new_folder, snapshot_of
+from support.runner import each_seed
+from support.sealed import Repository, drive_with, edition, folders_above, named_in, new_folder, snapshot_of
 
 KEPT = {"a": b"1", "-b c/a": b"1", "-b c/ab/a": b"1"}
 OLD = edition(1, main=KEPT | {"changed": b"1"}, **{"ab/a": {"gone/a": b"1"}})
@@ -57,9 +54,7 @@ for kind in KINDS:
     for path in PATHS:
         try_drive({path: kind})
 
-for seed in range(int(os.environ.get("SEEDS", 30))):
-    print(f"seed {seed}", flush=True)
-    rng = random.Random(seed)
+for rng in each_seed(30):
     try_drive({path: rng.choice(KINDS) for path in rng.sample(PATHS, 3)})
 
 

@@ -5,7 +5,7 @@ FILE_COUNT and LARGE_BYTES set the size of the large edition.
 """
 import os
 
-from sealed import Repository, Snapshot, edition, noise, publish
+from support.sealed import Repository, Snapshot, edition, noise, publish
 
 FILE_COUNT = int(os.environ.get("FILE_COUNT", 2000))
 LARGE_BYTES = int(os.environ.get("LARGE_BYTES", 40_000_000))

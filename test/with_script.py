@@ -4,7 +4,8 @@ import itertools
 import resource
 import shutil
 
-from sealed import COPIES, Repository, drive_with, edition, named_in, new_folder, noise, snapshot_of
+from support.runner import run_tests
+from support.sealed import COPIES, Repository, drive_with, edition, named_in, new_folder, noise, snapshot_of
 
 KEPT = {"a": b"1"}
 ADDED = {"p/import.sh": b"2", "import.sh.sig": b"2", "import-order.txt~/x": b"2"}
@@ -114,6 +115,4 @@ def test_without_the_option_files_with_those_names_are_imported():
     assert sealed.files() == tree
 
 
-for name, test in list(globals().items()):
-    if name.startswith("test_"):
-        test()
+run_tests(globals())

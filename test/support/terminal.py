@@ -2,7 +2,7 @@
 import os
 import pty
 
-from sealed import IS_ROOT, UNPRIVILEGED, Repository, library
+from .sealed import IS_ROOT, UNPRIVILEGED, Repository, library
 
 NOT_ROOT = {"LD_PRELOAD": library("not_root")} if IS_ROOT else {}
 ENTERS = b"\n" * 100

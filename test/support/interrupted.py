@@ -4,7 +4,7 @@ import os
 import shutil
 import signal
 
-from sealed import Repository, edition, library, new_folder, snapshot_of
+from .sealed import Repository, edition, library, new_folder, snapshot_of
 
 KILLER = library("kill_after")
 

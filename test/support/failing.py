@@ -3,7 +3,7 @@ import itertools
 import os
 import shutil
 
-from sealed import Repository, drive_with, edition, library, new_folder, noise, snapshot_of
+from .sealed import Repository, drive_with, edition, library, new_folder, noise, snapshot_of
 
 FAILER = library("fail_one")
 WRITERS = {"cp", "mkdir", "mktemp", "mv", "rm", "rmdir", "sync"}
