@@ -1,6 +1,6 @@
 #!/usr/bin/env python3
 """Kills the switch at each change that it makes, where split files replace an index, a folder and a file."""
-from support.interrupted import kill_each_join
+from support.killing import kill_each_join
 from support.sealed import edition, noise, snapshot_of
 
 OLD = edition(1, main={"folder/x": b"1", "file": b"1"})

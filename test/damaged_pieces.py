@@ -22,12 +22,6 @@ READY = Repository(OLD)
 READY.copy(SNAPSHOT, SNAPSHOT.discs)
 
 
-def ready():
-    sealed = Repository()
-    shutil.copytree(READY.folder, sealed.folder, dirs_exist_ok=True)
-    return sealed
-
-
 def file_of(piece):
     return POSITIONS[int(piece.name.split(".")[1]) - 1]
 
@@ -59,7 +53,7 @@ def test_one_changed_byte_in_a_large_file():
 def test_each_piece_missing_cut_short_or_damaged():
     for piece in PIECES:
         data = piece.read_bytes()
-        sealed = ready()
+        sealed = Repository.clone_of(READY)
         copy = sealed.folder / ".incoming-7" / piece.name
         copy.unlink()
         assert named(sealed.refuses(SNAPSHOT, "switch", "7")) == ({file_of(piece)}, set())
@@ -73,7 +67,7 @@ def test_each_piece_missing_cut_short_or_damaged():
 def test_every_piece_damaged_or_missing_at_once():
     of_files = [piece for piece in PIECES if file_of(piece) != "main/index"]
     files = {file_of(piece) for piece in of_files}
-    sealed = ready()
+    sealed = Repository.clone_of(READY)
     for piece in of_files:
         (sealed.folder / ".incoming-7" / piece.name).write_bytes(b"")
     assert named(sealed.refuses(SNAPSHOT, "switch", "7")) == (files, {disc_of(piece).name for piece in of_files})
@@ -86,7 +80,7 @@ def test_a_disc_that_was_cut_for_another_capacity():
     others = [snapshot_of(NEW, BASE, capacity) for capacity in [1400, 10_000]]
     outcomes = set()
     for disc, is_first in itertools.product([disc for other in others for disc in other.discs], [True, False]):
-        sealed = Repository(OLD) if is_first else ready()
+        sealed = Repository(OLD) if is_first else Repository.clone_of(READY)
         sealed.copy(SNAPSHOT, [disc, *SNAPSHOT.discs] if is_first else [disc])
         code = sealed.run(SNAPSHOT, "switch", "7").returncode
         outcomes.add(code)
@@ -100,7 +94,7 @@ def test_a_disc_that_was_cut_for_another_capacity():
 
 
 def test_leftovers_that_look_like_the_switch_s_own():
-    sealed = ready()
+    sealed = Repository.clone_of(READY)
     incoming = sealed.folder / ".incoming-7"
     for name in ["piece.4.notes", "piece.3.0.disc-001.00", "piece.99.0.disc-001.00"]:
         (incoming / name).write_bytes(b"leftover")

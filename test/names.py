@@ -3,7 +3,7 @@
 import string
 
 from support.runner import run_tests
-from support.sealed import Repository, edition, folders_above, noise, snapshot_of
+from support.sealed import Repository, edition, noise, snapshot_of
 from support.terminal import AtTerminal
 
 SIGNS = [sign for sign in " " + string.punctuation if sign not in "./\\"]
@@ -44,7 +44,7 @@ def test_any_name_in_any_role():
     for tree in trees:
         base = snapshot_of(tree, base, 1_000_000, max_file=10_000)
         sealed.finish(base, base.discs * 2)
-        assert (sealed.files(), sealed.folders()) == (tree, folders_above(tree))
+        sealed.check_is_just(tree)
 
 
 run_tests(globals())

@@ -5,8 +5,14 @@ import os
 import signal
 import subprocess
 
-from support.interrupted import DISC, OLD, SNAPSHOT, check_finished, killing_after
-from support.sealed import Repository
+from support.killing import killing_after
+from support.runner import run_tests
+from support.samples import ONE, TWO
+from support.sealed import Repository, snapshot_of
+
+SNAPSHOT = snapshot_of(TWO, snapshot_of(ONE, None))
+[DISC] = SNAPSHOT.discs
+COPY, SWITCH = ["disc", DISC], ["switch", "2"]
 
 
 def overlap(sealed, changes, first, second):
@@ -29,30 +35,33 @@ def overlap(sealed, changes, first, second):
         return paused.wait(), other.wait()
 
 
-# The switch seems to have hung, so someone runs it again.
-sealed = Repository(OLD)
-sealed.copy(SNAPSHOT, [DISC])
-codes = overlap(sealed, 0, ["switch", "2"], ["switch", "2"])
-check_finished(sealed)
-assert codes == (0, 0)
+def test_a_switch_that_seems_to_have_hung_is_run_again():
+    sealed = Repository(ONE)
+    sealed.copy(SNAPSHOT, [DISC])
+    codes = overlap(sealed, 0, SWITCH, SWITCH)
+    sealed.check_is_just(TWO)
+    assert codes == (0, 0)
 
-# Wherever two steps overlap, it's as if the second had been started after the first had ended.
-COPY, SWITCH = ["disc", DISC], ["switch", "2"]
-for first, second, expected in [
-    (COPY, COPY, (0, 0)),
-    (COPY, SWITCH, (0, 0)),
-    (SWITCH, SWITCH, (0, 0)),
-    (SWITCH, COPY, (0, 1)),
-]:
-    for changes in itertools.count():
-        sealed = Repository(OLD)
-        if first == SWITCH:
-            sealed.copy(SNAPSHOT, [DISC])
-        codes = overlap(sealed, changes, first, second)
-        if codes is None:
-            break
-        assert codes == expected, (first, second, changes, codes)
-        if first == second == COPY:
-            sealed.switch(SNAPSHOT)
-        check_finished(sealed)
-    assert changes > 5
+
+def test_it_is_as_if_the_second_step_had_started_after_the_first_had_ended():
+    for first, second, expected in [
+        (COPY, COPY, (0, 0)),
+        (COPY, SWITCH, (0, 0)),
+        (SWITCH, SWITCH, (0, 0)),
+        (SWITCH, COPY, (0, 1)),
+    ]:
+        for changes in itertools.count():
+            sealed = Repository(ONE)
+            if first == SWITCH:
+                sealed.copy(SNAPSHOT, [DISC])
+            codes = overlap(sealed, changes, first, second)
+            if codes is None:
+                break
+            assert codes == expected, (first, second, changes, codes)
+            if first == second == COPY:
+                sealed.switch(SNAPSHOT)
+            sealed.check_is_just(TWO)
+        assert changes > 5
+
+
+run_tests(globals())

@@ -1,11 +1,10 @@
 #!/usr/bin/env python3
 """Imports that would put something where the operator has an unlisted file."""
-import itertools
 import os
 import random
 from pathlib import Path
 
-from support.interrupted import copy_of, is_killed
+from support.killing import each_kill
 from support.runner import run_tests
 from support.sealed import UNPRIVILEGED, Repository, add_files, drive_with, edition, noise, snapshot_of
 
@@ -60,29 +59,11 @@ def test_no_contents_are_lost_wherever_a_step_is_killed():
     ready = Repository(OLD | own)
     (ready.folder / "left").chmod(0o600)
     for step in STEPS[1:]:
-        for changes in itertools.count():
-            sealed = copy_of(ready)
-            was_killed = is_killed(sealed, changes, *step)
+        for sealed, changes, _ in each_kill(ready, SNAPSHOT, *step):
             for path, data in own.items():
                 assert sealed.files().get(path) == data or (Path(path).name, data) in strays(sealed), (path, changes)
-            if not was_killed:
-                break
         ready = sealed
     assert ready.installed() == NEW
-
-
-def test_a_switch_that_was_killed_still_knows_the_old_edition_s_files():
-    old, new = (edition(number, main={"a": b"%d" % number, "z/x": b"%d" % number}) for number in [1, 2])
-    snapshot = snapshot_of(new, snapshot_of(old, None))
-    ready = Repository(old)
-    ready.copy(snapshot, snapshot.discs)
-    for changes in itertools.count():
-        sealed = copy_of(ready)
-        if not is_killed(sealed, changes, "switch", "2"):
-            break
-        sealed.switch(snapshot)
-        assert sealed.files() == new
-    assert changes > 5
 
 
 def test_a_file_with_the_same_contents_ends_up_like_any_that_is_added():

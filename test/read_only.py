@@ -60,8 +60,7 @@ FOLDERS = [".", *sorted(READY.folders())]
 
 
 def ready(modes):
-    sealed = Restricted()
-    shutil.copytree(READY.folder, sealed.folder, dirs_exist_ok=True)
+    sealed = Restricted.clone_of(READY)
     sealed.modes = modes
     return sealed
 

@@ -31,7 +31,12 @@ def serve(folder):
     return f"http://127.0.0.1:{server.server_port}/{folder}"
 
 
-MIRRORS = [serve("one"), serve("two/")]
+@functools.cache
+def mirrors():
+    """The URLs of the folders that `publish` fills."""
+    return [serve("one"), serve("two/")]
+
+
 COPIES = ["import.sh", "import-order.txt"]
 
 # Permissions bind this shell, even for root.
@@ -39,6 +44,7 @@ IS_ROOT = os.geteuid() == 0
 UNPRIVILEGED = ["setpriv", "--bounding-set=-all", "--inh-caps=-all", "sh"] if IS_ROOT else ["sh"]
 
 
+@functools.cache
 def library(name):
     """Builds the C file with that name, and returns a path for LD_PRELOAD."""
     built = Path(f"{name}.so").resolve()
@@ -107,7 +113,7 @@ class Snapshot:
     def __init__(self, base, capacity, sector=None, max_file=None, with_script=False):
         out = new_folder()
         inside = ["--inside", base.folder / "indexes"] if base else ["--first"]
-        command = [os.environ["PROGRAM"], *MIRRORS, *inside, "--capacity", str(capacity), "--out", out]
+        command = [os.environ["PROGRAM"], *mirrors(), *inside, "--capacity", str(capacity), "--out", out]
         if sector:
             command += ["--sector", str(sector)]
         if max_file:
@@ -157,6 +163,12 @@ class Repository:
         if tree:
             publish(self.folder, tree)
 
+    @classmethod
+    def clone_of(cls, other):
+        clone = cls()
+        shutil.copytree(other.folder, clone.folder, symlinks=True, dirs_exist_ok=True)
+        return clone
+
     def files(self):
         return read_tree(self.folder)
 
@@ -184,6 +196,10 @@ class Repository:
         sections = listed_in("index")
         paths = ["index", *sections, *(path for section in sections for path in listed_in(section))]
         return {path: files[path] for path in paths}
+
+    def check_is_just(self, tree):
+        """It has those files and no others, and no empty folder."""
+        assert (self.files(), self.folders()) == (tree, folders_above(tree))
 
     def run(self, snapshot, *arguments, **options):
         command = [*self.shell, snapshot.script, *arguments]

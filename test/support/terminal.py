@@ -4,7 +4,6 @@ import pty
 
 from .sealed import IS_ROOT, UNPRIVILEGED, Repository, library
 
-NOT_ROOT = {"LD_PRELOAD": library("not_root")} if IS_ROOT else {}
 ENTERS = b"\n" * 100
 
 
@@ -16,7 +15,8 @@ class AtTerminal(Repository):
     def run(self, *arguments):
         keyboard, terminal = pty.openpty()
         os.write(keyboard, ENTERS)
-        run = super().run(*arguments, stdin=terminal, env=os.environ | NOT_ROOT)
+        not_root = {"LD_PRELOAD": library("not_root")} if IS_ROOT else {}
+        run = super().run(*arguments, stdin=terminal, env=os.environ | not_root)
         os.write(keyboard, b"end\n")
         unread = b"".join(iter(lambda: os.read(terminal, 100), b"end\n"))
         assert unread == ENTERS, f"it asked a question: {run}"
