@@ -6,7 +6,8 @@ from pathlib import Path
 
 from support.killing import each_kill
 from support.runner import run_tests
-from support.sealed import UNPRIVILEGED, Repository, add_files, drive_with, edition, noise, snapshot_of
+from support.samples import NINE, TEN
+from support.sealed import UNPRIVILEGED, Repository, add_files, drive_with, edition, new_folder, noise, read_tree, snapshot_of
 
 OLD = edition(1, main={"a": b"1"})
 BASE = snapshot_of(OLD, None)
@@ -110,6 +111,57 @@ def test_an_empty_file_where_the_first_top_index_goes():
     assert sealed.run(BASE, "disc", *BASE.discs).returncode == 0
     sealed.switch(BASE)
     assert (sealed.installed(), sealed.set_aside()) == (OLD, {"index": b""})
+
+
+def test_own_files_in_a_folder_that_becomes_a_file():
+    old, new = edition(1, main={"d/x": b"1", "d/e/y": b"1"}), edition(2, main={"d": b"2"})
+    snapshot = snapshot_of(new, snapshot_of(old, None))
+    own = {"d/mine": b"mine", "d/e/.hidden": b"hidden", "d/x\nd/x": b"two lines"}
+    sealed = Repository(old | own)
+    sealed.copy(snapshot, snapshot.discs)
+    run = sealed.switch(snapshot)
+    assert sealed.installed() == new
+    assert sealed.set_aside() == own
+    assert "d/mine" in run.stdout and ".incoming-strays" in run.stdout
+
+
+def test_own_links_in_a_folder_that_becomes_a_file():
+    old, new = edition(1, main={"d/x": b"1", "d/e/y": b"1"}), edition(2, main={"d": b"2"})
+    snapshot = snapshot_of(new, snapshot_of(old, None))
+    sealed, elsewhere = Repository(old), new_folder()
+    sealed.copy(snapshot, snapshot.discs)
+    (sealed.folder / "d/e").symlink_to((sealed.folder / "d/e").rename(elsewhere / "e"))
+    sealed.switch(snapshot)
+    assert sealed.installed() == new
+    [link] = sealed.folder.glob(".incoming-strays/*/d/*")
+    assert link.is_symlink() and read_tree(link) == {"y": b"1"}
+
+
+def test_empty_folders_that_are_not_the_edition_s():
+    snapshot = snapshot_of(TEN, snapshot_of(NINE, None))
+    sealed = Repository(NINE)
+    own = [sealed.folder / "lost+found", sealed.folder / ".git/refs/heads"]
+    for folder in own:
+        folder.mkdir(parents=True)
+    sealed.finish(snapshot, snapshot.discs)
+    assert all(folder.is_dir() for folder in own)
+
+
+def test_a_stray_from_an_abandoned_import_that_is_in_a_later_one_s_way():
+    base = snapshot_of(NINE, None)
+    for stray, tree in [
+        ("x", edition(11, main={"x/y": b"3"})),
+        ("x/y", edition(11, main={"x": b"3"})),
+        ("x", edition(11, x={})),  # These two only meet in the switch.
+        ("x/index/y", edition(11, x={})),
+    ]:
+        abandoned = snapshot_of(edition(10, main={stray: b"stray"}), base)
+        later = snapshot_of(tree, base)
+        sealed = Repository(NINE)
+        sealed.copy(abandoned, abandoned.discs)
+        sealed.finish(later, later.discs)
+        assert sealed.installed() == tree
+        assert list(read_tree(sealed.folder / ".incoming-strays").values()) == [b"stray"]
 
 
 run_tests(globals())

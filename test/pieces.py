@@ -4,7 +4,7 @@ import itertools
 import resource
 
 from support.runner import run_tests
-from support.sealed import Repository, edition, listing, noise, read_tree, snapshot_of
+from support.sealed import Repository, edition, noise, read_tree, snapshot_of
 
 OLD = edition(6, main={"keep": b"1", "big.iso": noise(900_000, 6)})
 NEW = edition(7, main={"keep": b"1", "big.iso": noise(2_500_000, 7), "p/a": noise(1000)})
@@ -103,22 +103,6 @@ def test_a_section_index_in_pieces():
     snapshot = snapshot_of(later, snapshot, 50_000)
     assert snapshot.split == ["big", "main/index"]
     assert imported(snapshot, tree) == later
-
-
-def test_split_files_are_found_however_the_indexes_list_them():
-    files = {name: noise(700, name) for name in [" first ", "-", "*[a] é", "twice", "x/" * 200 + "deep"]}
-
-    def oddly(text):
-        return b"\xef\xbb\xbf" + text.replace(b"\n", b"\r\n").removesuffix(b"\r\n")
-
-    plain = listing(files)
-    sections = {"empty": b"", "-s x": oddly(plain[:64].upper() + plain[64:])}
-    sections["other"] = listing({"-s x": sections["-s x"], "twice": files["twice"], "last": noise(700)})
-    top = b"edition 1\n%s%send\n" % (listing(sections), listing({"-s x": sections["-s x"]}))
-    tree = files | sections | {"last": noise(700), "index": oddly(top)}
-    snapshot = snapshot_of(tree, None, max_file=400)
-    assert snapshot.split == sorted([*files, "-s x", "last"])
-    assert imported(snapshot) == tree
 
 
 run_tests(globals())

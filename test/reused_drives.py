@@ -1,9 +1,10 @@
 #!/usr/bin/env python3
-"""Copies in discs from drives that also have drawn leftovers. The installed edition stays whole."""
+"""Copies in discs from drives that also have leftovers. The installed edition stays whole."""
 import os
 from pathlib import Path
 
-from support.runner import each_seed
+from support.runner import each_seed, run_tests
+from support.samples import NINE, TEN
 from support.sealed import Repository, drive_with, edition, folders_above, named_in, new_folder, snapshot_of
 
 KEPT = {"a": b"1", "-b c/a": b"1", "-b c/ab/a": b"1"}
@@ -49,13 +50,30 @@ def try_drive(leftovers, snapshot=SNAPSHOT, installed=OLD):
     assert sealed.installed() == installed
 
 
-for kind in KINDS:
-    try_drive({"index": kind}, BASE, {})
-    for path in PATHS:
-        try_drive({path: kind})
+def test_a_leftover_is_copied_in_unless_it_would_do_harm():
+    kept = {"README": b"1", "keep": b"1"}
+    old, new = edition(1, main=kept), edition(2, main=kept | {"p/a": b"2"})
+    snapshot = snapshot_of(new, snapshot_of(old, None))
+    [disc] = snapshot.discs
+    sealed = Repository(old)
+    for leftover in ["README", "keep/x", "main/index", "main", "index"]:
+        reason = sealed.refuses(snapshot, "disc", drive_with(disc, {leftover: b"leftover"}))
+        assert named_in(reason) == {leftover.removesuffix("/x")}
+    drive = drive_with(disc, {"autorun.inf": b"leftover"})
+    sealed.finish(snapshot, [drive, drive])
+    assert sealed.files() == new | {"autorun.inf": b"leftover"}
 
-for rng in each_seed(30):
-    try_drive({path: rng.choice(KINDS) for path in rng.sample(PATHS, 3)})
+
+def test_each_kind_of_leftover_at_each_path():
+    for kind in KINDS:
+        try_drive({"index": kind}, BASE, {})
+        for path in PATHS:
+            try_drive({path: kind})
+
+
+def test_drawn_leftovers():
+    for rng in each_seed(30):
+        try_drive({path: rng.choice(KINDS) for path in rng.sample(PATHS, 3)})
 
 
 # In these repositories, the indexes don't show all that a leftover could harm.
@@ -74,14 +92,28 @@ def with_a_file_behind_two_links(folder):
     (folder / "a").symlink_to("own/link")
 
 
-for upset, harmful in [
-    (without_a_section_index, ["a", "changed", "-b c"]),
-    (with_a_switch_cut_short, ["a", "changed", "-b c"]),
-    (with_a_file_behind_two_links, ["real", "own"]),
-]:
-    sealed = Repository(OLD)
-    sealed.copy(SNAPSHOT, [DISC])
-    upset(sealed.folder)
-    for path in harmful:
-        assert named_in(sealed.refuses(SNAPSHOT, "disc", drive_with(DISC, {path: b"leftover"}))) == {path}
-    assert sealed.run(SNAPSHOT, "disc", drive_with(DISC, {"autorun.inf": b"leftover"})).returncode == 0
+def test_a_repository_whose_indexes_do_not_show_all_that_it_needs():
+    for upset, harmful in [
+        (without_a_section_index, ["a", "changed", "-b c"]),
+        (with_a_switch_cut_short, ["a", "changed", "-b c"]),
+        (with_a_file_behind_two_links, ["real", "own"]),
+    ]:
+        sealed = Repository(OLD)
+        sealed.copy(SNAPSHOT, [DISC])
+        upset(sealed.folder)
+        for path in harmful:
+            assert named_in(sealed.refuses(SNAPSHOT, "disc", drive_with(DISC, {path: b"leftover"}))) == {path}
+        assert sealed.run(SNAPSHOT, "disc", drive_with(DISC, {"autorun.inf": b"leftover"})).returncode == 0
+
+
+def test_a_leftover_pipe_among_the_waiting_files():
+    snapshot = snapshot_of(TEN, snapshot_of(NINE, None))
+    drive = drive_with(snapshot.discs[0], {})
+    (drive / ".incoming-10/held/kept").mkdir()
+    os.mkfifo(drive / ".incoming-10/held/kept/pipe")
+    sealed = Repository(NINE)
+    sealed.copy(snapshot, [drive])
+    assert "mixed" in sealed.refuses(snapshot, "switch", "10")
+
+
+run_tests(globals())

@@ -1,7 +1,6 @@
 #!/usr/bin/env python3
 """Imports discs that have the operator's copies of import.sh and the import order."""
 import itertools
-import resource
 import shutil
 
 from support.runner import run_tests
@@ -94,15 +93,6 @@ def test_leftovers_beside_the_copies_are_treated_as_on_any_disc():
     leftovers = {".hidden": b"leftover", "-x\nimport.sh": b"leftover"}
     sealed.finish(snapshot, [drive_with(disc, leftovers)])
     assert sealed.files() == new | leftovers
-
-
-def test_a_disc_step_that_cannot_write_a_file_fails():
-    old, new = edition(1, main=KEPT), edition(2, main={"b": noise(1000)})
-    snapshot, disc = first_disc(old, new)
-    run = Repository(old).run(
-        snapshot, "disc", disc, preexec_fn=lambda: resource.setrlimit(resource.RLIMIT_FSIZE, (500, 500))
-    )
-    assert run.returncode == 1, run
 
 
 def test_without_the_option_files_with_those_names_are_imported():

@@ -1,0 +1,48 @@
+#!/usr/bin/env python3
+"""Discs of a snapshot that wasn't made for the installed edition, or of two snapshots at once."""
+import shutil
+
+from support.runner import run_tests
+from support.samples import NINE, TEN
+from support.sealed import Repository, edition, snapshot_of
+
+BASE = snapshot_of(NINE, None)
+
+
+def test_a_snapshot_that_was_made_for_another_edition():
+    rival = edition(9, main={"added": b"1"})
+    for inside, base in [({}, BASE), (NINE, None), (rival, BASE), (edition(11), BASE), (TEN, BASE)]:
+        snapshot = snapshot_of(TEN, base)
+        assert "wasn't made for" in Repository(inside).refuses(snapshot, "disc", snapshot.discs[0])
+
+
+def test_a_switch_back_to_an_edition_that_was_left_waiting():
+    earlier = snapshot_of(edition(10, main={"x": b"2"}), BASE)
+    later = snapshot_of(edition(11, main={"y": b"3"}), BASE)
+    sealed = Repository(NINE)
+    sealed.copy(earlier, earlier.discs)
+    sealed.finish(later, later.discs)
+    assert "wasn't made for" in sealed.refuses(earlier, "switch", "10")
+
+
+def test_discs_of_two_snapshots_with_one_number():
+    rival = snapshot_of(edition(10, main={"kept/x": b"3"}), BASE)
+    snapshot = snapshot_of(TEN, BASE)
+    sealed = Repository(NINE)
+    sealed.copy(snapshot, rival.discs + snapshot.discs)
+    assert "mixed" in sealed.refuses(snapshot, "switch", "10")
+    shutil.rmtree(sealed.folder / ".incoming-10")
+    sealed.finish(snapshot, snapshot.discs)
+    assert sealed.files() == TEN
+
+
+def test_a_disc_of_another_snapshot_that_was_cut_short_before_its_stamps():
+    [rival] = snapshot_of(edition(10, main={"kept/x": b"3"}), BASE).discs
+    snapshot = snapshot_of(TEN, BASE)
+    sealed = Repository(NINE)
+    shutil.copytree(rival / ".incoming-10/held", sealed.folder / ".incoming-10/held")
+    sealed.copy(snapshot, snapshot.discs)
+    assert "mixed" in sealed.refuses(snapshot, "switch", "10")
+
+
+run_tests(globals())
