@@ -164,4 +164,19 @@ def test_a_stray_from_an_abandoned_import_that_is_in_a_later_one_s_way():
         assert list(read_tree(sealed.folder / ".incoming-strays").values()) == [b"stray"]
 
 
+def test_an_own_folder_where_an_obsolete_file_was():
+    old, new = edition(1, main={"a": b"1", "d": b"1"}), edition(2, main={"a": b"2"})
+    snapshot = snapshot_of(new, snapshot_of(old, None), 1_000_000)
+    sealed = Repository(old)
+    (sealed.folder / "d").unlink()
+    add_files(sealed.folder, {"d/mine": b"mine"})
+    assert sealed.run(snapshot, "disc", *snapshot.discs).returncode == 0
+    run = sealed.run(snapshot, "switch", "2")
+    assert run.returncode == 1 and "./d" in run.stderr, run
+    assert sealed.installed() == new and sealed.files()["d/mine"] == b"mine" and ".incoming-2" in sealed.folders()
+    (sealed.folder / "d").rename(sealed.folder / "own")
+    sealed.switch(snapshot)
+    sealed.check_is_just(new | {"own/mine": b"mine"})
+
+
 run_tests(globals())

@@ -5,7 +5,7 @@ from pathlib import Path
 
 from support.runner import each_seed, run_tests
 from support.samples import NINE, TEN
-from support.sealed import Repository, drive_with, edition, folders_above, named_in, new_folder, snapshot_of
+from support.sealed import UNPRIVILEGED, Repository, drive_with, edition, folders_above, named_in, new_folder, snapshot_of
 
 KEPT = {"a": b"1", "-b c/a": b"1", "-b c/ab/a": b"1"}
 OLD = edition(1, main=KEPT | {"changed": b"1"}, **{"ab/a": {"gone/a": b"1"}})
@@ -114,6 +114,19 @@ def test_a_leftover_pipe_among_the_waiting_files():
     sealed = Repository(NINE)
     sealed.copy(snapshot, [drive])
     assert "mixed" in sealed.refuses(snapshot, "switch", "10")
+
+
+def test_a_lost_and_found_that_cannot_be_read():
+    old, new = edition(1, main={"a": b"1"}), edition(2, main={"a": b"2", "b": b"2"})
+    snapshot = snapshot_of(new, snapshot_of(old, None), 1_000_000)
+    drive = drive_with(*snapshot.discs, {})
+    (drive / "lost+found").mkdir(mode=0)
+    sealed = Repository(old)
+    sealed.shell = UNPRIVILEGED
+    assert "lost+found" in sealed.refuses(snapshot, "disc", drive)
+    (drive / "lost+found").rmdir()
+    sealed.finish(snapshot, [drive])
+    sealed.check_is_just(new)
 
 
 run_tests(globals())

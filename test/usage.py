@@ -7,6 +7,15 @@ from support.sealed import Repository, new_folder, snapshot_of
 BASE = snapshot_of(NINE, None)
 
 
+def test_wrong_arguments():
+    sealed = Repository(NINE)
+    for arguments in ["", "disc", "switch two", "switch 2 3", "undo 2"]:
+        run = sealed.run(BASE, *arguments.split())
+        assert (run.returncode, run.stdout) == (2, ""), run
+        assert run.stderr == "usage: import.sh (disc FOLDER | switch EDITION)\n"
+        sealed.check_is_just(NINE)
+
+
 def test_a_disc_that_is_not_mounted():
     assert "isn't a snapshot's disc" in Repository().refuses(BASE, "disc", new_folder())
 

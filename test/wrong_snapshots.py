@@ -45,4 +45,19 @@ def test_a_disc_of_another_snapshot_that_was_cut_short_before_its_stamps():
     assert "mixed" in sealed.refuses(snapshot, "switch", "10")
 
 
+def test_discs_of_one_edition_that_were_made_for_two_others():
+    one, two, three = (edition(number, main={"a": b"%d" % number}) for number in [1, 2, 3])
+    first = snapshot_of(one, None)
+    second = snapshot_of(two, first, 1_000_000)
+    abandoned, third = (snapshot_of(three, base, 1_000_000) for base in [first, second])
+    sealed = Repository(one)
+    sealed.copy(abandoned, abandoned.discs)
+    sealed.finish(second, second.discs)
+    sealed.copy(third, third.discs)
+    assert "wasn't made for" in sealed.refuses(third, "switch", "3")
+    shutil.rmtree(sealed.folder / ".incoming-3")
+    sealed.finish(third, third.discs)
+    sealed.check_is_just(three)
+
+
 run_tests(globals())
