@@ -1,5 +1,8 @@
 #!/usr/bin/env python3
-"""Kills import.sh at each change that it makes to the disk, and then runs it again."""
+"""Kills import.sh at each change that it makes to the disk, and then runs it again.
+
+The cut_short scripts are one subject, divided to keep each under a minute (README.md here).
+"""
 import shutil
 
 from support.killing import each_kill, is_killed

@@ -1,5 +1,8 @@
 #!/usr/bin/env python3
-"""Kills a first switch at each change that it makes, where three files are in pieces on five discs."""
+"""Kills a first switch at each change that it makes, where three files are in pieces on five discs.
+
+The cut_short scripts are one subject, divided to keep each under a minute (README.md here).
+"""
 from support.killing import kill_each_join
 from support.sealed import edition, noise, snapshot_of
 

@@ -1,5 +1,8 @@
 #!/usr/bin/env python3
-"""Kills the switch at each change that it makes, where split files replace an index, a folder and a file."""
+"""Kills the switch at each change that it makes, where split files replace an index, a folder and a file.
+
+The cut_short scripts are one subject, divided to keep each under a minute (README.md here).
+"""
 from support.killing import kill_each_join
 from support.sealed import edition, noise, snapshot_of
 

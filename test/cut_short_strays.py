@@ -1,5 +1,8 @@
 #!/usr/bin/env python3
-"""Kills import.sh at each change that it makes, where a second run has to tell whose a file is."""
+"""Kills import.sh at each change that it makes, where a second run has to tell whose a file is.
+
+The cut_short scripts are one subject, divided to keep each under a minute (README.md here).
+"""
 import shutil
 
 from support.killing import each_kill

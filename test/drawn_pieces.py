@@ -1,5 +1,8 @@
 #!/usr/bin/env python3
-"""Imports runs of drawn editions on discs so small that many files and indexes are split."""
+"""Imports runs of drawn editions on discs so small that many files and indexes are split.
+
+The drawn scripts are one subject, divided to keep each under a minute (README.md here).
+"""
 from support.drawn import import_drawn_editions
 from support.runner import each_seed
 

@@ -2,6 +2,8 @@
 """Imports runs of drawn editions with the script on a first disc that it nearly fills.
 
 The editions have files and folders under the copies' names.
+
+The drawn scripts are one subject, divided to keep each under a minute (README.md here).
 """
 from pathlib import Path
 
