@@ -56,6 +56,7 @@ done
 
 # Sets the variable $1 to what the command after it prints. Refuses if any part of that fails.
 ask() {
+  local answer trouble
   answer=$(
     set +e
     shift
@@ -68,38 +69,57 @@ ask() {
 yes_if() { if "$@"; then echo yes; fi; }
 
 # Succeeds if the given command does. Refuses if it can't tell.
-holds() { ask verdict yes_if "$@"; [ -n "$verdict" ]; }
+holds() { local verdict; ask verdict yes_if "$@"; [ -n "$verdict" ]; }
 
 # Refuses, for the reason $1, if the command after it prints any paths.
 refuse_any() {
-  reason=$1
+  local reason="$1" culprits
   shift
   ask culprits "$@"
   lines "$culprits" >&2
   [ -z "$culprits" ] || refuse "$reason"
 }
 
-# ## Lists of paths
+# ## Paths and names
+#
+# A list has a *path* on each line, as an index gives it. Other files may have backslashes or line
+# breaks in theirs, and a list has those as \\ and \n. Tools and tests get a *name* instead, which
+# isn't escaped, and begins with ./ so that it can't be taken for an option.
+
+# Turns strings that end in NUL into escaped lines.
+escaped() { sed -z 's/\\/\\\\/g; s/\n/\\n/g' | tr '\0' '\n'; }
+
+# Messages show paths in this form.
+with_dot() { sed 's|^|./|'; }
+
+# Drops each line's first ./, and anything before it.
+after_dot() { cut -d / -f 2-; }
+
+# These turn paths into names that end in NUL, and back.
+as_names() { set -- $(cat); [ $# = 0 ] || printf './%b\0' "$@"; }
+as_paths() { escaped | after_dot; }
+
+# Sets $name to that of the path $2, which starts at the folder $1. The dot keeps a last line break.
+set_name() { case $2 in *\\*) name=$1/$(printf %b. "$2"); name=${name%.} ;; *) name=$1/$2 ;; esac; }
+
+# ## Lists
 
 # These print the input's lines that the given command prints too, and those that it doesn't.
 among() { { sort -u; "$@" | sort -u; } | sort | uniq -d; }
 except() { { sort -u; "$@" | sed p; } | sort | uniq -u; }
 
-# Turns names that end in NUL into lines, in the form that printf's %b reads. That leaves any path
-# that an index can list as it is.
-one_per_line() { sed -z 's/\\/\\\\/g; s/\n/\\n/g' | tr '\0' '\n'; }
+# Prints each path in the input, and then the folders above it.
+with_folders() { sed -n ':up; p; s|/[^/]*$||; t up'; }
 
-# Turns those lines back into names that end in NUL.
-as_names() { set -- $(cat); [ $# = 0 ] || printf './%b\0' "$@"; }
+# Prints each folder above the paths in the input once, and after those that are in it.
+folders_above() { sed -n 's|/[^/]*$||p' | uniq | with_folders | sort -ru; }
 
-# Sets $path to the name that the line $1 stands for.
-decode() { case $1 in *\\*) path=$(printf %b. "$1"); path=${path%.} ;; *) path=$1 ;; esac; }
-
-# Prints the paths in the input that pass the given test.
+# Prints the paths in the input whose names pass the given test.
 those() {
-  for line in $(cat); do
-    decode "$line"
-    if "$@" "./$path"; then printf '%s\n' "$line"; fi
+  local path name
+  for path in $(cat); do
+    set_name . "$path"
+    if "$@" "$name"; then printf '%s\n' "$path"; fi
   done
 }
 
@@ -122,19 +142,18 @@ find_from() { those exists | as_names | xargs -r0 sh -c "find \"\$@\" $1" sh; }
 # The same, but stays out of the folders that it can't list. barred_folders names those.
 walk() { find_from "\( $1 \) , -type d ! \( -readable -executable \) -prune"; }
 
-# Runs the function $1 on the paths in the list $3, which start at the folder $2, many at a time.
+# Runs the function $1 on the names of the paths $3, which start at the folder $2, many at a time.
 # With a fourth argument, each batch is from one folder. It uses no pipe, so any failure ends the step.
 in_batches() {
-  action=$1 from=$2 list=$3 by_folder=${4-}
+  local action="$1" from="$2" paths="$3" by_folder="${4-}" path name
   set --
-  for line in $list; do
-    decode "$line"
-    next=$from/$path
-    if [ $# = 100 ] || { [ $# != 0 ] && [ -n "$by_folder" ] && [ "${next%/*}" != "${1%/*}" ]; }; then
+  for path in $paths; do
+    set_name "$from" "$path"
+    if [ $# = 100 ] || { [ $# != 0 ] && [ -n "$by_folder" ] && [ "${name%/*}" != "${1%/*}" ]; }; then
       "$action" "$@"
       set --
     fi
-    set -- "$@" "$next"
+    set -- "$@" "$name"
   done
   [ $# = 0 ] || "$action" "$@"
 }
@@ -158,13 +177,14 @@ listed() { find "$incoming" -maxdepth 1 -name "$1-*.txt" | sort -V | xargs -r ca
 
 checksum() { sha256sum | cut -c -64; }
 
-# Prints the checksum and path of each file in the input.
-checksums() { as_names | xargs -r0 sha256sum -z | one_per_line; }
+# Prints "CHECKSUM  ./PATH" for each file in the input.
+checksums() { as_names | xargs -r0 sha256sum -z | escaped; }
 
-# Prints the files in the input that have the checksums in the index lines $1.
-as_listed() { checksums | among listed_checksums "$1" | cut -c 69-; }
-
+# Prints the same for the index lines $1.
 listed_checksums() { lines "$1" | sed 's|^\([^ ]*\) [^ ]* |\L\1\E  ./|'; }
+
+# Prints the files in the input whose checksums the given command prints too.
+matching() { checksums | among "$@" | after_dot; }
 
 # Succeeds if the folder $1 has just one stamp named $2, and that has the input's checksum.
 is_stamped() { [ "$(set +f; printf %s "$1/$2".*)" = "$1/$2.$(checksum)" ]; }
@@ -182,14 +202,8 @@ has_lists() {
   { cat "$1"; echo; listed in-the-way; echo; listed obsolete; } | is_stamped "$incoming" switch
 }
 
-# Prints each path in the input, and then the folders above it.
-with_folders() { sed -n ':up; p; s|/[^/]*$||; t up'; }
-
-# Prints each folder above the paths in the input once, and after those that are in it.
-folders_above() { sed -n 's|/[^/]*$||p' | uniq | with_folders | sort -ru; }
-
 # Prints the symbolic links that are at or above the paths that the given command prints.
-links() { "$@" | with_folders | sort -u | those is_link | sed 's|^|./|'; }
+links() { "$@" | with_folders | sort -u | those is_link | with_dot; }
 
 # The import could change what a link leads to, by another name, after that had been checked.
 check_no_links() {
@@ -205,7 +219,7 @@ installed_sections() { [ ! -f index ] || paths_in index; }
 
 # Leaves out any that's missing or damaged, or was replaced by a switch that was cut short.
 intact_sections() {
-  [ ! -f index ] || installed_sections | those can_read | as_listed "$(lines_in index)"
+  [ ! -f index ] || installed_sections | those can_read | matching listed_checksums "$(lines_in index)"
 }
 
 installed_files() {
@@ -323,7 +337,7 @@ check_entries() {
 }
 
 # Prints what waits in held and passes the given test of find's.
-in_held() { [ ! -d "$incoming/held" ] || find "$incoming/held" "$@" -printf '%P\0' | one_per_line; }
+in_held() { [ ! -d "$incoming/held" ] || find "$incoming/held" "$@" -printf '%P\0' | escaped; }
 
 # Includes those that are still in pieces.
 waiting_files() { { in_held -type f; lines "$unjoined" | cut -f 3-; } | sort -u; }
@@ -332,7 +346,7 @@ waiting_files() { { in_held -type f; lines "$unjoined" | cut -f 3-; } | sort -u;
 # left without its stamps.
 unlisted() { in_held ! -type d | except new_paths; }
 
-in_incoming() { echo index; find "$incoming" -print0 | one_per_line; }
+in_incoming() { echo index; find "$incoming" -print0 | escaped; }
 
 refuse_mixed() {
   refuse "$incoming is incomplete or mixed. Copy any missed disc, or delete it and copy them all."
@@ -362,12 +376,13 @@ announce_strays() {
 # An earlier import may have left what's at the paths in the list $1. It's set aside and not deleted,
 # in case it's someone's own.
 set_aside() {
-  for line in $1; do
-    decode "$line"
-    [ -e "./$path" ] || continue
+  local path name place
+  for path in $1; do
+    set_name . "$path"
+    [ -e "$name" ] || continue
     mkdir -p .incoming-strays
     place=$(mktemp -d .incoming-strays/XXXXXX)
-    mv -v "./$path" "$place"
+    mv -v "$name" "$place"
   done
 }
 
@@ -402,7 +417,7 @@ find_in_the_way() { clashing | among listed in-the-way; }
 unlisted_here() { lines "$waiting" | except lines "$installed" | those is_other_than_folder; }
 
 # Those that have the waiting file's contents.
-unlisted_twins() { unlisted_here | those is_file | as_listed "$listing"; }
+unlisted_twins() { unlisted_here | those is_file | matching listed_checksums "$listing"; }
 
 find_strays() {
   clashing | except lines "$in_the_way"
@@ -412,7 +427,7 @@ find_strays() {
 }
 
 # Prints what's in the way, and all that's below it, if it passes find's test $1.
-in_the_way_with() { lines "$in_the_way" | walk "$1 -print0" | one_per_line | cut -c 3-; }
+in_the_way_with() { lines "$in_the_way" | walk "$1 -print0" | as_paths; }
 
 # The installed section indexes come last, since a second run needs them to tell that edition's files
 # from strays.
@@ -516,7 +531,7 @@ plan_tidying() {
 
 # Prints the waiting files, and all that's in the folders above the obsolete ones.
 neighbors() {
-  lines "$emptied" | those can_list | find_from '-mindepth 1 -maxdepth 1 -print0' | one_per_line | cut -c 3-
+  lines "$emptied" | those can_list | find_from '-mindepth 1 -maxdepth 1 -print0' | as_paths
   lines "$waiting"
 }
 
@@ -536,7 +551,7 @@ changed_folders() {
   done
   obsolete_paths | find_from "-maxdepth 0 -printf '%h\n'"
   # Moving a folder changes its entry for its parent.
-  lines "$strays" | those is_folder | sed 's|^|./|'
+  lines "$strays" | those is_folder | with_dot
 }
 
 # Prints the folders where the switch has to replace or remove something of another user's.
@@ -553,7 +568,7 @@ is_ours() { dd if="$1" iflag=noatime count=0 2>/dev/null; }
 barred_folders() {
   changed=$(changed_folders | sort -u)
   for folder in $changed; do is_open "$folder" || printf '%s\n' "$folder"; done
-  lines "$emptied" | those is_shut | sed 's|^|./|'
+  lines "$emptied" | those is_shut | with_dot
   cleared | walk '-type d \( ! -readable -o ! -empty ! \( -writable -executable \) \) -print'
 
   sticky=$(for folder in $changed $(cleared | walk '-type d -print'); do
@@ -573,13 +588,14 @@ check_folders() { refuse_any "The switch has to change the folders above, and ca
 
 # ## The disc step
 
-# Prints all that's to be imported from the disc, with a slash after each folder.
-on_disc() { find_in "$mounted" \( -type d -printf '%P/\0' -o -printf '%P\0' \) | one_per_line; }
+# Prints the disc's *items*, which are the paths to import, with a slash after each folder's.
+on_disc() { find_in "$mounted" \( -type d -printf '%P/\0' -o -printf '%P\0' \) | escaped; }
 
-# Prints the disc's paths without those slashes.
-disc_paths() { lines "$carried" | sed 's|/$||'; }
+without_slash() { sed 's|/$||'; }
 
-# In the form with slashes, anything at an installed file's path, and anything but a folder above one.
+disc_paths() { lines "$carried" | without_slash; }
+
+# Prints the items that would disturb the installed files. For a/b those are a/b/, a/b and a.
 taken_paths() { lines "$installed" | sed 's|$|/|' | with_folders; }
 
 outside_incoming() { sed '/^\.incoming-/d'; }
@@ -591,7 +607,7 @@ checksums_on_disc() { (CDPATH= cd -P -- "$mounted" && lines "$1" | checksums); }
 # A twin is a file that's here already, with the contents of the one that's arriving.
 find_twins() {
   both=$(lines "$carried" | outside_incoming | those is_file_on_both)
-  [ -z "$both" ] || lines "$both" | checksums | among checksums_on_disc "$both" | cut -c 69-
+  [ -z "$both" ] || lines "$both" | matching checksums_on_disc "$both"
 }
 
 # Succeeds if there's something here that the disc's $1 can't be merged with.
@@ -603,14 +619,14 @@ is_occupied() {
   esac
 }
 
-find_displaced() { lines "$carried" | those is_occupied | except lines "$twins" | sed 's|/$||'; }
+find_displaced() { lines "$carried" | those is_occupied | except lines "$twins" | without_slash; }
 
 # Prints the twins that have the group, owner and mode of a new file, and no other name. find is given
 # each one's folder first, for the group.
 like_new() {
   lines "$twins" | sed 's|^|./|; h; s|[^/]*$||; p; g' |
     find_from "-maxdepth 0 -type f -printf ' %G %U %m %n %p\0' -o -perm -2000 -printf %G -o -printf $own_group" |
-    one_per_line | sed -n "s|^\([0-9]*\) \1 $(id -u) $(printf %o $((0666 & ~$(umask)))) 1 \./\./||p"
+    escaped | sed -n "s|^\([0-9]*\) \1 $(id -u) $(printf %o $((0666 & ~$(umask)))) 1 \./\./||p"
 }
 
 find_unlike_new() { [ -z "$twins" ] || lines "$twins" | except like_new; }
@@ -629,12 +645,12 @@ harmful() {
   {
     lines "$carried" | among taken_paths
     [ -z "$(doubts)" ] || lines "$strays" | outside_incoming
-  } | sed 's|/$||; s|^|./|' | sort -u
+  } | without_slash | with_dot | sort -u
 }
 
 disc_folders() { lines "$carried" | sed -n 's|/$||p'; }
 
-shut_folders() { disc_folders | those is_shut | sed 's|^|./|'; }
+shut_folders() { disc_folders | those is_shut | with_dot; }
 
 missing_disc_folders() { disc_folders | those needs_folder; }
 
@@ -648,14 +664,13 @@ add() {
 
 # Replaces each twin in the list $1 by a rename, so that its contents are never gone.
 renew() {
-  scratch=${incoming##*/}/$scratch_name
-  for line in $1; do
-    decode "$line"
+  local scratch="${incoming##*/}/$scratch_name" path name
+  for path in $1; do
+    set_name . "$path"
     rm -rf "$scratch"
-    cp --no-preserve=mode -- "$mounted/$path" "$scratch"
-    twin=./$path
-    give_group "${twin%/*}" "$scratch"
-    mv -f "$scratch" "$twin"
+    cp --no-preserve=mode -- "$mounted/${name#./}" "$scratch"
+    give_group "${name%/*}" "$scratch"
+    mv -f "$scratch" "$name"
   done
 }
 
