@@ -14,10 +14,6 @@ newline='
 '
 IFS=$newline  # An unquoted list is split into its lines.
 
-# A line for each split file that the switch has to join: its position, checksum and path, with tabs
-# between them.
-unjoined=
-
 # The last folder whose files couldn't be given their group.
 warned_of=
 
@@ -104,6 +100,8 @@ set_name() { case $2 in *\\*) name=$1/$(printf %b. "$2"); name=${name%.} ;; *) n
 
 # ## Lists
 
+has_line() { case $newline$1$newline in *"$newline$2$newline"*) ;; *) false ;; esac; }
+
 # These print the input's lines that the given command prints too, and those that it doesn't.
 among() { { sort -u; "$@" | sort -u; } | sort | uniq -d; }
 except() { { sort -u; "$@" | sed p; } | sort | uniq -u; }
@@ -172,15 +170,15 @@ find_in() {
 
 # ## Stamps and indexes
 
-# Prints the list of paths named $1, which may have come in several parts.
-listed() { find "$incoming" -maxdepth 1 -name "$1-*.txt" | sort -V | xargs -r cat; }
+# Prints the list of what to delete that's named $1, which may have come in several parts.
+deletions() { find "$incoming" -maxdepth 1 -name "$1-*.txt" | sort -V | xargs -r cat; }
 
 checksum() { sha256sum | cut -c -64; }
 
 # Prints "CHECKSUM  ./PATH" for each file in the input.
 checksums() { as_names | xargs -r0 sha256sum -z | escaped; }
 
-# Prints the same for the index lines $1.
+# Prints the same for the index entries $1.
 listed_checksums() { lines "$1" | sed 's|^\([^ ]*\) [^ ]* |\L\1\E  ./|'; }
 
 # Prints the files in the input whose checksums the given command prints too.
@@ -199,7 +197,7 @@ check_base() {
 
 # Succeeds if the top index $1 and the lists are whole, and are all from one snapshot.
 has_lists() {
-  { cat "$1"; echo; listed in-the-way; echo; listed obsolete; } | is_stamped "$incoming" switch
+  { cat "$1"; echo; deletions in-the-way; echo; deletions obsolete; } | is_stamped "$incoming" switch
 }
 
 # Prints the symbolic links that are at or above the paths that the given command prints.
@@ -210,28 +208,35 @@ check_no_links() {
   refuse_any "The paths above are symbolic links. Put the files or folders themselves there." links "$@"
 }
 
-# Prints the lines of the index $1 that list a file, each with a line break.
-lines_in() { sed '1s/^\xef\xbb\xbf//; s/\r$//; / .* /!d; $a\' "$1"; }
+# Prints the *entries* of the index $1, which are its lines of the form "CHECKSUM SIZE PATH".
+entries_in() { sed '1s/^\xef\xbb\xbf//; s/\r$//; / .* /!d; $a\' "$1"; }
 
-paths_in() { lines_in "$1" | cut -d ' ' -f 3-; }
+paths_in() { entries_in "$1" | cut -d ' ' -f 3-; }
+
+paths_of() { lines "$1" | cut -d ' ' -f 3-; }
 
 installed_sections() { [ ! -f index ] || paths_in index; }
 
 # Leaves out any that's missing or damaged, or was replaced by a switch that was cut short.
 intact_sections() {
-  [ ! -f index ] || installed_sections | those can_read | matching listed_checksums "$(lines_in index)"
+  [ ! -f index ] || installed_sections | those can_read | matching listed_checksums "$(entries_in index)"
 }
 
 installed_files() {
+  local section
   echo index
   installed_sections
   for section in $(intact_sections); do paths_in "./$section"; done
 }
 
 # ## The switch: checking the edition
+#
+# A file's *position* is where it's first listed among the new edition's entries, counting from 1.
+# A list of *unjoined* files has a line for each that's still in pieces, with its position, checksum
+# and path, and tabs between them.
 
-# Prints, in order, the pieces of the file at position $1 among new_lines, or of every file for '*'.
-# Each is named piece.POSITION.START.DISC.CHECKSUM.
+# Prints, in order, the pieces of the file at position $1, or of every file for '*'. Each is named
+# piece.POSITION.START.DISC.CHECKSUM.
 pieces() {
   find "$incoming" -maxdepth 1 -type f -name "piece.$1.*" \
     -regex '.*/piece\.[1-9][0-9]*\.[0-9]+\.disc-[0-9]+\.[0-9a-f]+' | sort -t . -k 3,3n -k 4,4n
@@ -241,77 +246,82 @@ split_positions() { pieces '*' | cut -d . -f 3 | uniq; }
 
 joined() { pieces "$1" | xargs -r cat; }
 
-is_unjoined() { case $unjoined$newline in *"$tab$1$newline"*) ;; *) false ;; esac; }
+unjoined_paths() { lines "$1" | cut -f 3-; }
 
-# Runs the given command for each file in $unjoined, with its $position, $sum and $path.
+# Runs the command after $1 for each of the unjoined files $1, with its position, checksum and path.
 each_unjoined() {
-  [ -n "$unjoined" ] || return 0
-  printf '%s\n' "$unjoined" | while IFS=$tab read -r position sum path; do "$@"; done
+  [ -n "$1" ] || return 0
+  local unjoined="$1" position sum path
+  shift
+  lines "$unjoined" | while IFS=$tab read -r position sum path; do "$@" "$position" "$sum" "$path"; done
 }
 
-# Sets $copy to the whole copy of the file $1 that the switch would use.
-find_copy() { if [ -f "$incoming/held/$1" ]; then copy=./$incoming/held/$1; else copy=./$1; fi; }
+# Sets $copy to the name of the whole copy of the file $1 that the switch would use.
+set_copy() { if [ -f "$incoming/held/$1" ]; then copy=./$incoming/held/$1; else copy=./$1; fi; }
 
-# Prints $unjoined's lines for the index lines in $listing. A file isn't joined again if a switch
-# that was cut short has done that, since some of its pieces may be gone.
+# Prints the unjoined files among the entries $1. A file isn't joined again if a switch that was cut
+# short has done that, since some of its pieces may be gone.
 find_unjoined() {
+  local entries="$1" position=0 entry sum path copy
   set -- $(split_positions)
   [ $# != 0 ] || return 0
-  position=0
-  for line in $listing; do
+  for entry in $entries; do
     position=$((position + 1))
     [ "$position" = "${1-}" ] || continue
     shift
-    sum=$(echo "${line%% *}" | tr A-F a-f)
-    path=${line#* * }
-    find_copy "$path"
+    sum=$(echo "${entry%% *}" | tr A-F a-f)
+    path=${entry#* * }
+    set_copy "$path"
     if can_read "$copy" && [ "$(checksum <"$copy")" = "$sum" ]; then continue; fi
     printf '%s\t%s\t%s\n' "$position" "$sum" "$path"
   done
 }
 
-top_lines() { lines_in "$incoming/index"; }
+# For each_unjoined. Prints the file's position if its path is $1.
+position_if() { [ "$4" != "$1" ] || echo "$2"; }
 
-position_of() { [ "$path" != "$1" ] || echo "$position"; }
-
-# Prints the lines that list the new edition's files, beginning with the top index's.
-new_lines() {
-  top_lines
-  top_lines | while IFS= read -r line; do
-    section=${line#* * }
-    if is_unjoined "$section"; then
-      joined "$(each_unjoined position_of "$section" | sed -n 1p)" | lines_in -
+# Prints the new edition's entries, given those of its top index, $1, and its unjoined sections, $2.
+all_entries() {
+  local top_entries="$1" unjoined="$2" in_pieces section copy
+  in_pieces=$(unjoined_paths "$unjoined")
+  lines "$top_entries"
+  for section in $(paths_of "$top_entries"); do
+    if has_line "$in_pieces" "$section"; then
+      joined "$(each_unjoined "$unjoined" position_if "$section" | sed -n 1p)" | entries_in -
     else
-      find_copy "$section"
-      lines_in "$copy"
+      set_copy "$section"
+      entries_in "$copy"
     fi
   done
 }
 
-new_paths() { lines "$listing" | cut -d ' ' -f 3-; }
-
-# For each whole file in $listing, prints its checksum and the copy that the switch would use.
-entries() {
-  for line in $listing; do
-    path=${line#* * }
-    if is_unjoined "$path"; then continue; fi
-    find_copy "$path"
-    printf '%s  %s\n' "${line%% *}" "$copy"
+# Prints sha256sum's checklist for the entries $1, apart from the unjoined files $2.
+checklist() {
+  local in_pieces entry path copy
+  in_pieces=$(unjoined_paths "$2")
+  for entry in $1; do
+    path=${entry#* * }
+    if [ -n "$in_pieces" ] && has_line "$in_pieces" "$path"; then continue; fi
+    set_copy "$path"
+    printf '%s  %s\n' "${entry%% *}" "$copy"
   done
 }
 
+# For each_unjoined.
 report_unjoinable() {
+  local position="$1" sum="$2" path="$3"
   [ "$(joined "$position" | checksum)" = "$sum" ] || printf './%s: FAILED to join its pieces\n' "$path"
 }
 
 damaged_discs() {
+  local piece
   pieces '*' | while IFS= read -r piece; do
     [ "$(checksum <"$piece")" = "${piece##*.}" ] || echo "$piece"
   done | cut -d . -f 5 | sort -u
 }
 
 refuse_damaged() {
-  advice="Was every disc copied in full?"
+  local advice="Was every disc copied in full?"
   if [ -n "$(split_positions)" ]; then
     damaged_discs | sed 's/.*/A piece from & is damaged or cut short. Copy that disc in again./' >&2
     advice="$advice If some were cut for another capacity, delete $incoming and copy one set again."
@@ -319,19 +329,19 @@ refuse_damaged() {
   refuse "The files above are missing or damaged. $advice"
 }
 
+# Takes entries, and the unjoined files among them.
 report_damaged() {
-  sums=$(entries)
+  local sums report
+  sums=$(checklist "$1" "$2")
   [ -z "$sums" ] || report=$(lines "$sums" | command sha256sum --check --strict --quiet 2>&1) ||
     printf '%s\n' "${report:-import.sh: sha256sum failed.}"
-  each_unjoined report_unjoinable
+  each_unjoined "$2" report_unjoinable
 }
 
-# Checks the files whose lines the function $1 prints, and sets $listing and $unjoined for them.
-check_entries() {
-  ask listing "$1"
-  check_no_links new_paths
-  ask unjoined find_unjoined
-  ask damaged report_damaged
+# Takes the same.
+check_undamaged() {
+  local damaged
+  ask damaged report_damaged "$@"
   lines "$damaged" >&2
   [ -z "$damaged" ] || refuse_damaged
 }
@@ -339,12 +349,9 @@ check_entries() {
 # Prints what waits in held and passes the given test of find's.
 in_held() { [ ! -d "$incoming/held" ] || find "$incoming/held" "$@" -printf '%P\0' | escaped; }
 
-# Includes those that are still in pieces.
-waiting_files() { { in_held -type f; lines "$unjoined" | cut -f 3-; } | sort -u; }
-
-# Prints the waiting files that the new edition doesn't list, as another snapshot's disc may have
-# left without its stamps.
-unlisted() { in_held ! -type d | except new_paths; }
+# Prints what waits there and isn't among the entries $1, as another snapshot's disc may have left
+# without its stamps.
+not_in_new_edition() { in_held ! -type d | except paths_of "$1"; }
 
 in_incoming() { echo index; find "$incoming" -print0 | escaped; }
 
@@ -352,17 +359,28 @@ refuse_mixed() {
   refuse "$incoming is incomplete or mixed. Copy any missed disc, or delete it and copy them all."
 }
 
-check_edition() {
+# Checks all of the new edition, and sets $entries and $unjoined to its entries and unjoined files.
+check_and_set_edition() {
+  local foreign
   [ -f "$incoming/index" ] || refuse "$incoming/index is missing. Was every disc copied?"
   check_no_links in_incoming
   holds has_lists "$incoming/index" || refuse_mixed
   check_base "$incoming"
-  check_no_links listed obsolete
+  check_no_links deletions obsolete
+
   # The section indexes have to be sound before they're read.
-  check_entries top_lines
-  check_entries new_lines
-  ask culprits unlisted
-  [ -z "$culprits" ] || refuse_mixed
+  ask entries entries_in "$incoming/index"
+  check_no_links paths_of "$entries"
+  ask unjoined find_unjoined "$entries"
+  check_undamaged "$entries" "$unjoined"
+
+  ask entries all_entries "$entries" "$unjoined"
+  check_no_links paths_of "$entries"
+  ask unjoined find_unjoined "$entries"
+  check_undamaged "$entries" "$unjoined"
+
+  ask foreign not_in_new_edition "$entries"
+  [ -z "$foreign" ] || refuse_mixed
 }
 
 # ## Strays and groups, for both steps
@@ -404,6 +422,9 @@ give_group() {
 
 # ## The switch: joining and moving
 
+# Includes the unjoined files $1.
+waiting_files() { { in_held -type f; unjoined_paths "$1"; } | sort -u; }
+
 # Prints what's a file here and a folder among the waiting files, or the reverse. What no longer
 # clashes was put there by a switch that was cut short.
 clashing() {
@@ -411,13 +432,13 @@ clashing() {
   lines "$waiting" | folders_above | those is_other_than_folder
 }
 
-find_in_the_way() { clashing | among listed in-the-way; }
+find_in_the_way() { clashing | among deletions in-the-way; }
 
 # Prints the unlisted files that are at the waiting files' paths.
 unlisted_here() { lines "$waiting" | except lines "$installed" | those is_other_than_folder; }
 
 # Those that have the waiting file's contents.
-unlisted_twins() { unlisted_here | those is_file | matching listed_checksums "$listing"; }
+unlisted_twins() { unlisted_here | those is_file | matching listed_checksums "$entries"; }
 
 find_strays() {
   clashing | except lines "$in_the_way"
@@ -442,8 +463,11 @@ find_old_folders() { in_the_way_with '-type d' | sort -r; }
 
 find_own_files() { in_the_way_with '! -type d' | except lines "$installed"; }
 
-# Prints a line with a split file's checksum, its path and then its pieces, with tabs between them.
-join_line() { printf '%s\t%s\t%s\n' "$sum" "$path" "$(pieces "$position" | tr '\n' '\t')"; }
+# For each_unjoined. Prints a *join*: the file's checksum, path and pieces, with tabs between them.
+join_line() {
+  local position="$1" sum="$2" path="$3"
+  printf '%s\t%s\t%s\n' "$sum" "$path" "$(pieces "$position" | tr '\n' '\t')"
+}
 
 needed_pieces() { lines "$joins" | cut -f 3- | tr '\t' '\n'; }
 
@@ -453,9 +477,9 @@ missing_folders() { lines "$waiting" | folders_above | those needs_folder; }
 
 # Sets the lists that join_files and move_in work from.
 plan_moves() {
-  ask joins each_unjoined join_line
+  ask joins each_unjoined "$unjoined" join_line
   ask spare_pieces find_spare_pieces
-  ask waiting waiting_files
+  ask waiting waiting_files "$unjoined"
   ask moves sections_last "$waiting"
   ask installed installed_files
   ask in_the_way find_in_the_way
@@ -525,7 +549,7 @@ find_emptied() { obsolete_folders | those is_folder; }
 # Sets the lists of the obsolete files, and of the folders that they may leave empty, from the
 # deepest up.
 plan_tidying() {
-  ask obsolete listed obsolete
+  ask obsolete deletions obsolete
   ask emptied find_emptied
 }
 
@@ -710,12 +734,13 @@ is_installed() { [ -f index ] && [ -n "$(sed -n "/^[^0-9]*0*$1[^0-9]*\$/p; q" in
 # The syncs keep a power cut from losing one step and keeping a later one.
 switch() {
   case $1 in *[!0-9]*) usage ;; esac
+  local entries unjoined
   take_turn
   incoming=.incoming-$1
   # A switch that has only tidying left doesn't plan all of these.
   waiting= in_the_way= strays= old_files= old_folders= own_files= obsolete= emptied=
   if ! holds is_installed "$1"; then
-    check_edition
+    check_and_set_edition
     ask own_group id -g
     plan_moves
     plan_tidying
