@@ -386,8 +386,9 @@ check_and_set_edition() {
 # ## Strays and groups, for both steps
 
 announce_strays() {
-  for line in $1; do
-    printf 'Moving %s into .incoming-strays, since no installed index lists it.\n' "$line"
+  local path
+  for path in $1; do
+    printf 'Moving %s into .incoming-strays, since no installed index lists it.\n' "$path"
   done
 }
 
@@ -425,30 +426,34 @@ give_group() {
 # Includes the unjoined files $1.
 waiting_files() { { in_held -type f; unjoined_paths "$1"; } | sort -u; }
 
-# Prints what's a file here and a folder among the waiting files, or the reverse. What no longer
+# Prints what's a file here and a folder among the waiting files $1, or the reverse. What no longer
 # clashes was put there by a switch that was cut short.
 clashing() {
-  lines "$waiting" | those is_folder
-  lines "$waiting" | folders_above | those is_other_than_folder
+  lines "$1" | those is_folder
+  lines "$1" | folders_above | those is_other_than_folder
 }
 
-find_in_the_way() { clashing | among deletions in-the-way; }
+# Prints the old edition's files and folders that clash with the waiting files $1.
+find_in_the_way() { clashing "$1" | among deletions in-the-way; }
 
-# Prints the unlisted files that are at the waiting files' paths.
-unlisted_here() { lines "$waiting" | except lines "$installed" | those is_other_than_folder; }
+# Prints the paths in the input that aren't among the installed files $1.
+not_in_old_edition() { except lines "$1"; }
 
-# Those that have the waiting file's contents.
-unlisted_twins() { unlisted_here | those is_file | matching listed_checksums "$entries"; }
-
+# Prints what else has to make way for the waiting files. A file with the new contents needn't.
 find_strays() {
-  clashing | except lines "$in_the_way"
-  unlisted_here | except unlisted_twins
+  local waiting="$1" in_the_way="$2" installed="$3" entries="$4" own
+  clashing "$waiting" | except lines "$in_the_way"
+  own=$(lines "$waiting" | not_in_old_edition "$installed" | those is_other_than_folder)
+  [ -z "$own" ] || lines "$own" | except already_new "$own" "$entries"
   # An empty file passes for no top index.
   if [ -e index ] && [ ! -s index ]; then echo index; fi
 }
 
-# Prints what's in the way, and all that's below it, if it passes find's test $1.
-in_the_way_with() { lines "$in_the_way" | walk "$1 -print0" | as_paths; }
+# Prints the files $1 that have the contents that the entries $2 give them.
+already_new() { lines "$1" | those is_file | matching listed_checksums "$2"; }
+
+# Prints the paths $1, and all that's below them, if they pass find's test $2.
+at_or_below() { lines "$1" | walk "$2 -print0" | as_paths; }
 
 # The installed section indexes come last, since a second run needs them to tell that edition's files
 # from strays.
@@ -457,11 +462,10 @@ sections_last() {
   lines "$1" | among installed_sections
 }
 
-find_old_files() { sections_last "$(in_the_way_with '! -type d' | among lines "$installed")"; }
-
-find_old_folders() { in_the_way_with '-type d' | sort -r; }
-
-find_own_files() { in_the_way_with '! -type d' | except lines "$installed"; }
+# These take what's in the way and the installed files, and divide up all that's there.
+find_old_files() { sections_last "$(at_or_below "$1" '! -type d' | among lines "$2")"; }
+find_own_files() { at_or_below "$1" '! -type d' | not_in_old_edition "$2"; }
+find_old_folders() { at_or_below "$1" '-type d' | sort -r; }
 
 # For each_unjoined. Prints a *join*: the file's checksum, path and pieces, with tabs between them.
 join_line() {
@@ -469,39 +473,25 @@ join_line() {
   printf '%s\t%s\t%s\n' "$sum" "$path" "$(pieces "$position" | tr '\n' '\t')"
 }
 
-needed_pieces() { lines "$joins" | cut -f 3- | tr '\t' '\n'; }
+needed_pieces() { lines "$1" | cut -f 3- | tr '\t' '\n'; }
 
-find_spare_pieces() { pieces '*' | except needed_pieces; }
+# Prints the pieces that none of the joins $1 needs.
+find_spare_pieces() { pieces '*' | except needed_pieces "$1"; }
 
-missing_folders() { lines "$waiting" | folders_above | those needs_folder; }
+missing_folders() { lines "$1" | folders_above | those needs_folder; }
 
-# Sets the lists that join_files and move_in work from.
-plan_moves() {
-  ask joins each_unjoined "$unjoined" join_line
-  ask spare_pieces find_spare_pieces
-  ask waiting waiting_files "$unjoined"
-  ask moves sections_last "$waiting"
-  ask installed installed_files
-  ask in_the_way find_in_the_way
-  ask strays find_strays
-  ask new_folders missing_folders
-  if [ -n "$in_the_way" ]; then
-    ask old_files find_old_files
-    ask old_folders find_old_folders
-    ask own_files find_own_files
-  fi
-}
-
-# Takes the fields of a join_line, and leaves that file waiting like a whole one. Its pieces only go
-# once that's safely on the disk.
+# Leaves the file of the join $1 waiting like a whole one. Its pieces only go once that's safely on
+# the disk.
 join_file() {
-  sum=$1 split=$2 held=$incoming/held/$2
+  local IFS="$newline$tab"  # The first is what "$*" puts between the pieces.
+  set -- $1
+  local sum="$1" path="$2" held="$incoming/held/$2" scratch="$incoming/$scratch_name"
   shift 2
   [ ! -d "$held" ] || rm -rf "$held"  # It has only empty folders.
-  in_batches cat . "$*" >"$joining" && [ "$(checksum <"$joining")" = "$sum" ] &&
-    mkdir -p "${held%/*}" && mv -f "$joining" "$held" && sync -f "$incoming" || {
-    rm -f "$joining"
-    printf 'import.sh: %s\n' "Can't write ./$split, so nothing was changed outside $incoming." \
+  in_batches cat . "$*" >"$scratch" && [ "$(checksum <"$scratch")" = "$sum" ] &&
+    mkdir -p "${held%/*}" && mv -f "$scratch" "$held" && sync -f "$incoming" || {
+    rm -f "$scratch"
+    printf 'import.sh: %s\n' "Can't write ./$path, so nothing was changed outside $incoming." \
       "Make room for it, and run the switch again." >&2
     exit 1
   }
@@ -510,105 +500,107 @@ join_file() {
 
 # Only one file at a time takes room twice, so what an earlier run left has to go first.
 join_files() {
+  local joins="$1" spare_pieces="$2" join
   trap '' XFSZ  # That signal could leave a core dump in the repository.
-  joining=$incoming/$scratch_name
-  rm -rf "$joining"
+  rm -rf "$incoming/$scratch_name"
   in_batches delete_files . "$spare_pieces"
-  for join in $joins; do
-    IFS=$newline$tab  # The first is what "$*" puts between the pieces.
-    join_file $join
-    IFS=$newline
-  done
+  for join in $joins; do join_file "$join"; done
 }
 
 # Installs waiting files that are all for one folder. Moving them needs no more room, and doesn't
 # write into an old file, which may have other names.
 install_files() {
-  folder=.${1#"$incoming/held"}
+  local folder=".${1#"$incoming/held"}"
   folder=${folder%/*}
   give_group "$folder" "$@"
   mv -ft "$folder" "$@"
 }
 
-# Of what's in the way, it deletes only the installed edition's files and empty folders.
-move_in() {
-  in_batches delete_files . "$old_files"
-  in_batches delete_if_empty . "$old_folders"
-  announce_strays "$own_files$newline$strays"
-  set_aside "$in_the_way$newline$strays"
-  in_batches make_folders . "$new_folders"
-  in_batches install_files "$incoming/held" "$moves" by-folder
-}
-
-# ## The switch: tidying, and the folders that it needs
-
-obsolete_folders() { lines "$obsolete" | folders_above; }
-
-find_emptied() { obsolete_folders | those is_folder; }
-
-# Sets the lists of the obsolete files, and of the folders that they may leave empty, from the
-# deepest up.
-plan_tidying() {
-  ask obsolete deletions obsolete
-  ask emptied find_emptied
-}
-
-# Prints the waiting files, and all that's in the folders above the obsolete ones.
-neighbors() {
-  lines "$emptied" | those can_list | find_from '-mindepth 1 -maxdepth 1 -print0' | as_paths
-  lines "$waiting"
-}
-
-lasting_folders() { neighbors | except lines "$obsolete" | except obsolete_folders | folders_above; }
-
-# Prints what the tidying will delete, if it's there.
-obsolete_paths() { lines "$obsolete"; lines "$emptied" | except lasting_folders; }
-
-# Prints the paths that are removed with all that's below them.
-cleared() { echo "$incoming"; lines "$in_the_way"; }
-
-# Prints the other folders that the switch has to write to.
-changed_folders() {
-  for folder in $({ echo index; lines "$waiting"; } | sed 's|^|./|; s|/[^/]*$||' | sort -u); do
-    until [ -d "$folder" ]; do folder=${folder%/*}; done
-    printf '%s\n' "$folder"
-  done
-  obsolete_paths | find_from "-maxdepth 0 -printf '%h\n'"
-  # Moving a folder changes its entry for its parent.
-  lines "$strays" | those is_folder | with_dot
-}
-
-# Prints the folders where the switch has to replace or remove something of another user's.
-shared_folders() {
-  not_ours="! -uid $(id -u) -printf '%h\n'"
-  { echo index; lines "$waiting"; obsolete_paths; lines "$strays"; } | find_from "-maxdepth 0 $not_ours"
-  cleared | walk "$not_ours"
-}
+# ## The switch: the folders that it needs
+#
+# A folder is *barred* if the switch has to change it, and can't. These print names and not paths,
+# so that the top of the repository is ".".
 
 # Only its owner or root may open it with this flag, or remove others' files if it's sticky.
 is_ours() { dd if="$1" iflag=noatime count=0 2>/dev/null; }
 
-# Prints the folders that the switch would have to change, and can't.
-barred_folders() {
-  changed=$(changed_folders | sort -u)
-  for folder in $changed; do is_open "$folder" || printf '%s\n' "$folder"; done
-  lines "$emptied" | those is_shut | with_dot
-  cleared | walk '-type d \( ! -readable -o ! -empty ! \( -writable -executable \) \) -print'
-
-  sticky=$(for folder in $changed $(cleared | walk '-type d -print'); do
-    if [ -k "$folder" ] && ! is_ours "$folder"; then printf '%s\n' "$folder"; fi
-  done)
-  [ -z "$sticky" ] || lines "$sticky" | among shared_folders
-
-  if [ -n "$strays$own_files" ] && exists .incoming-strays && ! is_open .incoming-strays; then
-    echo ./.incoming-strays
-  fi
+not_open() {
+  local folder
+  for folder in $1; do is_open "$folder" || printf '%s\n' "$folder"; done
 }
 
-# Prints each path that the given command prints once.
+others_sticky() {
+  local folder
+  for folder in $1; do
+    if [ -k "$folder" ] && ! is_ours "$folder"; then printf '%s\n' "$folder"; fi
+  done
+}
+
+# Prints the folder that each of the paths $1 is in, or else the nearest above it that's there.
+nearest_folders() {
+  local folder
+  for folder in $(lines "$1" | with_dot | sed 's|/[^/]*$||' | sort -u); do
+    until [ -d "$folder" ]; do folder=${folder%/*}; done
+    printf '%s\n' "$folder"
+  done
+}
+
+# Prints the folders where another user owns one of the paths $1, or anything at or below those of $2.
+shared_folders() {
+  local not_ours
+  not_ours="! -uid $(id -u) -printf '%h\n'"
+  lines "$1" | find_from "-maxdepth 0 $not_ours"
+  lines "$2" | walk "$not_ours"
+}
+
+# Prints the folders that bar putting something at each of the paths $1, deleting each of $2, and
+# removing each of $3 with all that's below it.
+barred_folders() {
+  local placed="$1" deleted="$2" cleared="$3" changed sticky
+  changed=$({ nearest_folders "$placed"; lines "$deleted" | find_from "-maxdepth 0 -printf '%h\n'"; } | sort -u)
+  not_open "$changed"
+  lines "$cleared" | walk '-type d \( ! -readable -o ! -empty ! \( -writable -executable \) \) -print'
+  sticky=$(others_sticky "$changed$newline$(lines "$cleared" | walk '-type d -print')")
+  [ -z "$sticky" ] || lines "$sticky" | among shared_folders "$placed$newline$deleted" "$cleared"
+}
+
+obsolete_folders() { lines "$1" | folders_above; }
+
+# Prints the folders that deleting the obsolete files $1 may leave empty, from the deepest up.
+find_emptied() { obsolete_folders "$1" | those is_folder; }
+
+# Prints the folders that will still have something in them once the obsolete files have gone.
+lasting_folders() {
+  local obsolete="$1" emptied="$2" waiting="$3"
+  {
+    lines "$emptied" | those can_list | find_from '-mindepth 1 -maxdepth 1 -print0' | as_paths
+    lines "$waiting"
+  } | except lines "$obsolete" | except obsolete_folders "$obsolete" | folders_above
+}
+
+# Prints the folders that bar the tidying. A folder that's about to get a waiting file won't go.
+barred_for_tidying() {
+  local obsolete="$1" emptied="$2" waiting="${3-}" deleted
+  deleted=$(lines "$obsolete"; lines "$emptied" | except lasting_folders "$obsolete" "$emptied" "$waiting")
+  barred_folders index "$deleted" "$incoming"
+  lines "$emptied" | those is_shut | with_dot
+}
+
+# Prints those that bar a whole switch.
+barred_for_switch() {
+  local waiting="$1" in_the_way="$2" strays="$3" own_files="$4" obsolete="$5" emptied="$6"
+  barred_folders "$waiting$newline$strays" '' "$in_the_way"
+  # Moving a folder changes its entry for its parent.
+  not_open "$(lines "$strays" | those is_folder | with_dot)"
+  [ -z "$strays$own_files" ] || ! exists .incoming-strays || not_open ./.incoming-strays
+  barred_for_tidying "$obsolete" "$emptied" "$waiting"
+}
+
+# Prints each line that the given command prints once.
 sorted() { "$@" | sort -u; }
 
-check_folders() { refuse_any "The switch has to change the folders above, and can't." sorted barred_folders; }
+# Refuses if the given command prints any barred folders.
+check_folders() { refuse_any "The switch has to change the folders above, and can't." sorted "$@"; }
 
 # ## The disc step
 
@@ -730,39 +722,75 @@ disc() {
 
 is_installed() { [ -f index ] && [ -n "$(sed -n "/^[^0-9]*0*$1[^0-9]*\$/p; q" index)" ]; }
 
-# Each step can be taken twice, so a switch that was cut short is finished by running it again.
+# Deletes the obsolete files $1, then each of the folders $2 if it's empty, and then $incoming.
+tidy() {
+  sync .
+  in_batches delete_files . "$1"
+  in_batches delete_if_empty . "$2"
+  rm -rf "$incoming"
+}
+
 # The syncs keep a power cut from losing one step and keeping a later one.
+install_edition() {
+  local entries unjoined joins spare_pieces waiting moves installed in_the_way strays new_folders
+  local old_files= old_folders= own_files= obsolete emptied
+  check_and_set_edition
+  ask own_group id -g
+  ask joins each_unjoined "$unjoined" join_line
+  ask spare_pieces find_spare_pieces "$joins"
+  ask waiting waiting_files "$unjoined"
+  ask moves sections_last "$waiting"
+  ask installed installed_files
+  ask in_the_way find_in_the_way "$waiting"
+  ask strays find_strays "$waiting" "$in_the_way" "$installed" "$entries"
+  ask new_folders missing_folders "$waiting"
+  if [ -n "$in_the_way" ]; then
+    ask old_files find_old_files "$in_the_way" "$installed"
+    ask old_folders find_old_folders "$in_the_way"
+    ask own_files find_own_files "$in_the_way" "$installed"
+  fi
+  ask obsolete deletions obsolete
+  ask emptied find_emptied "$obsolete"
+  check_folders barred_for_switch "$waiting" "$in_the_way" "$strays" "$own_files" "$obsolete" "$emptied"
+
+  sync -f .
+  join_files "$joins" "$spare_pieces"
+
+  # Of what's in the way, only the installed edition's files and empty folders are deleted.
+  in_batches delete_files . "$old_files"
+  in_batches delete_if_empty . "$old_folders"
+  announce_strays "$own_files$newline$strays"
+  set_aside "$in_the_way$newline$strays"
+  in_batches make_folders . "$new_folders"
+  in_batches install_files "$incoming/held" "$moves" by-folder
+
+  sync -f .
+  give_group . "$incoming/index"
+  mv -f "$incoming/index" index
+  tidy "$obsolete" "$emptied"
+}
+
+finish_tidying() {
+  local obsolete= emptied=
+  # If the lists aren't whole, an earlier run had used them and begun to delete them.
+  if holds has_lists index; then
+    ask obsolete deletions obsolete
+    ask emptied find_emptied "$obsolete"
+    check_folders barred_for_tidying "$obsolete" "$emptied"
+  fi
+  tidy "$obsolete" "$emptied"
+}
+
+# Each change can be made twice, so a switch that was cut short is finished by running it again.
 switch() {
   case $1 in *[!0-9]*) usage ;; esac
-  local entries unjoined
   take_turn
   incoming=.incoming-$1
-  # A switch that has only tidying left doesn't plan all of these.
-  waiting= in_the_way= strays= old_files= old_folders= own_files= obsolete= emptied=
   if ! holds is_installed "$1"; then
-    check_and_set_edition
-    ask own_group id -g
-    plan_moves
-    plan_tidying
-    check_folders
-    sync -f .
-    join_files
-    move_in
-    sync -f .
-    give_group . "$incoming/index"
-    mv -f "$incoming/index" index
-  elif [ ! -d "$incoming" ]; then
-    return 0
-  # If the lists aren't whole, an earlier run had used them and begun to delete them.
-  elif holds has_lists index; then
-    plan_tidying
-    check_folders
+    install_edition
+  elif [ -d "$incoming" ]; then
+    finish_tidying
   fi
-
-  sync .
-  in_batches delete_files . "$obsolete"
-  in_batches delete_if_empty . "$emptied"
-  rm -rf "$incoming"
 }
 
 case "$#:${1-}:${2-}" in
