@@ -20,9 +20,6 @@ warned_of=
 # The file in .incoming-N that's written before it's renamed into place.
 scratch_name=joining
 
-# find's test for whether the disc has the operator's copies of this script and the import order.
-has_copies=-false
-
 usage() {
   echo "usage: import.sh (disc FOLDER | switch EDITION)" >&2
   trap - EXIT
@@ -159,14 +156,6 @@ in_batches() {
 make_folders() { mkdir -p "$@"; }
 delete_files() { rm -f "$@"; }
 delete_if_empty() { rmdir --ignore-fail-on-non-empty "$@"; }
-
-# Runs find, with the expression after $1, on all that's to be imported from the folder $1.
-find_in() {
-  top=$1/.
-  shift
-  find "$top" -mindepth 1 \
-    "$has_copies" \( -path '*/./import.sh' -o -path '*/./import-order.txt' \) -prune -o "$@"
-}
 
 # ## Stamps and indexes
 
@@ -603,30 +592,42 @@ sorted() { "$@" | sort -u; }
 check_folders() { refuse_any "The switch has to change the folders above, and can't." sorted "$@"; }
 
 # ## The disc step
-
-# Prints the disc's *items*, which are the paths to import, with a slash after each folder's.
-on_disc() { find_in "$mounted" \( -type d -printf '%P/\0' -o -printf '%P\0' \) | escaped; }
+#
+# A disc's *items* are the paths to import from it, with a slash after each folder's.
 
 without_slash() { sed 's|/$||'; }
 
-disc_paths() { lines "$carried" | without_slash; }
+item_paths() { lines "$1" | without_slash; }
 
-# Prints the items that would disturb the installed files. For a/b those are a/b/, a/b and a.
-taken_paths() { lines "$installed" | sed 's|$|/|' | with_folders; }
+item_folders() { lines "$1" | sed -n 's|/$||p'; }
+
+# Prints the items of the disc that's mounted at $1.
+find_items() {
+  local mounted="$1"
+  set -- -type d -printf '%P/\0' -o -printf '%P\0'
+  # Without this stamp, files with the copies' names may be the edition's own. Only what's at the top
+  # comes straight after /./
+  if [ -f "$mounted/$incoming/with-script" ]; then
+    set -- \( -path '*/./import.sh' -o -path '*/./import-order.txt' \) -prune -o "$@"
+  fi
+  find "$mounted/." -mindepth 1 "$@" | escaped
+}
 
 outside_incoming() { sed '/^\.incoming-/d'; }
 
-is_file_on_both() { is_file "$1" && is_file "$mounted/$1"; }
+# Succeeds if $2 is a file both here and on the disc at $1.
+is_file_on_both() { is_file "$2" && is_file "$1/$2"; }
 
-checksums_on_disc() { (CDPATH= cd -P -- "$mounted" && lines "$1" | checksums); }
+checksums_on_disc() { (CDPATH= cd -P -- "$1" && lines "$2" | checksums); }
 
-# A twin is a file that's here already, with the contents of the one that's arriving.
+# A *twin* is a file that's here already, with the contents of the one that's arriving.
 find_twins() {
-  both=$(lines "$carried" | outside_incoming | those is_file_on_both)
-  [ -z "$both" ] || lines "$both" | matching checksums_on_disc "$both"
+  local mounted="$1" items="$2" both
+  both=$(lines "$items" | outside_incoming | those is_file_on_both "$mounted")
+  [ -z "$both" ] || lines "$both" | matching checksums_on_disc "$mounted" "$both"
 }
 
-# Succeeds if there's something here that the disc's $1 can't be merged with.
+# Succeeds if there's something here that the item $1 can't be merged with.
 is_occupied() {
   case $1 in
     */) is_other_than_folder "${1%/}" ;;
@@ -635,53 +636,58 @@ is_occupied() {
   esac
 }
 
-find_displaced() { lines "$carried" | those is_occupied | except lines "$twins" | without_slash; }
+# Prints what has to make way for the items $1. The twins $2 needn't.
+find_displaced() { lines "$1" | those is_occupied | except lines "$2" | without_slash; }
 
 # Prints the twins that have the group, owner and mode of a new file, and no other name. find is given
 # each one's folder first, for the group.
 like_new() {
-  lines "$twins" | sed 's|^|./|; h; s|[^/]*$||; p; g' |
+  lines "$1" | sed 's|^|./|; h; s|[^/]*$||; p; g' |
     find_from "-maxdepth 0 -type f -printf ' %G %U %m %n %p\0' -o -perm -2000 -printf %G -o -printf $own_group" |
     escaped | sed -n "s|^\([0-9]*\) \1 $(id -u) $(printf %o $((0666 & ~$(umask)))) 1 \./\./||p"
 }
 
-find_unlike_new() { [ -z "$twins" ] || lines "$twins" | except like_new; }
+find_unlike_new() { [ -z "$1" ] || lines "$1" | except like_new "$1"; }
 
 hides_a_file() { is_link "$1" || is_shut "$1"; }
 
-# Without a section index, or through a link, the edition could need any file that's here.
+# Prints any reasons to doubt that the installed files $1 are all that the edition needs. Without a
+# section index, or through a link, it could need any file that's here.
 doubts() {
   installed_sections | except intact_sections
-  lines "$installed" | with_folders | sort -u | those hides_a_file
+  lines "$1" | with_folders | sort -u | those hides_a_file
 }
+
+# Prints the items that would disturb the files $1. For a/b, those are a/b/, a/b and a.
+disturbing() { lines "$1" | sed 's|$|/|' | with_folders; }
 
 # Prints the paths on the disc that would harm the installed edition. A snapshot has none, but they
 # may have been left on its drive.
 harmful() {
+  local items="$1" installed="$2" strays="$3"
   {
-    lines "$carried" | among taken_paths
-    [ -z "$(doubts)" ] || lines "$strays" | outside_incoming
+    lines "$items" | among disturbing "$installed"
+    [ -z "$(doubts "$installed")" ] || lines "$strays" | outside_incoming
   } | without_slash | with_dot | sort -u
 }
 
-disc_folders() { lines "$carried" | sed -n 's|/$||p'; }
+shut_item_folders() { item_folders "$1" | those is_shut | with_dot; }
 
-shut_folders() { disc_folders | those is_shut | with_dot; }
+missing_item_folders() { item_folders "$1" | those needs_folder; }
 
-missing_disc_folders() { disc_folders | those needs_folder; }
-
-find_tops() { disc_paths | outside_incoming | sed '/\//d'; }
+top_items() { item_paths "$1" | outside_incoming | sed '/\//d'; }
 
 # Copies in only what isn't here. A cp that has the long option may fail with the short one.
 add() {
-  if cp --update=none --version >/dev/null 2>&1; then only_new=--update=none; else only_new=-n; fi
+  local only_new=-n
+  if cp --update=none --version >/dev/null 2>&1; then only_new=--update=none; fi
   cp -R --no-preserve=mode "$only_new" -t . -- "$@"
 }
 
-# Replaces each twin in the list $1 by a rename, so that its contents are never gone.
+# Copies each of the twins $2 from the disc at $1. A rename replaces it, so its contents are never gone.
 renew() {
-  local scratch="${incoming##*/}/$scratch_name" path name
-  for path in $1; do
+  local mounted="$1" twins="$2" scratch="$incoming/$scratch_name" path name
+  for path in $twins; do
     set_name . "$path"
     rm -rf "$scratch"
     cp --no-preserve=mode -- "$mounted/${name#./}" "$scratch"
@@ -691,31 +697,31 @@ renew() {
 }
 
 disc() {
+  local mounted="$1" arriving items installed twins strays new_folders to_renew tops
   take_turn
-  mounted=$1
-  incoming=$(set +f; printf %s "$1"/.incoming-*)
-  [ -d "$incoming" ] || refuse "$1 isn't a snapshot's disc."
-  check_base "$incoming"
-  # Without this stamp, files with the copies' names may be the edition's own.
-  if [ -f "$incoming/with-script" ]; then has_copies=-true; fi
-  ask carried on_disc
-  check_no_links disc_paths
+  arriving=$(set +f; printf %s "$mounted"/.incoming-*)
+  [ -d "$arriving" ] || refuse "$mounted isn't a snapshot's disc."
+  incoming=${arriving##*/}
+  check_base "$arriving"
+  ask items find_items "$mounted"
+  check_no_links item_paths "$items"
   ask installed installed_files
-  ask twins find_twins
-  ask strays find_displaced
-  refuse_any "The paths above could damage the installed edition. Were they left on the drive?" harmful
-  refuse_any "The folders above can't be entered." shut_folders
+  ask twins find_twins "$mounted" "$items"
+  ask strays find_displaced "$items" "$twins"
+  refuse_any "The paths above could damage the installed edition. Were they left on the drive?" \
+    harmful "$items" "$installed" "$strays"
+  refuse_any "The folders above can't be entered." shut_item_folders "$items"
   ask own_group id -g
-  ask new_folders missing_disc_folders
-  ask unlike_new find_unlike_new
-  ask tops find_tops
+  ask new_folders missing_item_folders "$items"
+  ask to_renew find_unlike_new "$twins"
+  ask tops top_items "$items"
 
   announce_strays "$strays"
   set_aside "$strays"
   in_batches make_folders . "$new_folders"  # cp may clear the setgid bit of one that it makes.
-  cp -R --no-preserve=mode --remove-destination -t . -- "$incoming"
+  cp -R --no-preserve=mode --remove-destination -t . -- "$arriving"
   in_batches add "$mounted" "$tops"
-  renew "$unlike_new"
+  renew "$mounted" "$to_renew"
 }
 
 # ## The switch
