@@ -5,6 +5,10 @@
 #   import.sh switch EDITION   installs that edition, once all its discs are in
 #
 # A step first checks and plans, through `ask`, and only then changes anything.
+#
+# A function gets what it needs from its arguments and its input, and its variables are local. The
+# exceptions are the globals below, and that `ask` and the functions named set_… set variables that
+# their caller has made local.
 set -euf
 export LC_ALL=C
 trap '[ $? = 0 ] || exit 1' EXIT
@@ -14,11 +18,14 @@ newline='
 '
 IFS=$newline  # An unquoted list is split into its lines.
 
-# The last folder whose files couldn't be given their group.
-warned_of=
-
 # The file in .incoming-N that's written before it's renamed into place.
 scratch_name=joining
+
+# A step sets these two once: the snapshot's folder here, such as .incoming-7, and the importer's group.
+incoming= importer_group=
+
+# give_group keeps this: the last folder whose files it couldn't give their group.
+warned_of=
 
 usage() {
   echo "usage: import.sh (disc FOLDER | switch EDITION)" >&2
@@ -131,11 +138,12 @@ can_list() { [ -d "$1" ] && [ -r "$1" ] && [ -x "$1" ]; }
 # No test can see what's in such a folder.
 is_shut() { [ -d "$1" ] && [ ! -x "$1" ]; }
 
-# Runs find from each path in the input that's there, with the expression $1.
-find_from() { those exists | as_names | xargs -r0 sh -c "find \"\$@\" $1" sh; }
+# Runs find from each path in the input, with the expression $1.
+find_from() { as_names | xargs -r0 sh -c "find \"\$@\" $1" sh; }
 
-# The same, but stays out of the folders that it can't list. barred_folders names those.
-walk() { find_from "\( $1 \) , -type d ! \( -readable -executable \) -prune"; }
+# The same, but skips the paths that aren't there, and stays out of the folders that it can't list.
+# barred_folders names those.
+walk() { those exists | find_from "\( $1 \) , -type d ! \( -readable -executable \) -prune"; }
 
 # Runs the function $1 on the names of the paths $3, which start at the folder $2, many at a time.
 # With a fourth argument, each batch is from one folder. It uses no pipe, so any failure ends the step.
@@ -349,7 +357,7 @@ refuse_mixed() {
 }
 
 # Checks all of the new edition, and sets $entries and $unjoined to its entries and unjoined files.
-check_and_set_edition() {
+set_checked_edition() {
   local foreign
   [ -f "$incoming/index" ] || refuse "$incoming/index is missing. Was every disc copied?"
   check_no_links in_incoming
@@ -394,18 +402,31 @@ set_aside() {
   done
 }
 
-new_group_in() { if [ -g "$1" ]; then find "$1" -maxdepth 0 -printf %G; else echo "$own_group"; fi; }
+# Sets $group to that of a new file in the folder $1, given the folder's own as $2. A group is written
+# as chgrp takes it, so a number has a plus sign. This starts no program, since it's called so often.
+set_group() { if [ -g "$1" ]; then group=$2; else group=+$importer_group; fi; }
+
+# Succeeds if the files after $1 have the group of a new file in the folder $1.
+have_new_group() {
+  local folder="$1" groups group
+  groups=$(find "$@" -maxdepth 0 -printf '+%G\n') || return 1
+  set -- $groups
+  set_group "$folder" "$1"
+  shift
+  while [ "${1-}" = "$group" ]; do shift; done
+  [ $# = 0 ]
+}
 
 # A rename keeps a file's group. So this gives the files after $1 that of a new file in the folder $1,
 # or warns.
 give_group() {
-  folder=$1
+  local folder="$1" group
   shift
-  if [ -g "$folder" ]; then group=--reference=$folder; else group=+$own_group; fi
+  set_group "$folder" "--reference=$folder"
   if chgrp -f "$group" "$@" || [ "$folder" = "$warned_of" ]; then return; fi
 
   # That fails for another importer's files, even if they have the group already.
-  if others=$(find "$@" ! -gid "$(new_group_in "$folder")") && [ -z "$others" ]; then return; fi
+  if have_new_group "$folder" "$@"; then return; fi
   printf "import.sh: Warning: can't give the imported files in %s the group of a new file there.\n" "$folder" >&2
   warned_of=$folder
 }
@@ -534,11 +555,14 @@ nearest_folders() {
   done
 }
 
+# Prints the folder that each of the paths $1 is in, if that path is there.
+folders_holding() { lines "$1" | those exists | find_from "-maxdepth 0 -printf '%h\n'"; }
+
 # Prints the folders where another user owns one of the paths $1, or anything at or below those of $2.
 shared_folders() {
   local not_ours
   not_ours="! -uid $(id -u) -printf '%h\n'"
-  lines "$1" | find_from "-maxdepth 0 $not_ours"
+  lines "$1" | those exists | find_from "-maxdepth 0 $not_ours"
   lines "$2" | walk "$not_ours"
 }
 
@@ -546,7 +570,7 @@ shared_folders() {
 # removing each of $3 with all that's below it.
 barred_folders() {
   local placed="$1" deleted="$2" cleared="$3" changed sticky
-  changed=$({ nearest_folders "$placed"; lines "$deleted" | find_from "-maxdepth 0 -printf '%h\n'"; } | sort -u)
+  changed=$({ nearest_folders "$placed"; folders_holding "$deleted"; } | sort -u)
   not_open "$changed"
   lines "$cleared" | walk '-type d \( ! -readable -o ! -empty ! \( -writable -executable \) \) -print'
   sticky=$(others_sticky "$changed$newline$(lines "$cleared" | walk '-type d -print')")
@@ -639,15 +663,34 @@ is_occupied() {
 # Prints what has to make way for the items $1. The twins $2 needn't.
 find_displaced() { lines "$1" | those is_occupied | except lines "$2" | without_slash; }
 
-# Prints the twins that have the group, owner and mode of a new file, and no other name. find is given
-# each one's folder first, for the group.
-like_new() {
-  lines "$1" | sed 's|^|./|; h; s|[^/]*$||; p; g' |
-    find_from "-maxdepth 0 -type f -printf ' %G %U %m %n %p\0' -o -perm -2000 -printf %G -o -printf $own_group" |
-    escaped | sed -n "s|^\([0-9]*\) \1 $(id -u) $(printf %o $((0666 & ~$(umask)))) 1 \./\./||p"
+# Prints the files in the input that have a new file's owner and mode, and no other name.
+with_new_owner_and_mode() {
+  local mode
+  mode=$(printf %o $((0666 & ~$(umask))))
+  find_from "-maxdepth 0 -uid $(id -u) -perm $mode -links 1 -print0" | as_paths
 }
 
-find_unlike_new() { [ -z "$1" ] || lines "$1" | except like_new "$1"; }
+# Prints each path in the input after its folder, so a/b gives a/. and a/b.
+after_its_folder() { sed 'h; s|[^/]*$|.|; p; g'; }
+
+# Prints "FOLDER_GROUP FILE_GROUP ./PATH" for each file in the input.
+both_groups() { after_its_folder | find_from "-maxdepth 0 -printf '+%G ' -type f -printf '%p\0'" | escaped; }
+
+# Prints the files in the input that have the group of a new file in their folder.
+with_new_group() {
+  local line groups path name group
+  for line in $(both_groups); do
+    groups=${line%% ./*} path=${line#* ./}
+    set_name . "$path"
+    set_group "${name%/*}" "${groups% *}"
+    if [ "${groups#* }" = "$group" ]; then printf '%s\n' "$path"; fi
+  done
+}
+
+# Prints the twins $1 that are just what copying them in would give.
+as_if_copied() { lines "$1" | with_new_owner_and_mode | with_new_group; }
+
+twins_to_renew() { [ -z "$1" ] || lines "$1" | except as_if_copied "$1"; }
 
 hides_a_file() { is_link "$1" || is_shut "$1"; }
 
@@ -711,9 +754,9 @@ disc() {
   refuse_any "The paths above could damage the installed edition. Were they left on the drive?" \
     harmful "$items" "$installed" "$strays"
   refuse_any "The folders above can't be entered." shut_item_folders "$items"
-  ask own_group id -g
+  ask importer_group id -g
   ask new_folders missing_item_folders "$items"
-  ask to_renew find_unlike_new "$twins"
+  ask to_renew twins_to_renew "$twins"
   ask tops top_items "$items"
 
   announce_strays "$strays"
@@ -740,8 +783,8 @@ tidy() {
 install_edition() {
   local entries unjoined joins spare_pieces waiting moves installed in_the_way strays new_folders
   local old_files= old_folders= own_files= obsolete emptied
-  check_and_set_edition
-  ask own_group id -g
+  set_checked_edition
+  ask importer_group id -g
   ask joins each_unjoined "$unjoined" join_line
   ask spare_pieces find_spare_pieces "$joins"
   ask waiting waiting_files "$unjoined"
