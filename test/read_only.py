@@ -74,6 +74,8 @@ def watch_a_switch():
 
     sealed = ready({})
     opened = {name: os.open(sealed.folder / name, os.O_RDONLY) for name in FOLDERS}
+    for name in sealed.files():  # Otherwise a new folder could get the inode number of the file that it replaces.
+        os.open(sealed.folder / name, os.O_RDONLY)
     before = {name: entries(folder) for name, folder in opened.items()}
     sealed.switch(SNAPSHOT)
     return outcome(sealed), {name for name, folder in opened.items() if entries(folder) != before[name]}
