@@ -1,5 +1,6 @@
 #!/bin/sh
 # Imports a snapshot. Run it inside, at the top of the repository, with GNU's tools and flock.
+# The shell has to have `local`, as dash and bash do.
 #
 #   import.sh disc FOLDER      copies in the disc that's mounted at FOLDER
 #   import.sh switch EDITION   installs that edition, once all its discs are in
@@ -46,7 +47,8 @@ take_turn() {
 
 # ## Checks that have to finish
 
-lines() { [ -z "$1" ] || printf '%s\n' "$1"; }
+# Prints the list $1, if it isn't empty.
+lines() { printf %s "${1:+$1$newline}"; }
 
 # sh overlooks a failure inside a pipe or an argument, so `ask` goes by standard error. The shell
 # reports its own failures there, and this makes sure that the tools do.
@@ -120,16 +122,15 @@ folders_above() { sed -n 's|/[^/]*$||p' | uniq | with_folders | sort -ru; }
 those() {
   local path name
   for path in $(cat); do
-    set_name . "$path"
+    name=./$path
+    case $path in *\\*) set_name . "$path" ;; esac  # The call is slow, and seldom needed.
     if "$@" "$name"; then printf '%s\n' "$path"; fi
   done
 }
 
-is_link() { [ -L "$1" ]; }
 exists() { [ -e "$1" ] || [ -L "$1" ]; }
 is_file() { [ -f "$1" ] && [ ! -L "$1" ]; }
 can_read() { [ -f "$1" ] && [ -r "$1" ]; }
-is_folder() { [ -d "$1" ]; }
 needs_folder() { [ ! -d "$1" ]; }
 is_other_than_folder() { [ -e "$1" ] && [ ! -d "$1" ]; }
 is_open() { [ -d "$1" ] && [ -w "$1" ] && [ -x "$1" ]; }
@@ -137,6 +138,8 @@ can_list() { [ -d "$1" ] && [ -r "$1" ] && [ -x "$1" ]; }
 
 # No test can see what's in such a folder.
 is_shut() { [ -d "$1" ] && [ ! -x "$1" ]; }
+
+shut_folders() { lines "$1" | those is_shut | with_dot; }
 
 # Runs find from each path in the input, with the expression $1.
 find_from() { as_names | xargs -r0 sh -c "find \"\$@\" $1" sh; }
@@ -198,7 +201,7 @@ has_lists() {
 }
 
 # Prints the symbolic links that are at or above the paths that the given command prints.
-links() { "$@" | with_folders | sort -u | those is_link | with_dot; }
+links() { "$@" | with_folders | sort -u | those test -L | with_dot; }
 
 # The import could change what a link leads to, by another name, after that had been checked.
 check_no_links() {
@@ -300,7 +303,7 @@ checklist() {
     path=${entry#* * }
     if [ -n "$in_pieces" ] && has_line "$in_pieces" "$path"; then continue; fi
     set_copy "$path"
-    printf '%s  %s\n' "${entry%% *}" "$copy"
+    printf '%.64s  %s\n' "$entry" "$copy"  # An entry begins with 64 hex digits.
   done
 }
 
@@ -439,7 +442,7 @@ waiting_files() { { in_held -type f; unjoined_paths "$1"; } | sort -u; }
 # Prints what's a file here and a folder among the waiting files $1, or the reverse. What no longer
 # clashes was put there by a switch that was cut short.
 clashing() {
-  lines "$1" | those is_folder
+  lines "$1" | those test -d
   lines "$1" | folders_above | those is_other_than_folder
 }
 
@@ -488,7 +491,7 @@ needed_pieces() { lines "$1" | cut -f 3- | tr '\t' '\n'; }
 # Prints the pieces that none of the joins $1 needs.
 find_spare_pieces() { pieces '*' | except needed_pieces "$1"; }
 
-missing_folders() { lines "$1" | folders_above | those needs_folder; }
+missing_folders_above() { lines "$1" | folders_above | those needs_folder; }
 
 # Leaves the file of the join $1 waiting like a whole one. Its pieces only go once that's safely on
 # the disk.
@@ -528,12 +531,13 @@ install_files() {
 
 # ## The switch: the folders that it needs
 #
-# A folder is *barred* if the switch has to change it, and can't. These print names and not paths,
-# so that the top of the repository is ".".
+# A folder is *barred* if the switch has to change it, and can't. They're printed as names and not
+# paths, so that the top of the repository is ".".
 
 # Only its owner or root may open it with this flag, or remove others' files if it's sticky.
 is_ours() { dd if="$1" iflag=noatime count=0 2>/dev/null; }
 
+# These print the folders $1 that can't be written to, and those that are sticky and someone else's.
 not_open() {
   local folder
   for folder in $1; do is_open "$folder" || printf '%s\n' "$folder"; done
@@ -546,17 +550,19 @@ others_sticky() {
   done
 }
 
+parent_names() { with_dot | sed 's|/[^/]*$||'; }
+
 # Prints the folder that each of the paths $1 is in, or else the nearest above it that's there.
 nearest_folders() {
   local folder
-  for folder in $(lines "$1" | with_dot | sed 's|/[^/]*$||' | sort -u); do
+  for folder in $(lines "$1" | parent_names | sort -u); do
     until [ -d "$folder" ]; do folder=${folder%/*}; done
     printf '%s\n' "$folder"
   done
 }
 
 # Prints the folder that each of the paths $1 is in, if that path is there.
-folders_holding() { lines "$1" | those exists | find_from "-maxdepth 0 -printf '%h\n'"; }
+folders_holding() { lines "$1" | those exists | parent_names; }
 
 # Prints the folders where another user owns one of the paths $1, or anything at or below those of $2.
 shared_folders() {
@@ -580,7 +586,7 @@ barred_folders() {
 obsolete_folders() { lines "$1" | folders_above; }
 
 # Prints the folders that deleting the obsolete files $1 may leave empty, from the deepest up.
-find_emptied() { obsolete_folders "$1" | those is_folder; }
+find_emptied() { obsolete_folders "$1" | those test -d; }
 
 # Prints the folders that will still have something in them once the obsolete files have gone.
 lasting_folders() {
@@ -593,10 +599,10 @@ lasting_folders() {
 
 # Prints the folders that bar the tidying. A folder that's about to get a waiting file won't go.
 barred_for_tidying() {
-  local obsolete="$1" emptied="$2" waiting="${3-}" deleted
-  deleted=$(lines "$obsolete"; lines "$emptied" | except lasting_folders "$obsolete" "$emptied" "$waiting")
-  barred_folders index "$deleted" "$incoming"
-  lines "$emptied" | those is_shut | with_dot
+  local obsolete="$1" emptied="$2" waiting="${3-}" going=
+  [ -z "$emptied" ] || going=$(lines "$emptied" | except lasting_folders "$obsolete" "$emptied" "$waiting")
+  barred_folders index "$obsolete$newline$going" "$incoming"
+  shut_folders "$emptied"
 }
 
 # Prints those that bar a whole switch.
@@ -604,7 +610,7 @@ barred_for_switch() {
   local waiting="$1" in_the_way="$2" strays="$3" own_files="$4" obsolete="$5" emptied="$6"
   barred_folders "$waiting$newline$strays" '' "$in_the_way"
   # Moving a folder changes its entry for its parent.
-  not_open "$(lines "$strays" | those is_folder | with_dot)"
+  not_open "$(lines "$strays" | those test -d | with_dot)"
   [ -z "$strays$own_files" ] || ! exists .incoming-strays || not_open ./.incoming-strays
   barred_for_tidying "$obsolete" "$emptied" "$waiting"
 }
@@ -640,7 +646,7 @@ find_items() {
 outside_incoming() { sed '/^\.incoming-/d'; }
 
 # Succeeds if $2 is a file both here and on the disc at $1.
-is_file_on_both() { is_file "$2" && is_file "$1/$2"; }
+is_file_on_both() { [ -f "$2" ] && [ ! -L "$2" ] && is_file "$1/$2"; }
 
 checksums_on_disc() { (CDPATH= cd -P -- "$1" && lines "$2" | checksums); }
 
@@ -692,7 +698,7 @@ as_if_copied() { lines "$1" | with_new_owner_and_mode | with_new_group; }
 
 twins_to_renew() { [ -z "$1" ] || lines "$1" | except as_if_copied "$1"; }
 
-hides_a_file() { is_link "$1" || is_shut "$1"; }
+hides_a_file() { [ -L "$1" ] || is_shut "$1"; }
 
 # Prints any reasons to doubt that the installed files $1 are all that the edition needs. Without a
 # section index, or through a link, it could need any file that's here.
@@ -705,20 +711,19 @@ doubts() {
 disturbing() { lines "$1" | sed 's|$|/|' | with_folders; }
 
 # Prints the paths on the disc that would harm the installed edition. A snapshot has none, but they
-# may have been left on its drive.
+# may have been left on its drive. $3 is what the items would displace.
 harmful() {
-  local items="$1" installed="$2" strays="$3"
+  local items="$1" installed="$2" displaced
+  displaced=$(lines "$3" | outside_incoming)
   {
     lines "$items" | among disturbing "$installed"
-    [ -z "$(doubts "$installed")" ] || lines "$strays" | outside_incoming
+    [ -z "$displaced" ] || [ -z "$(doubts "$installed")" ] || lines "$displaced"
   } | without_slash | with_dot | sort -u
 }
 
-shut_item_folders() { item_folders "$1" | those is_shut | with_dot; }
+missing_folders() { lines "$1" | those needs_folder; }
 
-missing_item_folders() { item_folders "$1" | those needs_folder; }
-
-top_items() { item_paths "$1" | outside_incoming | sed '/\//d'; }
+top_paths() { lines "$1" | sed '/\/./d' | without_slash | outside_incoming; }
 
 # Copies in only what isn't here. A cp that has the long option may fail with the short one.
 add() {
@@ -740,7 +745,7 @@ renew() {
 }
 
 disc() {
-  local mounted="$1" arriving items installed twins strays new_folders to_renew tops
+  local mounted="$1" arriving items installed twins strays folders new_folders to_renew tops
   take_turn
   arriving=$(set +f; printf %s "$mounted"/.incoming-*)
   [ -d "$arriving" ] || refuse "$mounted isn't a snapshot's disc."
@@ -753,11 +758,12 @@ disc() {
   ask strays find_displaced "$items" "$twins"
   refuse_any "The paths above could damage the installed edition. Were they left on the drive?" \
     harmful "$items" "$installed" "$strays"
-  refuse_any "The folders above can't be entered." shut_item_folders "$items"
+  ask folders item_folders "$items"
+  refuse_any "The folders above can't be entered." shut_folders "$folders"
   ask importer_group id -g
-  ask new_folders missing_item_folders "$items"
+  ask new_folders missing_folders "$folders"
   ask to_renew twins_to_renew "$twins"
-  ask tops top_items "$items"
+  ask tops top_paths "$items"
 
   announce_strays "$strays"
   set_aside "$strays"
@@ -792,7 +798,7 @@ install_edition() {
   ask installed installed_files
   ask in_the_way find_in_the_way "$waiting"
   ask strays find_strays "$waiting" "$in_the_way" "$installed" "$entries"
-  ask new_folders missing_folders "$waiting"
+  ask new_folders missing_folders_above "$waiting"
   if [ -n "$in_the_way" ]; then
     ask old_files find_old_files "$in_the_way" "$installed"
     ask old_folders find_old_folders "$in_the_way"
