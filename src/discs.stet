@@ -382,8 +382,8 @@ pub fn pack(
   }
 
   for at, parcel in largest_first {
+    // After each parcel, the discs so far are a sound packing of the parcels so far.
     invariant are_ready(discs, stamps, medium) and has_copies(discs, copies)
-    invariant every disc in discs { disc.pieces.is_empty() }
     invariant every other in largest_first[..at] { medium.holds(other, stamps) }
     invariant every other: Parcel { is_carried(discs, other) == largest_first[..at].has(other) }
     invariant every path: Text {
