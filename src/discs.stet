@@ -248,8 +248,9 @@ fn Disc.has_room(self, size: Size, folders: Set<Text>) -> Bool {
   sector = @medium.sector else return true
   spare = @free_sectors(sector) - @medium.sectors_for(size)
 
-  // Most discs are full, and needn't have their folders looked up.
-  spare >= 0 and spare >= 2 * folders.difference(@folders).size
+  // Most discs are full or have plenty of room, and needn't have their folders looked up.
+  if spare < 0 { return false }
+  spare >= 2 * folders.size or spare >= 2 * folders.difference(@folders).size
 }
 
 // Whether the parcel fits a disc that has only the stamps besides.
